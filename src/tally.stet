@@ -1,0 +1,60 @@
+// The account of one channel's packets.
+import ./packets { Count, PacketBytes }
+
+// What became of a packet. The last two are the reasons to drop one.
+pub type Outcome = passed | delayed(delay_us: Int) | too_large | queue_full
+
+pub type Tally {
+  pub readonly offered: Count = Count {},
+  pub readonly passed: Count = Count {},
+  pub readonly delayed: Count = Count {},
+  pub readonly too_large: Count = Count {},
+  pub readonly queue_full: Count = Count {},
+  pub readonly max_delay_us: Int = 0,
+  pub readonly total_delay_us: i128 = 0,
+}
+  claim @offered.bytes == @passed.bytes + @delayed.bytes + @too_large.bytes + @queue_full.bytes
+  claim @offered.packets
+    == @passed.packets + @delayed.packets + @too_large.packets + @queue_full.packets
+
+pub fn Tally.new() -> Tally { Tally {} }
+
+pub fn Tally.record(edit self, bytes: PacketBytes, outcome: Outcome) {
+  claim counts_once(old self, self, bytes, outcome)
+
+  @offered.add_packet(bytes)
+  match outcome {
+    :passed => @passed.add_packet(bytes)
+    :too_large => @too_large.add_packet(bytes)
+    :queue_full => @queue_full.add_packet(bytes)
+    :delayed(delay_us) => {
+      @delayed.add_packet(bytes)
+      @max_delay_us = max(@max_delay_us, delay_us)
+      @total_delay_us += delay_us
+    }
+  }
+}
+
+// Whether `after` is `before` with one more packet offered, which is counted whole under its own
+// outcome, and under no other.
+pub spec fn counts_once(before: Tally, after: Tally, bytes: Int, outcome: Outcome) -> Bool {
+  grows_if(true, before.offered, after.offered, bytes)
+    and grows_if(outcome is :passed, before.passed, after.passed, bytes)
+    and grows_if(outcome is :delayed(_), before.delayed, after.delayed, bytes)
+    and grows_if(outcome is :too_large, before.too_large, after.too_large, bytes)
+    and grows_if(outcome is :queue_full, before.queue_full, after.queue_full, bytes)
+}
+
+spec fn grows_if(is_counted: Bool, before: Count, after: Count, bytes: Int) -> Bool {
+  if is_counted {
+    after.packets == before.packets + 1 and after.bytes == before.bytes + bytes
+  } else {
+    after == before
+  }
+}
+
+// To the nearest microsecond, over the delayed packets alone. It's 0 if there are none.
+pub fn Tally.mean_delay_us(self) -> Int {
+  if @delayed.packets == 0 { return 0 }
+  Int(@total_delay_us.div_round(@delayed.packets, :half_up) else panic("the count isn't zero"))
+}
