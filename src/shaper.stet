@@ -3,6 +3,7 @@
 // A token is a millionth of a byte, so a bucket whose rate is r bytes a second gains exactly r
 // tokens, in r ticks, each microsecond. Only the delay that's reported is ever rounded, so no error
 // builds up from one packet or burst to the next.
+import json { Json }
 import ./bucket { Bucket, Tick }
 import ./packets { Micros, PacketBytes }
 import ./tally { Outcome, Tally }
@@ -16,6 +17,7 @@ pub type BucketBytes = Int where 1 <= it <= 10_000_000_000
 pub type QueueLimit = Int where 0 <= it <= max_queued_packets
 
 pub data Setting { bytes_per_second: Rate, bucket_bytes: BucketBytes, queue_packets: QueueLimit }
+pub Setting is Json
 
 // A delayed packet's departure is settled as it arrives, since no later packet can change it. So
 // the bucket is as the last packet to leave will leave it, and the queue holds only departures.
