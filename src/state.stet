@@ -7,14 +7,17 @@ import server/store
 // What people call a team or a trace.
 pub type Name = Text where 1 <= it.char_count() <= 200
 
-pub data Team { name: Name, member_ids: List<Text> }
+// `invitations` has the id of each person who may join, with that of the member who invited them.
+pub data Team { name: Name, member_ids: List<Text>, invitations: Map<Text, Text> = Map() }
 
-// A seat is a member's id and their team's id.
-pub data TeamIndexes { seat: store.Index<(Text, Text)> }
+// Each key is a person's id and the team's.
+pub data TeamIndexes { seat: store.Index<(Text, Text)>, invitation: store.Index<(Text, Text)> }
 
 pub TeamIndexes is store.Indexes<Text, Private<Team>> {
   fn add_keys(edit self, team_id: Text, stored: Private<Team>) {
-    for member_id in stored.read_for_index(@seat).member_ids { @seat.add((member_id, team_id)) }
+    team = stored.read_for_index(@seat)
+    for id in team.member_ids { @seat.add((id, team_id)) }
+    for id, _ in team.invitations { @invitation.add((id, team_id)) }
   }
 }
 
@@ -29,6 +32,10 @@ pub const database = saved_state.Database<State>.new()
 
 pub fn State.is_member(self, member_id: Str, team_id: Str) -> Bool {
   @teams.count_by(it => it.seat, (member_id, team_id)) > 0
+}
+
+pub fn State.is_invited(self, member_id: Str, team_id: Str) -> Bool {
+  @teams.count_by(it => it.invitation, (member_id, team_id)) > 0
 }
 
 pub fn State.team_ids_of(self, member_id: Str) -> List<Text> {
@@ -48,9 +55,18 @@ pub State is saved_state.Stored {
         after.is_member(tx.user_id, team_id)
       } else {
         before.is_member(tx.user_id, team_id)
+          or (before.is_invited(tx.user_id, team_id) and after.is_member(tx.user_id, team_id))
       }
     })
 
-    tx.guard_rule("only its members change a team", by_members)
+    tx.guard_rule("only its members, and those who are joining, change a team", by_members)
+
+    // A row's owner decides who can read it.
+    true_owners = teams.all_changes(before.teams, (team_id, _, row) => is_owned_by(row, team_id))
+    tx.guard_rule("a row belongs to the team in its key", true_owners)
   }
+}
+
+fn is_owned_by<T>(row: Private<T>?, team_id: Str) -> Bool {
+  if row is some(stored) { stored.owner == team_id } else { true }
 }

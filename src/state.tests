@@ -30,3 +30,16 @@ test "whoever starts a team is in it" {
   expect is_allowed(with_team(), "bo", state => put_team(edit state, "blue", ["bo"]))
   expect not is_allowed(with_team(), "bo", state => put_team(edit state, "blue", ["ann"]))
 }
+
+test "a row belongs to the team in its key" {
+  team = Private("blue", Team { name: "Avionics", member_ids: ["ann"] })
+  expect not is_allowed(with_team(), "ann", state => state.teams.put("red", team))
+}
+
+test "someone who is invited can change a team only by joining it" {
+  var before = State {}
+  team = Team { name: "Avionics", member_ids: ["ann"], invitations: Map.of_pairs([("bo", "ann")]) }
+  before.teams.put("red", Private("red", team))
+  expect is_allowed(before, "bo", state => put_team(edit state, "red", ["ann", "bo"]))
+  expect not is_allowed(before, "bo", state => state.teams.remove("red"))
+}

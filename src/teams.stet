@@ -2,16 +2,28 @@
 import error
 import json { Json }
 import server/http { Created, Request, Response, SignedIn }
+import server/members { Members }
 import server/private_rows { Private }
 import server/verbs { Verbs }
+import ./access
 import ./state { database, Name, State, Team }
 
 const max_teams_per_member = 100
+const max_members = 1000
 
-pub fn add_routes(edit router: http.Router<Text>) { router.write("POST /teams", create) }
+pub fn add_routes(edit router: http.Router<Text>) {
+  router.write("POST /teams", create)
+  router.read("GET /teams", list)
+  router.read("GET /teams/:team_id/members", list_members)
+  router.write("PUT /teams/:team_id/invitations/:name", invite)
+  router.write("POST /teams/:team_id/join", join)
+  router.write("DELETE /teams/:team_id/members/:name", remove_member)
+}
 
 data NewTeam is Json { name: Name }
 data TeamView is Json { id: Text, name: Text }
+data TeamList is Json { teams: List<TeamView> }
+data MemberList is Json { members: List<Text> }
 
 fn create(caller: SignedIn<Text>, request: Request, new: NewTeam) -> Response {
   database.write(request, caller, (state, tx) => {
@@ -26,4 +38,70 @@ fn check_room_for_team(state: State, member_id: Str) {
   if state.team_ids_of(member_id).size >= max_teams_per_member {
     fail error.conflict("nobody can be in more than 100 teams", code: "too_many_teams")
   }
+}
+
+fn list(caller: SignedIn<Text>, request: Request) -> TeamList {
+  database.read(request, state => TeamList {
+    teams: state.team_ids_of(caller.id).map(id => {
+      TeamView { id, name: access.viewer_for(state, caller.id, id).team(state).name }
+    }),
+  })
+}
+
+fn list_members(caller: SignedIn<Text>, request: Request, team_id: Str) -> MemberList {
+  team = database.read(request, state => access.viewer_for(state, caller.id, team_id).team(state))
+  accounts = database.members()
+  MemberList {
+    members: team.member_ids.map(id => (accounts.get(id) else panic("accounts are kept")).name),
+  }
+}
+
+fn id_of(accounts: Members, name: Str) -> Text { error.found(accounts.by_name(name)).id }
+
+fn invite(caller: SignedIn<Text>, request: Request, team_id: Str, name: Str) -> Response {
+  database.write(request, caller, (state, tx) => {
+    var team = access.viewer_for(state, tx.user_id, team_id).team(state)
+    invited_id = id_of(tx.members, name)
+    if team.member_ids.has(invited_id) { return http.empty(204) }
+
+    team.invitations[invited_id] = tx.user_id
+    if team.member_ids.size + team.invitations.size > max_members {
+      fail error.conflict("a team can have at most 1000 members", code: "too_many_members")
+    }
+
+    state.teams.put(team_id, Private(team_id, team))
+    http.empty(204)
+  })
+}
+
+fn join(caller: SignedIn<Text>, request: Request, team_id: Str) -> Response {
+  database.write(request, caller, (state, tx) => {
+    if state.is_member(tx.user_id, team_id) { return http.empty(204) }
+
+    var team = access.invited_team(state, tx.user_id, team_id)
+    check_room_for_team(state, tx.user_id)
+    _ = team.invitations.swap_remove(tx.user_id)
+    team.member_ids.push(tx.user_id)
+    state.teams.put(team_id, Private(team_id, team))
+    http.empty(204)
+  })
+}
+
+// This also withdraws any invitation to or from that person. A team ends with its last member.
+fn remove_member(caller: SignedIn<Text>, request: Request, team_id: Str, name: Str) -> Response {
+  database.write(request, caller, (state, tx) => {
+    var team = access.viewer_for(state, tx.user_id, team_id).team(state)
+    leaver_id = id_of(tx.members, name)
+    if team.member_ids.has(leaver_id) { tx.withhold_stored_responses(leaver_id) }
+    team.member_ids.retain(id => id != leaver_id)
+    team.invitations.retain((to, by) => to != leaver_id and by != leaver_id)
+
+    if team.member_ids.is_empty() {
+      state.teams.remove(team_id)
+    } else {
+      state.teams.put(team_id, Private(team_id, team))
+    }
+
+    http.empty(204)
+  })
 }

@@ -10,12 +10,13 @@ pub const header = "time_us,channel,bytes"
 pub const max_line_bytes = 200
 
 const byte_order_mark: [u8; 3] = [0xef, 0xbb, 0xbf]  // Spreadsheets put this before the header.
+
 const name_characters =
   ascii_set_where(c => c is 'a'..='z' | 'A'..='Z' | '0'..='9' | '_' | '-' | '.' | '/')
 
 pub data Packet { time_us: Micros, channel: Str, bytes: PacketBytes }
 
-pub table Problem | message: Str {
+pub table Problem   | message: Str {
   no_header         | "the header must be time_us,channel,bytes"
   too_long          | "a line can have at most 200 bytes"
   not_three_fields  | "a line must have three fields"
@@ -75,7 +76,8 @@ fn parse_packet(line: [u8]) -> Packet {
   Packet {
     time_us: Micros.of(time_field.to_int() else fail Problem.bad_time) else fail Problem.bad_time,
     channel: parse_channel(channel_field) else fail Problem.bad_channel,
-    bytes: PacketBytes.of(size_field.to_int() else fail Problem.bad_size) else fail Problem.bad_size,
+    bytes: PacketBytes.of(size_field.to_int() else fail Problem.bad_size)
+      else fail Problem.bad_size,
   }
 }
 

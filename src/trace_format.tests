@@ -1,6 +1,10 @@
 fn read_all(text: [u8]) -> List<Text> {
   var lines_read = 0, found = List<Text>()
-  each_packet(text, edit lines_read, packet => found.push("{packet.time_us} {packet.channel} {packet.bytes}"))
+  each_packet(
+    text,
+    edit lines_read,
+    packet => found.push("{packet.time_us} {packet.channel} {packet.bytes}"),
+  )
   found
 }
 
@@ -25,8 +29,10 @@ test "line endings, blank lines and a byte order mark make no difference" {
 
 test "a trace begins with its header" {
   expect read_all(header).is_empty()
-  expect read_all(each("", "\n", "5,imu,64\n", "time_ms,channel,bytes\n"))
-    fails BadLine { number: 1, problem: :no_header }
+  expect read_all(each("", "\n", "5,imu,64\n", "time_ms,channel,bytes\n")) fails BadLine {
+    number: 1,
+    problem: :no_header,
+  }
 }
 
 test "a field may be at its limit, and not past it" {
@@ -45,7 +51,10 @@ test "a bad line is refused with its reason" {
     expect problem_with("{time},a,1") == :bad_time
   }
 
-  for name in ["", "-a", "=a", "a b", "é", `"a"`] { expect problem_with("1,{name},1") == :bad_channel }
+  for name in ["", "-a", "=a", "a b", "é", `"a"`] {
+    expect problem_with("1,{name},1") == :bad_channel
+  }
+
   for size in ["", "0", "-1", "1k"] { expect problem_with("1,a,{size}") == :bad_size }
 }
 

@@ -1,0 +1,33 @@
+// Who may do what. Any member of a team may do anything with it, and nobody else can tell that it
+// exists. Handlers look inside rows only through these functions.
+import error
+import server/private_rows { Private, Reader }
+import ./state { State, Team }
+
+// A member, at work in one of their teams.
+pub check Viewer { reader: Reader }
+
+pub fn viewer_for(state: State, member_id: Str, team_id: Str) -> Viewer {
+  claim succeeds == state.is_member(member_id, team_id)
+  claim if succeeds { result.reader.owner == team_id }
+
+  if not state.is_member(member_id, team_id) { fail error.not_found() }
+  Viewer { reader: private_rows.read_as(team_id) }
+}
+
+pub fn Viewer.team_id(self) -> Str { @reader.owner }
+
+// Looks inside a row that was found under the viewer's team.
+pub fn Viewer.open<T>(self, stored: Private<T>) -> read T {
+  stored.read(@reader) else panic("a row belongs to the team in its key")
+}
+
+pub fn Viewer.team(self, state: State) -> Team { @open(error.found(state.teams.get(@team_id()))) }
+
+// The team that someone is about to join. They get no Viewer until they have.
+pub fn invited_team(state: State, member_id: Str, team_id: Str) -> Team {
+  claim if succeeds { state.is_invited(member_id, team_id) }
+
+  if not state.is_invited(member_id, team_id) { fail error.not_found() }
+  Viewer { reader: private_rows.read_as(team_id) }.team(state)
+}
