@@ -2,9 +2,9 @@
 // exists. Handlers look inside rows only through these functions.
 import error
 import server/private_rows { Private, Reader }
-import ./state { State, Team }
+import ./state { State, Team, Trace }
 
-// A member, at work in one of their teams.
+// A member at work in one of their teams, or a job at work for one.
 pub check Viewer { reader: Reader }
 
 pub fn viewer_for(state: State, member_id: Str, team_id: Str) -> Viewer {
@@ -15,6 +15,9 @@ pub fn viewer_for(state: State, member_id: Str, team_id: Str) -> Viewer {
   Viewer { reader: private_rows.read_as(team_id) }
 }
 
+// For the background jobs alone, as package.stet says.
+pub fn worker_for(team_id: Str) -> Viewer { Viewer { reader: private_rows.read_as(team_id) } }
+
 pub fn Viewer.team_id(self) -> Str { @reader.owner }
 
 // Looks inside a row that was found under the viewer's team.
@@ -23,6 +26,12 @@ pub fn Viewer.open<T>(self, stored: Private<T>) -> read T {
 }
 
 pub fn Viewer.team(self, state: State) -> Team { @open(error.found(state.teams.get(@team_id()))) }
+
+pub fn Viewer.trace_key(self, trace_id: Str) -> (Text, Text) { (@team_id(), trace_id) }
+
+pub fn Viewer.find_trace(self, state: State, trace_id: Str) -> Trace? {
+  @open(try state.traces.get(@trace_key(trace_id)))
+}
 
 // The team that someone is about to join. They get no Viewer until they have.
 pub fn invited_team(state: State, member_id: Str, team_id: Str) -> Team {

@@ -3,6 +3,7 @@
 import cores
 import settings
 import system
+import server/attachments
 import server/auth
 import server/config
 import server/http
@@ -11,16 +12,27 @@ import server/private_rows
 import server/saved_state
 import ./access
 import ./accounts
+import ./checking
 import ./state { database }
 import ./teams
+import ./traces
 
-// A team's rows can only be read for one of its members. That takes this claim and those in
-// access.stet.
-claim never uses private_rows.read_as except [access.viewer_for, access.invited_team]
+const max_bytes_per_team = 100 << 30
+
+// A team's rows can only be read for its members, its jobs and the store's rules. That takes this
+// claim, those in access.stet and the `only` line in package.stet.
+claim never uses private_rows.read_as except [
+  access.viewer_for,
+  access.invited_team,
+  access.worker_for,
+  state.State.rules,
+]
 
 fn add_routes(edit router: http.Router<Text>) {
   accounts.add_routes(edit router)
   teams.add_routes(edit router)
+  traces.add_routes(edit router)
+  router.background(checking.run)
   router.health("/healthz", () => true)
 }
 
@@ -33,11 +45,12 @@ fn main() {
   system.private_file_modes()  // so that this machine's other users can't read what it saves
   host = settings.host("HOST") else "127.0.0.1"
   port = settings.port("PORT") else 8080
-  http_config = http.Config { max_body: 65_536, logged_params: ["team_id"] }
+  http_config = http.Config { max_body: 65_536, logged_params: ["team_id", "trace_id"] }
 
   // Check the settings first, since opening the data may upgrade it, and that can't be undone.
   http_config.validate(host)
-  with saved_state.Store = database.open() {
+  files = attachments.Options { max_bytes_per_owner: max_bytes_per_team }
+  with saved_state.Store = database.open(saved_state.Options { files }) {
     cores.each(config.core_count(port), _ => {
       http.serve(
         host,

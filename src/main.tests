@@ -1,7 +1,7 @@
 // These tests run the real server on a simulated network, disk and clock.
 import server/access_test { Customer }
 import server/request_search
-import server/scenarios { TestClient, anonymous, as_user, kill, start }
+import server/scenarios { Reply, TestClient, anonymous, as_user, becomes_true, kill, start }
 
 fn with_server(scenario: fn()) { scenarios.run(main, scenario) }
 
@@ -75,11 +75,64 @@ test "an invitation works once, and ends with the membership of whoever sent it"
   })
 }
 
+const burst =
+  "time_us,channel,bytes\n0,imu,100\n0,gps,150\n0,imu,10\n0,imu,20\n0,imu,30\n7,imu,101\n"
+
+fn upload(client: TestClient, team: Str, text: Str) -> Reply {
+  client.post("{team}/traces?name={client.name}+hot+fire", text, :text)
+}
+
+// Waits for the background work on a trace or a replay, and returns it as it then is.
+fn settled(client: TestClient, path: Str) -> Reply {
+  expect becomes_true(15m, () => client.get(path).text_at("status") is not "checking" | "pending")
+  client.get(path)
+}
+
+// Returns the path of the trace, once it has been checked.
+fn add_trace(client: TestClient, team: Str, text: Str) -> Text {
+  path = "{team}/traces/{upload(client, team, text).text_at("id")}"
+  _ = settled(client, path)
+  path
+}
+
+test "a trace is checked, and is the same trace if it's uploaded again" with scenarios {
+  with_server(() => {
+    ann = sign_up("ann")
+    team = start_team(ann)
+    first = upload(ann, team, burst)
+    expect first.status() == 201 and first.text_at("status") == "checking"
+
+    checked = settled(ann, "{team}/traces/{first.text_at("id")}")
+    expect checked.text_at("status") == "ready" and checked.int_at("size") == burst.size
+    expect checked.json_at("channels.1") == `{"channel":"imu","offered":{"packets":5,"bytes":261}}`
+
+    again = upload(ann, team, burst)
+    expect again.status() == 200 and again.body == checked.body
+    expect ann.delete("{team}/members/ann").text_at("error") == "last_member"
+  })
+}
+
+test "an invalid trace says which line is wrong" with scenarios {
+  with_server(() => {
+    ann = sign_up("ann")
+    team = start_team(ann)
+    for (text, problem) in [
+      ("", "line 1: the header must be time_us,channel,bytes"),
+      ("{burst}6,imu,1", "line 8: the time is before that of the channel's previous packet"),
+      ("{burst}{"1".repeat(3 << 20)}\n", "line 8: a line can have at most 200 bytes"),
+    ] {
+      checked = ann.get(add_trace(ann, team, text))
+      expect checked.text_at("status") == "invalid" and checked.text_at("problem") == problem
+    }
+  })
+}
+
 // Creates one customer, which is a team. The tests that use this find each route by themselves.
 fn set_up_customer(name: Str) -> Customer {
   (owner, spare, colleague) = (sign_up(name), log_in(name), sign_up("{name}2"))
   team = start_team(owner)
   bring_in(owner, team, colleague)
+  _ = add_trace(owner, team, "{burst}8,{name},1\n")
   Customer {
     people: [owner],
     leavers: [

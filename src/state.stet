@@ -1,8 +1,10 @@
 // The stored data, and the rules that it follows. Rows are kept in memory, and each change is
 // synced to a log on disk before its response is sent.
-import server/private_rows { Private }
+import server/attachments
+import server/private_rows { Private, Reader }
 import server/saved_state { Tx }
 import server/store
+import ./survey { ChannelTotal }
 
 // What people call a team or a trace.
 pub type Name = Text where 1 <= it.char_count() <= 200
@@ -21,9 +23,15 @@ pub TeamIndexes is store.Indexes<Text, Private<Team>> {
   }
 }
 
+pub type Check = checking | ready(channels: List<ChannelTotal>) | invalid(problem: Text)
+
+// The recording of one test run. Its id comes from its file's hash.
+pub data Trace { name: Name, uploaded_at: Moment, file: attachments.File, check: Check }
+
 // Every row is private to its team, so a handler can only look inside one through access.stet.
 pub type State {
   pub teams: store.Table<Text, Private<Team>, store.InMemory, TeamIndexes> = store.Table(),
+  pub traces: store.Table<(Text, Text), Private<Trace>> = store.Table(),  // by team and id
 }
 
 pub State is store.Tables
@@ -44,11 +52,13 @@ pub fn State.team_ids_of(self, member_id: Str) -> List<Text> {
 
 pub State is saved_state.Stored {
   keeps_members = true
+  keeps_jobs = true
+  keeps_files = true
 
   // This runs after every change, whichever route or job made it. If a rule is broken, nothing is
   // saved.
   fn rules(before: State, after: State, edit tx: Tx) {
-    State { teams } = after  // A new table won't compile until it's listed here.
+    State { teams, traces } = after  // A new table won't compile until it's listed here.
 
     by_members = teams.all_changes(before.teams, (team_id, was, _) => {
       if was is none {
@@ -61,12 +71,39 @@ pub State is saved_state.Stored {
 
     tx.guard_rule("only its members, and those who are joining, change a team", by_members)
 
+    traces_by_members = traces.all_changes(before.traces, ((team_id, _), was, now) => {
+      reader = private_rows.read_as(team_id)
+      before.is_member(tx.user_id, team_id) or ends_check(inside(was, reader), inside(now, reader))
+    })
+
+    tx.guard_rule(
+      "only members change a team's traces, apart from checking them",
+      traces_by_members,
+    )
+
     // A row's owner decides who can read it.
     true_owners = teams.all_changes(before.teams, (team_id, _, row) => is_owned_by(row, team_id))
+      and traces.all_changes(before.traces, ((team_id, _), _, row) => is_owned_by(row, team_id))
     tx.guard_rule("a row belongs to the team in its key", true_owners)
+
+    within_quota = traces.all_changes(before.traces, ((team_id, _), _, _) => {
+      traces.count_under(team_id) <= 1000
+    })
+
+    tx.guard_rule(
+      "a team has at most 1,000 traces",
+      within_quota,
+      message: "a team can have at most 1000 traces",
+    )
   }
 }
 
 fn is_owned_by<T>(row: Private<T>?, team_id: Str) -> Bool {
   if row is some(stored) { stored.owner == team_id } else { true }
+}
+
+fn inside<T: Copy>(row: Private<T>?, reader: Reader) -> T? { try (try row).read(reader) }
+
+fn ends_check(was: Trace?, now: Trace?) -> Bool {
+  now is some(checked) and was == Trace { ..checked, check: :checking }
 }

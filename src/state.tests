@@ -1,5 +1,6 @@
 // These tests break each rule in `State.rules` on purpose. The routes never do, so nothing else
 // would notice if a rule were weakened or removed.
+import server/attachments { fake_file }
 
 // Returns whether the rules let `user_id` make this edit, starting from `before`.
 fn is_allowed(before: State, user_id: Str, make_edit: fn(edit State)) -> Bool {
@@ -34,6 +35,7 @@ test "whoever starts a team is in it" {
 test "a row belongs to the team in its key" {
   team = Private("blue", Team { name: "Avionics", member_ids: ["ann"] })
   expect not is_allowed(with_team(), "ann", state => state.teams.put("red", team))
+  expect not is_allowed(with_team(), "ann", state => put_trace(edit state, "a", :checking, "blue"))
 }
 
 test "someone who is invited can change a team only by joining it" {
@@ -42,4 +44,31 @@ test "someone who is invited can change a team only by joining it" {
   before.teams.put("red", Private("red", team))
   expect is_allowed(before, "bo", state => put_team(edit state, "red", ["ann", "bo"]))
   expect not is_allowed(before, "bo", state => state.teams.remove("red"))
+}
+
+fn put_trace(edit state: State, id: Str, take check: Check, owner: Str = "red") {
+  file = fake_file()
+  row = Trace { name: "hot fire", uploaded_at: Moment.epoch(), file, check }
+  state.traces.put(("red", id), Private(owner, row))
+}
+
+test "only members change a team's traces, apart from checking them" {
+  var before = with_team()
+  put_trace(edit before, "new", :checking)
+  put_trace(edit before, "bad", :invalid("line 1"))
+  expect is_allowed(before, "ann", state => put_trace(edit state, "more", :checking))
+  expect is_allowed(before, "", state => put_trace(edit state, "new", :ready([])))
+
+  outsider = each("", "bo")
+  expect not is_allowed(before, outsider, state => put_trace(edit state, "more", :checking))
+  expect not is_allowed(before, outsider, state => put_trace(edit state, "bad", :ready([])))
+  expect not is_allowed(before, outsider, state => state.traces.remove(("red", "new")))
+}
+
+test "a team has at most 1,000 traces" {
+  var before = with_team()
+  for number in 1..1000 { put_trace(edit before, "{number}", :checking) }
+  expect is_allowed(before, "ann", state => put_trace(edit state, "a", :checking))
+  put_trace(edit before, "a", :checking)
+  expect not is_allowed(before, "ann", state => put_trace(edit state, "b", :checking))
 }

@@ -1,10 +1,12 @@
 // Checks a whole trace, and counts what each of its channels offers.
+import json { Json }
 import ./packets { Count, Micros }
 import ./trace_format { Packet, Problem }
 
 pub const max_channels = 1000
 
 pub data ChannelTotal { channel: Text, offered: Count }
+pub ChannelTotal is Json
 
 data Seen { offered: Count = Count {}, last_arrival_us: Micros = 0 }
 

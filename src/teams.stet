@@ -97,6 +97,13 @@ fn remove_member(caller: SignedIn<Text>, request: Request, team_id: Str, name: S
     team.invitations.retain((to, by) => to != leaver_id and by != leaver_id)
 
     if team.member_ids.is_empty() {
+      if state.traces.count_under(team_id) > 0 {
+        fail error.conflict(
+          "the last member can't leave a team that has traces",
+          code: "last_member",
+        )
+      }
+
       state.teams.remove(team_id)
     } else {
       state.teams.put(team_id, Private(team_id, team))
