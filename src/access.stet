@@ -33,6 +33,10 @@ pub fn Viewer.find_trace(self, state: State, trace_id: Str) -> Trace? {
   @open(try state.traces.get(@trace_key(trace_id)))
 }
 
+pub fn Viewer.get_trace(self, state: State, trace_id: Str) -> Trace {
+  error.found(@find_trace(state, trace_id))
+}
+
 // The team that someone is about to join. They get no Viewer until they have.
 pub fn invited_team(state: State, member_id: Str, team_id: Str) -> Team {
   claim if succeeds { state.is_invited(member_id, team_id) }

@@ -127,6 +127,25 @@ test "an invalid trace says which line is wrong" with scenarios {
   })
 }
 
+test "traces are listed, downloaded and deleted" with scenarios {
+  with_server(() => {
+    ann = sign_up("ann")
+    team = start_team(ann)
+    older = add_trace(ann, team, burst)
+    newer = add_trace(ann, team, "{burst}9,strain_gauge,1\n")
+    listed = ann.get("{team}/traces")
+    expect newer.ends_with(listed.text_at("traces.0.id"))
+      and older.ends_with(listed.text_at("traces.1.id"))
+    expect ann.get("{older}/file").body == burst
+    expect scenarios.count_files_containing("9,strain_gauge,1") == 1
+
+    expect ann.delete(newer).status() == 204 and ann.delete(newer).status() == 404
+    expect ann.get("{newer}/file").status() == 404
+    expect ann.get("{team}/traces").int_at("traces.size") == 1
+    expect becomes_true(1m, () => scenarios.count_files_containing("9,strain_gauge,1") == 0)
+  })
+}
+
 // Creates one customer, which is a team. The tests that use this find each route by themselves.
 fn set_up_customer(name: Str) -> Customer {
   (owner, spare, colleague) = (sign_up(name), log_in(name), sign_up("{name}2"))

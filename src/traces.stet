@@ -1,5 +1,4 @@
 // The routes for a team's traces.
-import error
 import json { Json }
 import server/attachments
 import server/http { Request, Response, SignedIn }
@@ -17,7 +16,10 @@ const max_trace_bytes = 1 << 30
 pub fn add_routes(edit router: http.Router<Text>) {
   uploads = http.Options { max_body: max_trace_bytes, stream_body: true, time_limit: 2h }
   router.with(uploads, group => group.write_stream("POST /teams/:team_id/traces", upload))
+  router.read("GET /teams/:team_id/traces", list)
   router.read("GET /teams/:team_id/traces/:trace_id", show)
+  router.stream("GET /teams/:team_id/traces/:trace_id/file", download)
+  router.write("DELETE /teams/:team_id/traces/:trace_id", delete)
 }
 
 // It has `channels` once it's ready, or a `problem` if it's invalid.
@@ -87,9 +89,46 @@ fn upload(
   )
 }
 
-fn show(caller: SignedIn<Text>, request: Request, team_id: Str, trace_id: Str) -> TraceView {
+data TraceList is Json { traces: List<TraceView> }
+
+// The newest is first. A team's quota keeps this short enough for one response.
+fn list(caller: SignedIn<Text>, request: Request, team_id: Str) -> TraceList {
   database.read(request, state => {
     viewer = access.viewer_for(state, caller.id, team_id)
-    in_full(trace_id, error.found(viewer.find_trace(state, trace_id)))
+    var views = List<TraceView>()
+    for row in state.traces.all().under(team_id) {
+      views.push(summary(row.key().1, viewer.open(row.value())))
+    }
+
+    TraceList { traces: views.sorted_by(view => view.uploaded_at).reversed() }
+  })
+}
+
+fn show(caller: SignedIn<Text>, request: Request, team_id: Str, trace_id: Str) -> TraceView {
+  database.read(request, state => {
+    in_full(trace_id, access.viewer_for(state, caller.id, team_id).get_trace(state, trace_id))
+  })
+}
+
+fn download(
+  caller: SignedIn<Text>,
+  edit out: http.Stream,
+  request: Request,
+  team_id: Str,
+  trace_id: Str,
+) {
+  file = database.read(request, state => {
+    access.viewer_for(state, caller.id, team_id).get_trace(state, trace_id).file
+  })
+
+  attachments.send(request, database.upload_folder(), file, "text/csv", "trace.csv", edit out)
+}
+
+fn delete(caller: SignedIn<Text>, request: Request, team_id: Str, trace_id: Str) -> Response {
+  database.write(request, caller, (state, tx) => {
+    viewer = access.viewer_for(state, tx.user_id, team_id)
+    _ = viewer.get_trace(state, trace_id)
+    state.traces.remove(viewer.trace_key(trace_id))
+    http.empty(204)
   })
 }
