@@ -2,7 +2,7 @@
 // exists. Handlers look inside rows only through these functions.
 import error
 import server/private_rows { Private, Reader }
-import ./state { State, Team, Trace }
+import ./state { Replay, ReplayKey, State, Team, Trace }
 
 // A member at work in one of their teams, or a job at work for one.
 pub check Viewer { reader: Reader }
@@ -35,6 +35,18 @@ pub fn Viewer.find_trace(self, state: State, trace_id: Str) -> Trace? {
 
 pub fn Viewer.get_trace(self, state: State, trace_id: Str) -> Trace {
   error.found(@find_trace(state, trace_id))
+}
+
+pub fn Viewer.replay_key(self, trace_id: Str, replay_id: Str) -> ReplayKey {
+  (@team_id(), trace_id, replay_id)
+}
+
+pub fn Viewer.find_replay(self, state: State, key: ReplayKey) -> Replay? {
+  @open(try state.replays.get(key))
+}
+
+pub fn Viewer.get_replay(self, state: State, trace_id: Str, replay_id: Str) -> Replay {
+  error.found(@find_replay(state, @replay_key(trace_id, replay_id)))
 }
 
 // The team that someone is about to join. They get no Viewer until they have.

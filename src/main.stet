@@ -13,6 +13,8 @@ import server/saved_state
 import ./access
 import ./accounts
 import ./checking
+import ./replaying
+import ./replays
 import ./state { database }
 import ./teams
 import ./traces
@@ -32,7 +34,9 @@ fn add_routes(edit router: http.Router<Text>) {
   accounts.add_routes(edit router)
   teams.add_routes(edit router)
   traces.add_routes(edit router)
+  replays.add_routes(edit router)
   router.background(checking.run)
+  router.background(replaying.run)
   router.health("/healthz", () => true)
 }
 
@@ -45,7 +49,10 @@ fn main() {
   system.private_file_modes()  // so that this machine's other users can't read what it saves
   host = settings.host("HOST") else "127.0.0.1"
   port = settings.port("PORT") else 8080
-  http_config = http.Config { max_body: 65_536, logged_params: ["team_id", "trace_id"] }
+  http_config = http.Config {
+    max_body: 65_536,
+    logged_params: ["team_id", "trace_id", "replay_id"],
+  }
 
   // Check the settings first, since opening the data may upgrade it, and that can't be undone.
   http_config.validate(host)

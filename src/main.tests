@@ -1,4 +1,5 @@
 // These tests run the real server on a simulated network, disk and clock.
+import json
 import server/access_test { Customer }
 import server/request_search
 import server/scenarios { Reply, TestClient, anonymous, as_user, becomes_true, kill, start }
@@ -146,12 +147,103 @@ test "traces are listed, downloaded and deleted" with scenarios {
   })
 }
 
+// One member of a request's `settings`.
+fn setting(channel: Str, rate: Int = 1000, bucket: Int = 100, queue: Int = 2) -> Text {
+  numbers = json.object().put("bytes_per_second", rate).put("bucket_bytes", bucket)
+  "\"{channel}\":{numbers.put("queue_packets", queue).finish()}"
+}
+
+fn ask(
+  client: TestClient,
+  trace_path: Str,
+  settings: [Text] = [setting("gps"), setting("imu")],
+) -> Reply {
+  client.post("{trace_path}/replays", "\{\"settings\":\{{settings.join(",")}}}")
+}
+
+// Returns the path of the replay, once it has ended.
+fn finish(client: TestClient, trace_path: Str, asked: Reply) -> Text {
+  path = "{trace_path}/replays/{asked.text_at("id")}"
+  _ = settled(client, path)
+  path
+}
+
+test "a replay runs in the background, and reports on each channel" with scenarios {
+  with_server(() => {
+    ann = sign_up("ann")
+    trace_path = add_trace(ann, start_team(ann), burst)
+    asked = ask(ann, trace_path)
+    expect asked.status() == 202 and asked.text_at("status") == "pending"
+
+    done = ann.get(finish(ann, trace_path, asked))
+    expect done.text_at("status") == "done" and done.int_at("settings.imu.bucket_bytes") == 100
+    expect done.json_at("report.0.dropped_too_large") == `{"packets":1,"bytes":150}`
+    expect done.json_at("report.1.passed") == `{"packets":1,"bytes":100}`
+    expect done.json_at("report.1.delayed") == `{"packets":2,"bytes":30}`
+    expect done.json_at("report.1.dropped") == `{"packets":2,"bytes":131}`
+    expect done.int_at("report.1.max_delay_us") == 30_000
+  })
+}
+
+test "a report is reused for the same trace and setting, and for no other" with scenarios {
+  with_server(() => {
+    ann = sign_up("ann")
+    team = start_team(ann)
+    trace_path = add_trace(ann, team, burst)
+    done = ann.get(finish(ann, trace_path, ask(ann, trace_path)))
+
+    scenarios.power_loss()
+    start([])
+    scenarios.move_clock(scenarios.day * 400)
+    back = log_in("ann")
+    again =
+      ask(back, add_trace(back, team, burst), [setting("imu"), setting("unused"), setting("gps")])
+    expect again.status() == 200 and again.body == done.body
+
+    for other in [
+      setting("imu", rate: 1001),
+      setting("imu", bucket: 101),
+      setting("imu", queue: 3),
+    ] {
+      expect ask(back, trace_path, [setting("gps"), other]).status() == 202
+    }
+
+    expect ask(back, add_trace(back, team, "{burst}9,imu,1")).status() == 202
+  })
+}
+
+test "a replay needs a valid trace, and one sound setting for each of its channels" with scenarios {
+  with_server(() => {
+    ann = sign_up("ann")
+    team = start_team(ann)
+    expect ask(ann, add_trace(ann, team, "nonsense")).text_at("error") == "trace_invalid"
+
+    trace_path = add_trace(ann, team, burst)
+    expect ask(ann, trace_path, [setting("imu")]).text_at("field") == "settings.gps"
+    expect ask(ann, trace_path, [setting("gps"), setting("imu"), setting("imu", rate: 5)]).status()
+      == 400
+    for bad in [setting("imu", rate: 0), setting("imu", bucket: 0), setting("imu", queue: -1)] {
+      expect ask(ann, trace_path, [setting("gps"), bad]).status() == 400
+    }
+
+    longest = setting("imu", queue: 999_998)
+    expect ask(ann, trace_path, [setting("gps", queue: 3), longest]).text_at("error")
+      == "queues_too_long"
+    expect ask(ann, trace_path, [setting("gps", queue: 2), longest]).status() == 202
+  })
+}
+
 // Creates one customer, which is a team. The tests that use this find each route by themselves.
 fn set_up_customer(name: Str) -> Customer {
   (owner, spare, colleague) = (sign_up(name), log_in(name), sign_up("{name}2"))
   team = start_team(owner)
   bring_in(owner, team, colleague)
-  _ = add_trace(owner, team, "{burst}8,{name},1\n")
+  trace_path = add_trace(owner, team, "{burst}8,{name},1\n")
+  _ = finish(owner, trace_path, ask(owner, trace_path, [
+    setting("gps"),
+    setting("imu"),
+    setting(name),
+  ]))
   Customer {
     people: [owner],
     leavers: [

@@ -9,6 +9,7 @@ import ./trace_format { Packet }
 pub const ledger_header = "time_us,channel,bytes,outcome,delay_us"
 
 pub data ChannelSetting { channel: Text, setting: Setting }
+pub ChannelSetting is Json  // A replay's id is a hash of this JSON, so keep its form.
 
 pub data ChannelReport {
   channel: Text,

@@ -4,6 +4,7 @@ import server/attachments
 import server/private_rows { Private, Reader }
 import server/saved_state { Tx }
 import server/store
+import ./replayer { ChannelReport, ChannelSetting }
 import ./survey { ChannelTotal }
 
 // What people call a team or a trace.
@@ -28,10 +29,19 @@ pub type Check = checking | ready(channels: List<ChannelTotal>) | invalid(proble
 // The recording of one test run. Its id comes from its file's hash.
 pub data Trace { name: Name, uploaded_at: Moment, file: attachments.File, check: Check }
 
+pub type Progress = pending | done(report: List<ChannelReport>)
+
+pub data Replay { plan: List<ChannelSetting>, requested_at: Moment, progress: Progress }
+
+// The ids of the team, the trace and the replay. The last comes from the plan, so a trace has only
+// one replay for each.
+pub type ReplayKey = (Text, Text, Text)
+
 // Every row is private to its team, so a handler can only look inside one through access.stet.
 pub type State {
   pub teams: store.Table<Text, Private<Team>, store.InMemory, TeamIndexes> = store.Table(),
   pub traces: store.Table<(Text, Text), Private<Trace>> = store.Table(),  // by team and id
+  pub replays: store.Table<ReplayKey, Private<Replay>> = store.Table(),
 }
 
 pub State is store.Tables
@@ -58,7 +68,7 @@ pub State is saved_state.Stored {
   // This runs after every change, whichever route or job made it. If a rule is broken, nothing is
   // saved.
   fn rules(before: State, after: State, edit tx: Tx) {
-    State { teams, traces } = after  // A new table won't compile until it's listed here.
+    State { teams, traces, replays } = after  // A new table won't compile until it's listed here.
 
     by_members = teams.all_changes(before.teams, (team_id, was, _) => {
       if was is none {
@@ -81,19 +91,43 @@ pub State is saved_state.Stored {
       traces_by_members,
     )
 
+    replays_by_members = replays.all_changes(before.replays, ((team_id, _, _), was, now) => {
+      reader = private_rows.read_as(team_id)
+      before.is_member(tx.user_id, team_id) or advances(inside(was, reader), inside(now, reader))
+    })
+
+    tx.guard_rule(
+      "only members change a team's replays, apart from running them",
+      replays_by_members,
+    )
+
     // A row's owner decides who can read it.
     true_owners = teams.all_changes(before.teams, (team_id, _, row) => is_owned_by(row, team_id))
       and traces.all_changes(before.traces, ((team_id, _), _, row) => is_owned_by(row, team_id))
+      and replays.all_changes(
+        before.replays,
+        ((team_id, _, _), _, row) => is_owned_by(row, team_id),
+      )
     tx.guard_rule("a row belongs to the team in its key", true_owners)
 
-    within_quota = traces.all_changes(before.traces, ((team_id, _), _, _) => {
+    few_traces = traces.all_changes(before.traces, ((team_id, _), _, _) => {
       traces.count_under(team_id) <= 1000
     })
 
     tx.guard_rule(
       "a team has at most 1,000 traces",
-      within_quota,
+      few_traces,
       message: "a team can have at most 1000 traces",
+    )
+
+    few_replays = replays.all_changes(before.replays, ((team_id, _, _), was, _) => {
+      was is not none or replays.count_under(team_id) <= 5000
+    })
+
+    tx.guard_rule(
+      "a team has at most 5,000 replays",
+      few_replays,
+      message: "a team can have at most 5000 replays",
     )
   }
 }
@@ -106,4 +140,8 @@ fn inside<T: Copy>(row: Private<T>?, reader: Reader) -> T? { try (try row).read(
 
 fn ends_check(was: Trace?, now: Trace?) -> Bool {
   now is some(checked) and was == Trace { ..checked, check: :checking }
+}
+
+fn advances(was: Replay?, now: Replay?) -> Bool {
+  now is some(later) and was == Replay { ..later, progress: :pending }
 }

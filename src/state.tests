@@ -36,6 +36,7 @@ test "a row belongs to the team in its key" {
   team = Private("blue", Team { name: "Avionics", member_ids: ["ann"] })
   expect not is_allowed(with_team(), "ann", state => state.teams.put("red", team))
   expect not is_allowed(with_team(), "ann", state => put_trace(edit state, "a", :checking, "blue"))
+  expect not is_allowed(with_trace(), "ann", state => put_replay(edit state, "a", :pending, "blue"))
 }
 
 test "someone who is invited can change a team only by joining it" {
@@ -71,4 +72,37 @@ test "a team has at most 1,000 traces" {
   expect is_allowed(before, "ann", state => put_trace(edit state, "a", :checking))
   put_trace(edit before, "a", :checking)
   expect not is_allowed(before, "ann", state => put_trace(edit state, "b", :checking))
+}
+
+fn put_replay(edit state: State, id: Str, take progress: Progress, owner: Str = "red") {
+  row = Replay { plan: [], requested_at: Moment.epoch(), progress }
+  state.replays.put(("red", "ready", id), Private(owner, row))
+}
+
+// Ann's team has the trace "ready", which has no channels.
+fn with_trace() -> State {
+  var state = with_team()
+  put_trace(edit state, "ready", :ready([]))
+  state
+}
+
+test "only members change a team's replays, apart from running them" {
+  var before = with_trace()
+  put_replay(edit before, "new", :pending)
+  put_replay(edit before, "old", :done([]))
+  expect is_allowed(before, "ann", state => put_replay(edit state, "more", :pending))
+  expect is_allowed(before, "", state => put_replay(edit state, "new", :done([])))
+
+  outsider = each("", "bo")
+  expect not is_allowed(before, outsider, state => put_replay(edit state, "more", :pending))
+  expect not is_allowed(before, outsider, state => put_replay(edit state, "old", :pending))
+  expect not is_allowed(before, outsider, state => state.replays.remove(("red", "ready", "new")))
+}
+
+test "a team has at most 5,000 replays" {
+  var before = with_trace()
+  for number in 1..5000 { put_replay(edit before, "{number}", :pending) }
+  expect is_allowed(before, "ann", state => put_replay(edit state, "a", :pending))
+  put_replay(edit before, "a", :pending)
+  expect not is_allowed(before, "ann", state => put_replay(edit state, "b", :pending))
 }

@@ -129,6 +129,7 @@ fn delete(caller: SignedIn<Text>, request: Request, team_id: Str, trace_id: Str)
     viewer = access.viewer_for(state, tx.user_id, team_id)
     _ = viewer.get_trace(state, trace_id)
     state.traces.remove(viewer.trace_key(trace_id))
+    _ = state.replays.remove_range(:under(viewer.trace_key(trace_id)))
     http.empty(204)
   })
 }

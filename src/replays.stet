@@ -1,0 +1,112 @@
+// The routes for a trace's replays.
+import error
+import json { Json }
+import server/http { Request, Response, SignedIn }
+import server/private_rows { Private }
+import server/verbs { Verbs }
+import ./access
+import ./ids
+import ./replayer { ChannelReport, ChannelSetting }
+import ./replaying
+import ./shaper { max_queued_packets, Setting }
+import ./state { database, Replay, Trace }
+
+pub fn add_routes(edit router: http.Router<Text>) {
+  router.with(http.Options { max_body: 1 << 20 }, group => {
+    group.write("POST /teams/:team_id/traces/:trace_id/replays", create)
+  })
+
+  router.read("GET /teams/:team_id/traces/:trace_id/replays/:replay_id", show)
+}
+
+// It has a `report` once it's done.
+data ReplayView is Json {
+  id: Text,
+  requested_at: Moment,
+  status: Text,
+  settings: Map<Text, Setting>,
+  report: List<ChannelReport>? = none,
+}
+
+fn summary(id: Str, replay: Replay) -> ReplayView {
+  status = match replay.progress {
+    :pending => "pending"
+    :done(_) => "done"
+  }
+
+  settings = Map.of(replay.plan, each => (each.channel, each.setting))
+  ReplayView { id, requested_at: replay.requested_at, status, settings }
+}
+
+fn in_full(id: Str, replay: Replay) -> ReplayView {
+  var view = summary(id, replay)
+  if replay.progress is :done(report) { view.report = report }
+  view
+}
+
+data NewReplay is Json { settings: Map<Text, Setting> }
+
+// The plan has just the trace's channels, in the trace's order, so two requests that mean the same
+// get the same plan.
+fn plan_for(source: Trace, settings: Map<Text, Setting>) -> List<ChannelSetting> {
+  totals = match source.check {
+    :ready(channels) => channels
+    :checking => fail error.conflict("the trace is still being checked", code: "trace_not_ready")
+    :invalid(_) => fail error.conflict("the trace is invalid", code: "trace_invalid")
+  }
+
+  plan = totals.map(total => ChannelSetting {
+    channel: total.channel,
+    setting: error.check_field(
+      "settings.{total.channel}",
+      settings.get(total.channel),
+      "is needed",
+    ),
+  })
+
+  if plan.sum(each => each.setting.queue_packets) > max_queued_packets {
+    fail error.bad_request(
+      "the queues can hold at most 1000000 packets in all",
+      code: "queues_too_long",
+    )
+  }
+
+  plan
+}
+
+// If this trace and plan were asked for before, that replay is the answer, and no other is started.
+fn create(
+  caller: SignedIn<Text>,
+  request: Request,
+  team_id: Str,
+  trace_id: Str,
+  new: NewReplay,
+) -> Response {
+  database.write(request, caller, (state, tx) => {
+    viewer = access.viewer_for(state, tx.user_id, team_id)
+    plan = plan_for(viewer.get_trace(state, trace_id), new.settings)
+    id = ids.of_contents(trace_id, json.encode(plan))
+    key = viewer.replay_key(trace_id, id)
+    if viewer.find_replay(state, key) is some(known) {
+      return http.json_of(if known.progress is :done(_) { 200 } else { 202 }, in_full(id, known))
+    }
+
+    replay = Replay { plan, requested_at: tx.now, progress: :pending }
+    state.replays.insert(key, Private(team_id, replay))
+    replaying.request(edit tx, key)
+    http.json_of(202, in_full(id, replay))
+  })
+}
+
+fn show(
+  caller: SignedIn<Text>,
+  request: Request,
+  team_id: Str,
+  trace_id: Str,
+  replay_id: Str,
+) -> ReplayView {
+  database.read(request, state => {
+    viewer = access.viewer_for(state, caller.id, team_id)
+    in_full(replay_id, viewer.get_replay(state, trace_id, replay_id))
+  })
+}
