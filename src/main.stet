@@ -19,8 +19,6 @@ import ./state { database }
 import ./teams
 import ./traces
 
-const max_bytes_per_team = 100 << 30
-
 // A team's rows can only be read for its members, its jobs and the store's rules. That takes this
 // claim, those in access.stet and the `only` line in package.stet.
 claim never uses private_rows.read_as except [
@@ -44,11 +42,14 @@ fn sign_in(request: http.SignInRequest) -> auth.SignIn<Text> {
   members.identify_caller(request, database.members())
 }
 
-// HOSTS lists the names that the server answers to, and DATA is the folder for its data.
+// HOSTS lists the names that the server answers to, DATA is the folder for its data, and TEAM_BYTES
+// is how much each team's traces and ledgers may take.
 fn main() {
   system.private_file_modes()  // so that this machine's other users can't read what it saves
   host = settings.host("HOST") else "127.0.0.1"
   port = settings.port("PORT") else 8080
+  team_bytes = settings.int("TEAM_BYTES", 1, 1 << 50) else (100 << 30)
+  files = attachments.Options { max_bytes_per_owner: team_bytes }
   http_config = http.Config {
     max_body: 65_536,
     logged_params: ["team_id", "trace_id", "replay_id"],
@@ -56,7 +57,6 @@ fn main() {
 
   // Check the settings first, since opening the data may upgrade it, and that can't be undone.
   http_config.validate(host)
-  files = attachments.Options { max_bytes_per_owner: max_bytes_per_team }
   with saved_state.Store = database.open(saved_state.Options { files }) {
     cores.each(config.core_count(port), _ => {
       http.serve(

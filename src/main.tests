@@ -1,4 +1,5 @@
 // These tests run the real server on a simulated network, disk and clock.
+import gzip
 import json
 import server/access_test { Customer }
 import server/request_search
@@ -230,6 +231,58 @@ test "a replay needs a valid trace, and one sound setting for each of its channe
     expect ask(ann, trace_path, [setting("gps", queue: 3), longest]).text_at("error")
       == "queues_too_long"
     expect ask(ann, trace_path, [setting("gps", queue: 2), longest]).status() == 202
+  })
+}
+
+fn ledger_of(client: TestClient, replay_path: Str) -> Text {
+  gzip.decompress(client.get("{replay_path}/ledger").bytes(), 1 << 30).utf8_lossy()
+}
+
+// A packet of 100 bytes each 50 ms, which is twice the usual setting's rate. The name is long so
+// that few packets make several slices.
+const long_name = "strain_gauge_on_the_forward_bulkhead_of_the_second_stage_fuel"
+
+fn steady_trace(packets: Int) -> Text {
+  var text = "time_us,channel,bytes\n"
+  for number in 0..packets { text.add("{number * 50_000},{long_name},100\n") }
+  text
+}
+
+test "the ledger has each packet of a trace of several slices, once and in order" with scenarios {
+  with_server(() => {
+    ann = sign_up("ann")
+    trace_path = add_trace(ann, start_team(ann), steady_trace(30_000))
+    replay_path = finish(ann, trace_path, ask(ann, trace_path, [setting(long_name, queue: 1)]))
+
+    // After the first three, every other packet finds the queue full.
+    lines = ledger_of(ann, replay_path)
+    var expected = "time_us,channel,bytes,outcome,delay_us\n"
+    for number in 0..30_000 {
+      outcome = match number {
+        0 => "passed,0"
+        1 => "delayed,50000"
+        else => if number % 2 == 0 { "delayed,100000" } else { "dropped_queue_full," }
+      }
+
+      expected.add("{number * 50_000},{long_name},100,{outcome}\n")
+    }
+
+    expect lines == expected
+    expect ann.get(replay_path).json_at("report.0.dropped") == `{"packets":14999,"bytes":1499900}`
+  })
+}
+
+test "a replay whose ledger doesn't fit says so, and can be asked for again" with scenarios {
+  scenarios.run(main, settings: ["TEAM_BYTES={each(burst.size, 200)}"], () => {
+    ann = sign_up("ann")
+    trace_path = add_trace(ann, start_team(ann), burst)
+    replay_path = finish(ann, trace_path, ask(ann, trace_path))
+    expect ann.get(replay_path).text_at("status") == "over_quota"
+    expect ann.get("{replay_path}/ledger").status() == 409
+
+    start(["TEAM_BYTES=1000"])
+    expect finish(ann, trace_path, ask(ann, trace_path)) == replay_path
+    expect ledger_of(ann, replay_path).lines().size == 7
   })
 }
 

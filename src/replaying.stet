@@ -5,15 +5,19 @@
 // waits for a slice to end, and not for another team's whole replay.
 import cores
 import error
+import gzip
 import json { Json }
+import system
 import tasks
+import server/attachments
 import server/jobs
 import server/private_rows { Private }
+import server/rules
 import server/saved_state { Tx }
 import server/tenancy
 import server/work_queue
 import ./access
-import ./replayer { Replayer }
+import ./replayer { ChannelReport, Replayer }
 import ./slices { Slices }
 import ./state { database, Progress, ReplayKey, State }
 
@@ -32,9 +36,9 @@ Replays is jobs.Queue {
   Value = Order
 }
 
-// These are frozen so that the queue doesn't copy what's in them.
+// The large parts are frozen, so that the queue doesn't copy them.
 data Turn { replayer: Frozen<Replayer>, slice: Frozen<List<u8>> }
-data TurnResult { replayer: Frozen<Replayer> }
+data TurnResult { replayer: Frozen<Replayer>, ledger_part: List<u8> }
 
 locked port Turns = work_queue.Queue<Turn, TurnResult>
 
@@ -63,17 +67,38 @@ pub fn run() {
   }
 }
 
-// Returns none if the replay has been deleted, or was finished by another job.
-fn replay(job: jobs.Job<Order>) -> Progress? {
+// How a job ends. A replay is `unwanted` if it has been deleted, or was finished by another job.
+type Ending = finished(report: List<ChannelReport>) | over_quota | unwanted
+
+const unwanted_code = "replay_unwanted"
+
+// The ledger is written to its file as the turns make it.
+fn replay(job: jobs.Job<Order>) -> Ending {
   order = job.value
-  var (slices, replayer) = try starting_point(database.state(), order)
-  while slices.next() is some(slice) {
-    turn = Turn { replayer, slice: Frozen.of(slice) }
-    replayer = tenancy.with_tenant(order.team_id, () => work_queue.call(Turns, turn)).replayer
-    if not is_pending(database.state(), order) { return none }
+  var (slices, replayer) = starting_point(database.state(), order) else return :unwanted
+  attachments.create(
+    rules.no_caller(),
+    order.team_id,
+    database.upload_folder(),
+    system.no_limit,
+    () => {
+      // This has to fail, since returning none would save a ledger that's cut short.
+      if not is_pending(database.state(), order) { fail error.conflict(code: unwanted_code) }
+
+      turn = Turn { replayer, slice: Frozen.of(try slices.next()) }
+      result = tenancy.with_tenant(order.team_id, () => work_queue.call(Turns, turn))
+      replayer = result.replayer
+      result.ledger_part
+    },
+    database,
+    (state, _, ledger) => advance(edit state, order, _ => :pending(ledger)),
+  ) catch e {
+    if e.client_code() == unwanted_code { return :unwanted }
+    if e.client_code() == "over_quota" { return :over_quota }
+    fail e
   }
 
-  Progress.done(replayer.report())
+  :finished(replayer.report())
 }
 
 fn starting_point(state: State, order: Order) -> (Slices, Frozen<Replayer>)? {
@@ -86,25 +111,34 @@ fn starting_point(state: State, order: Order) -> (Slices, Frozen<Replayer>)? {
 }
 
 fn is_pending(state: State, order: Order) -> Bool {
-  access.worker_for(order.team_id).find_replay(state, order.key())?.progress is some(:pending)
+  access.worker_for(order.team_id).find_replay(state, order.key())?.progress is some(:pending(_))
 }
 
+// Each part of the ledger is compressed by itself. Joined together, they're one gzip file.
 fn take_turn(turn: Turn) -> TurnResult {
   result = cores.compute(() => {
     var replayer = turn.replayer
-    _ = replayer.edit_value(it => it.add_slice(turn.slice))
-    TurnResult { replayer }
+    lines = replayer.edit_value(it => it.add_slice(turn.slice))
+    TurnResult { replayer, ledger_part: gzip.compress(lines, :gzip, level: :fast) }
   })
 
   result else fail error.unavailable("the replay was interrupted")
 }
 
-// The id comes from the trace and the plan, so the answer holds even if the replay was deleted and
-// asked for again.
-fn save(edit state: State, edit _tx: Tx, order: Order, answer: Progress?) {
-  var found = access.worker_for(order.team_id).find_replay(state, order.key()) else return
-  if found.progress is not :pending { return }
+fn save(edit state: State, edit _tx: Tx, order: Order, ending: Ending) {
+  advance(edit state, order, ledger => match (ending, ledger) {
+    (:finished(report), some(file)) => :done(report, file)
+    (:over_quota, _) => :over_quota
 
-  found.progress = answer else return
+    // It was deleted and asked for again, so a newer job will finish it.
+    (:finished(_), none) | (:unwanted, _) => :pending(ledger)
+  })
+}
+
+// Moves the replay on, if it's still pending. `next` is given its ledger, if it has one yet.
+fn advance(edit state: State, order: Order, next: fn(attachments.File?) -> Progress) {
+  var found = access.worker_for(order.team_id).find_replay(state, order.key()) else return
+  :pending(ledger) = found.progress else return
+  found.progress = next(ledger)
   state.replays.put(order.key(), Private(order.team_id, found))
 }

@@ -1,6 +1,7 @@
 // The routes for a trace's replays.
 import error
 import json { Json }
+import server/attachments
 import server/http { Request, Response, SignedIn }
 import server/private_rows { Private }
 import server/verbs { Verbs }
@@ -17,6 +18,7 @@ pub fn add_routes(edit router: http.Router<Text>) {
   })
 
   router.read("GET /teams/:team_id/traces/:trace_id/replays/:replay_id", show)
+  router.stream("GET /teams/:team_id/traces/:trace_id/replays/:replay_id/ledger", download_ledger)
 }
 
 // It has a `report` once it's done.
@@ -30,8 +32,9 @@ data ReplayView is Json {
 
 fn summary(id: Str, replay: Replay) -> ReplayView {
   status = match replay.progress {
-    :pending => "pending"
-    :done(_) => "done"
+    :pending(_) => "pending"
+    :done(_, _) => "done"
+    :over_quota => "over_quota"
   }
 
   settings = Map.of(replay.plan, each => (each.channel, each.setting))
@@ -40,7 +43,7 @@ fn summary(id: Str, replay: Replay) -> ReplayView {
 
 fn in_full(id: Str, replay: Replay) -> ReplayView {
   var view = summary(id, replay)
-  if replay.progress is :done(report) { view.report = report }
+  if replay.progress is :done(report, _) { view.report = report }
   view
 }
 
@@ -88,11 +91,15 @@ fn create(
     id = ids.of_contents(trace_id, json.encode(plan))
     key = viewer.replay_key(trace_id, id)
     if viewer.find_replay(state, key) is some(known) {
-      return http.json_of(if known.progress is :done(_) { 200 } else { 202 }, in_full(id, known))
+      match known.progress {
+        :done(_, _) => return http.json_of(200, in_full(id, known))
+        :pending(_) => return http.json_of(202, in_full(id, known))
+        :over_quota => {}  // It has no report, and the team may have made room since.
+      }
     }
 
-    replay = Replay { plan, requested_at: tx.now, progress: :pending }
-    state.replays.insert(key, Private(team_id, replay))
+    replay = Replay { plan, requested_at: tx.now, progress: :pending(none) }
+    state.replays.put(key, Private(team_id, replay))
     replaying.request(edit tx, key)
     http.json_of(202, in_full(id, replay))
   })
@@ -109,4 +116,29 @@ fn show(
     viewer = access.viewer_for(state, caller.id, team_id)
     in_full(replay_id, viewer.get_replay(state, trace_id, replay_id))
   })
+}
+
+fn download_ledger(
+  caller: SignedIn<Text>,
+  edit out: http.Stream,
+  request: Request,
+  team_id: Str,
+  trace_id: Str,
+  replay_id: Str,
+) {
+  ledger = database.read(request, state => {
+    replay = access.viewer_for(state, caller.id, team_id).get_replay(state, trace_id, replay_id)
+    :done(_, file) =
+      replay.progress else fail error.conflict("the replay isn't done", code: "not_done")
+    file
+  })
+
+  attachments.send(
+    request,
+    database.upload_folder(),
+    ledger,
+    "application/gzip",
+    "ledger.csv.gz",
+    edit out,
+  )
 }

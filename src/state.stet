@@ -29,7 +29,11 @@ pub type Check = checking | ready(channels: List<ChannelTotal>) | invalid(proble
 // The recording of one test run. Its id comes from its file's hash.
 pub data Trace { name: Name, uploaded_at: Moment, file: attachments.File, check: Check }
 
-pub type Progress = pending | done(report: List<ChannelReport>)
+// A replay's ledger is saved just before its report, and isn't shown until then.
+pub type Progress =
+  | pending(ledger: attachments.File?)
+  | done(report: List<ChannelReport>, ledger: attachments.File)
+  | over_quota
 
 pub data Replay { plan: List<ChannelSetting>, requested_at: Moment, progress: Progress }
 
@@ -143,5 +147,8 @@ fn ends_check(was: Trace?, now: Trace?) -> Bool {
 }
 
 fn advances(was: Replay?, now: Replay?) -> Bool {
-  now is some(later) and was == Replay { ..later, progress: :pending }
+  was is some(earlier)
+    and earlier.progress is :pending(_)
+    and now is some(later)
+    and later == Replay { ..earlier, progress: later.progress }
 }

@@ -36,7 +36,11 @@ test "a row belongs to the team in its key" {
   team = Private("blue", Team { name: "Avionics", member_ids: ["ann"] })
   expect not is_allowed(with_team(), "ann", state => state.teams.put("red", team))
   expect not is_allowed(with_team(), "ann", state => put_trace(edit state, "a", :checking, "blue"))
-  expect not is_allowed(with_trace(), "ann", state => put_replay(edit state, "a", :pending, "blue"))
+  expect not is_allowed(
+    with_trace(),
+    "ann",
+    state => put_replay(edit state, "a", :pending(none), "blue"),
+  )
 }
 
 test "someone who is invited can change a team only by joining it" {
@@ -88,21 +92,21 @@ fn with_trace() -> State {
 
 test "only members change a team's replays, apart from running them" {
   var before = with_trace()
-  put_replay(edit before, "new", :pending)
-  put_replay(edit before, "old", :done([]))
-  expect is_allowed(before, "ann", state => put_replay(edit state, "more", :pending))
-  expect is_allowed(before, "", state => put_replay(edit state, "new", :done([])))
+  put_replay(edit before, "new", :pending(none))
+  put_replay(edit before, "old", :done([], fake_file()))
+  expect is_allowed(before, "ann", state => put_replay(edit state, "more", :pending(none)))
+  expect is_allowed(before, "", state => put_replay(edit state, "new", :done([], fake_file())))
 
   outsider = each("", "bo")
-  expect not is_allowed(before, outsider, state => put_replay(edit state, "more", :pending))
-  expect not is_allowed(before, outsider, state => put_replay(edit state, "old", :pending))
+  expect not is_allowed(before, outsider, state => put_replay(edit state, "more", :pending(none)))
+  expect not is_allowed(before, outsider, state => put_replay(edit state, "old", :pending(none)))
   expect not is_allowed(before, outsider, state => state.replays.remove(("red", "ready", "new")))
 }
 
 test "a team has at most 5,000 replays" {
   var before = with_trace()
-  for number in 1..5000 { put_replay(edit before, "{number}", :pending) }
-  expect is_allowed(before, "ann", state => put_replay(edit state, "a", :pending))
-  put_replay(edit before, "a", :pending)
-  expect not is_allowed(before, "ann", state => put_replay(edit state, "b", :pending))
+  for number in 1..5000 { put_replay(edit before, "{number}", :pending(none)) }
+  expect is_allowed(before, "ann", state => put_replay(edit state, "a", :pending(none)))
+  put_replay(edit before, "a", :pending(none))
+  expect not is_allowed(before, "ann", state => put_replay(edit state, "b", :pending(none)))
 }
