@@ -286,6 +286,31 @@ test "a replay whose ledger doesn't fit says so, and can be asked for again" wit
   })
 }
 
+test "a trace's replays are listed in pages, and are deleted singly or with it" with scenarios {
+  with_server(() => {
+    ann = sign_up("ann")
+    team = start_team(ann)
+    (doomed, kept) = (add_trace(ann, team, burst), add_trace(ann, team, "{burst}9,imu,1"))
+    other = finish(ann, kept, ask(ann, kept))
+    paths = [1, 2, 3].map(queue => finish(ann, doomed, ask(ann, doomed, [
+      setting("gps"),
+      setting("imu", queue: queue),
+    ])))
+
+    first = ann.get("{doomed}/replays?limit=2")
+    last = ann.get("{doomed}/replays?limit=2&from={first.text_at("next")}")
+    expect first.int_at("replays.size") == 2
+      and first.int_at("replays.0.settings.imu.queue_packets") == 3
+    expect last.int_at("replays.size") == 1
+      and last.int_at("replays.0.settings.imu.queue_packets") == 1
+
+    expect ann.delete(paths[0]).status() == 204 and ann.get(paths[0]).status() == 404
+    expect ann.get("{doomed}/replays").int_at("replays.size") == 2
+    expect ann.delete(doomed).status() == 204 and ann.get("{doomed}/replays").status() == 404
+    expect scenarios.stored_rows("replays").size == 1 and ann.get(other).status() == 200
+  })
+}
+
 // Creates one customer, which is a team. The tests that use this find each route by themselves.
 fn set_up_customer(name: Str) -> Customer {
   (owner, spare, colleague) = (sign_up(name), log_in(name), sign_up("{name}2"))

@@ -17,7 +17,9 @@ pub fn add_routes(edit router: http.Router<Text>) {
     group.write("POST /teams/:team_id/traces/:trace_id/replays", create)
   })
 
+  router.read("GET /teams/:team_id/traces/:trace_id/replays", list)
   router.read("GET /teams/:team_id/traces/:trace_id/replays/:replay_id", show)
+  router.write("DELETE /teams/:team_id/traces/:trace_id/replays/:replay_id", delete)
   router.stream("GET /teams/:team_id/traces/:trace_id/replays/:replay_id/ledger", download_ledger)
 }
 
@@ -105,6 +107,28 @@ fn create(
   })
 }
 
+type PageSize = Int where 1 <= it <= 50
+data WantedPage is http.Query { from: Text = "", limit: PageSize = 20 }
+data ReplayList is Json { replays: List<ReplayView>, next: Text? }
+
+// The newest is first.
+fn list(
+  caller: SignedIn<Text>,
+  request: Request,
+  team_id: Str,
+  trace_id: Str,
+  wanted: WantedPage,
+) -> ReplayList {
+  database.read(request, state => {
+    viewer = access.viewer_for(state, caller.id, team_id)
+    _ = viewer.get_trace(state, trace_id)
+    rows = state.replays.all_by(it => it.requested).under(viewer.trace_key(trace_id)).reversed()
+    page =
+      rows.page(wanted.from, wanted.limit, ((_, _, id), stored) => summary(id, viewer.open(stored)))
+    ReplayList { replays: page.items, next: page.next }
+  })
+}
+
 fn show(
   caller: SignedIn<Text>,
   request: Request,
@@ -141,4 +165,20 @@ fn download_ledger(
     "ledger.csv.gz",
     edit out,
   )
+}
+
+// If it's running, it stops at its next turn.
+fn delete(
+  caller: SignedIn<Text>,
+  request: Request,
+  team_id: Str,
+  trace_id: Str,
+  replay_id: Str,
+) -> Response {
+  database.write(request, caller, (state, tx) => {
+    viewer = access.viewer_for(state, tx.user_id, team_id)
+    _ = viewer.get_replay(state, trace_id, replay_id)
+    state.replays.remove(viewer.replay_key(trace_id, replay_id))
+    http.empty(204)
+  })
 }

@@ -41,11 +41,21 @@ pub data Replay { plan: List<ChannelSetting>, requested_at: Moment, progress: Pr
 // one replay for each.
 pub type ReplayKey = (Text, Text, Text)
 
+// A team's id, a trace's id, and when the replay was asked for.
+pub data ReplayIndexes { requested: store.Index<(Text, Text, Moment)> }
+
+pub ReplayIndexes is store.Indexes<ReplayKey, Private<Replay>> {
+  fn add_keys(edit self, key: ReplayKey, stored: Private<Replay>) {
+    @requested.add((key.0, key.1, stored.read_for_index(@requested).requested_at))
+  }
+}
+
 // Every row is private to its team, so a handler can only look inside one through access.stet.
 pub type State {
   pub teams: store.Table<Text, Private<Team>, store.InMemory, TeamIndexes> = store.Table(),
   pub traces: store.Table<(Text, Text), Private<Trace>> = store.Table(),  // by team and id
-  pub replays: store.Table<ReplayKey, Private<Replay>> = store.Table(),
+  pub replays: store.Table<ReplayKey, Private<Replay>, store.InMemory, ReplayIndexes> =
+    store.Table(),
 }
 
 pub State is store.Tables
