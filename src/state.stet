@@ -4,6 +4,7 @@ import server/attachments
 import server/private_rows { Private, Reader }
 import server/saved_state { Tx }
 import server/store
+import ./packets { Count }
 import ./replayer { ChannelReport, ChannelSetting }
 import ./survey { ChannelTotal }
 
@@ -115,6 +116,29 @@ pub State is saved_state.Stored {
       replays_by_members,
     )
 
+    // The totals were counted by the trace's check, in a pass of its own.
+    accounted = replays.all_changes(before.replays, ((team_id, trace_id, _), _, now) => {
+      reader = private_rows.read_as(team_id)
+      replay = inside(now, reader) else return true
+      source = inside(traces.get((team_id, trace_id)), reader) else return false
+      :ready(totals) = source.check else return false
+      if replay.progress is :done(report, _) { accounts_for(report, totals) } else { true }
+    })
+
+    tx.guard_rule("a replay is of a valid trace, and reports exactly what that offered", accounted)
+
+    no_orphans = traces.all_changes(before.traces, (key, _, now) => {
+      now is not none or replays.count_under(key) == 0
+    })
+
+    tx.guard_rule("a trace's replays are deleted with it", no_orphans)
+
+    reports_kept = replays.all_changes(before.replays, ((team_id, _, _), was, now) => {
+      now is none or inside(was, private_rows.read_as(team_id))?.progress is not some(:done(_, _))
+    })
+
+    tx.guard_rule("a replay that's done is never run again or changed", reports_kept)
+
     // A row's owner decides who can read it.
     true_owners = teams.all_changes(before.teams, (team_id, _, row) => is_owned_by(row, team_id))
       and traces.all_changes(before.traces, ((team_id, _), _, row) => is_owned_by(row, team_id))
@@ -161,4 +185,16 @@ fn advances(was: Replay?, now: Replay?) -> Bool {
     and earlier.progress is :pending(_)
     and now is some(later)
     and later == Replay { ..earlier, progress: later.progress }
+}
+
+fn accounts_for(report: [ChannelReport], totals: [ChannelTotal]) -> Bool {
+  accounted = report.map(row => ChannelTotal {
+    channel: row.channel,
+    offered: Count {
+      packets: row.passed.packets + row.delayed.packets + row.dropped.packets,
+      bytes: row.passed.bytes + row.delayed.bytes + row.dropped.bytes,
+    },
+  })
+
+  accounted == totals
 }

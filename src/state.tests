@@ -110,3 +110,51 @@ test "a team has at most 5,000 replays" {
   put_replay(edit before, "a", :pending(none))
   expect not is_allowed(before, "ann", state => put_replay(edit state, "b", :pending(none)))
 }
+
+// Whether a job may report these as passed and dropped, on a channel that offered 2 packets of 30
+// bytes in all.
+fn may_report(passed: Count, dropped: Count) -> Bool {
+  offered = Count { packets: 2, bytes: 30 }
+  var before = with_team()
+  put_trace(edit before, "ready", :ready([ChannelTotal { channel: "imu", offered }]))
+  put_replay(edit before, "a", :pending(none))
+  row = ChannelReport {
+    channel: "imu",
+    offered,
+    passed,
+    delayed: Count {},
+    dropped,
+    dropped_too_large: dropped,
+    dropped_queue_full: Count {},
+    max_delay_us: 0,
+    mean_delay_us: 0,
+    peak_queue_packets: 0,
+  }
+
+  is_allowed(before, "", state => put_replay(edit state, "a", :done([row], fake_file())))
+}
+
+test "a report accounts for exactly what its trace offered" {
+  passed = Count { packets: 1, bytes: 10 }
+  expect may_report(passed, Count { packets: 1, bytes: 20 })
+  expect not may_report(passed, Count { packets: 1, bytes: each(19, 21) })
+  expect not may_report(passed, Count { packets: each(0, 2), bytes: 20 })
+}
+
+test "a replay needs a valid trace, and is deleted with it" {
+  var before = with_team()
+  expect not is_allowed(before, "ann", state => put_replay(edit state, "a", :pending(none)))
+  put_trace(edit before, "ready", :checking)
+  expect not is_allowed(before, "ann", state => put_replay(edit state, "a", :pending(none)))
+
+  before = with_trace()
+  put_replay(edit before, "a", :pending(none))
+  expect not is_allowed(before, "ann", state => state.traces.remove(("red", "ready")))
+}
+
+test "a replay that's done is never run again" {
+  var before = with_trace()
+  put_replay(edit before, "a", :done([], fake_file()))
+  expect not is_allowed(before, "ann", state => put_replay(edit state, "a", :pending(none)))
+  expect is_allowed(before, "ann", state => state.replays.remove(("red", "ready", "a")))
+}
