@@ -1,6 +1,7 @@
 // These tests run the real server on a simulated network, disk and clock.
 import gzip
 import json
+import tasks
 import server/access_test { Customer }
 import server/request_search
 import server/scenarios { Reply, TestClient, anonymous, as_user, becomes_true, kill, start }
@@ -308,6 +309,102 @@ test "a trace's replays are listed in pages, and are deleted singly or with it" 
     expect ann.get("{doomed}/replays").int_at("replays.size") == 2
     expect ann.delete(doomed).status() == 204 and ann.get("{doomed}/replays").status() == 404
     expect scenarios.stored_rows("replays").size == 1 and ann.get(other).status() == 200
+  })
+}
+
+fn expect_burst_replayed(client: TestClient, replay_path: Str) {
+  expect settled(client, replay_path).json_at("report.1.dropped") == `{"packets":2,"bytes":131}`
+  expect ledger_of(client, replay_path).lines().size == 7
+}
+
+// With `only: []` there are no faults, and just the order of the server's tasks changes.
+test "colleagues who ask at the same time share one trace and one replay" with scenarios {
+  with_server(() => {
+    people = [sign_up("ann"), sign_up("bo")]
+    team = start_team(people[0])
+    bring_in(people[0], team, people[1])
+    paths = simulate(only: [], () => tasks.map(people, client => {
+      trace_path = add_trace(client, team, burst)
+      finish(client, trace_path, ask(client, trace_path))
+    }))
+
+    expect paths[0] == paths[1]
+    expect scenarios.stored_rows("traces").size == 1 and scenarios.stored_rows("replays").size == 1
+    expect_burst_replayed(people[0], paths[0])
+  })
+}
+
+test "a replay that's deleted as it runs, and asked for again, is finished whole" with scenarios {
+  with_server(() => {
+    ann = sign_up("ann")
+    team = start_team(ann)
+    trace_path = add_trace(ann, team, burst)
+    deletes_trace = each(false, true)
+    replay_path = simulate(only: [], () => {
+      path = "{trace_path}/replays/{ask(ann, trace_path).text_at("id")}"
+      expect ann.delete(if deletes_trace { trace_path } else { path }).status() == 204
+      expect ask(ann, add_trace(ann, team, burst)).status() == 202
+      path
+    })
+
+    expect_burst_replayed(ann, replay_path)
+  })
+}
+
+// This runs many times, with a crash, a power loss, a full disk or a failed sync at each write.
+test "whatever fails, an accepted trace is checked and an accepted replay is finished"
+    with scenarios {
+  set_time_limit(5m)
+  with_server(() => {
+    ann = sign_up("ann")
+    team = start_team(ann)
+    trace_path = add_trace(ann, team, burst)
+    (uploaded, asked) = simulate(() => {
+      replies = tasks.all(() => upload(ann, team, "{burst}9,imu,1"), () => ask(ann, trace_path))
+      scenarios.wait(1s)
+      replies
+    })
+
+    if uploaded.end is :status(201) {
+      checked = settled(ann, "{team}/traces/{uploaded.text_at("id")}")
+      expect checked.int_at("channels.1.offered.bytes") == 262
+    }
+
+    // A client that wasn't told that its replay was accepted asks again.
+    accepted = if asked.end is :status(202) { asked } else { ask(ann, trace_path) }
+    expect_burst_replayed(ann, "{trace_path}/replays/{accepted.text_at("id")}")
+  })
+}
+
+test "nobody outside a team can tell what it has uploaded or replayed" with scenarios {
+  with_server(() => {
+    (ann, bo) = (sign_up("ann"), sign_up("bo"))
+    team = start_team(ann)
+    trace_path = add_trace(ann, team, burst)
+    replay_path = finish(ann, trace_path, ask(ann, trace_path))
+
+    unknown = bo.get("/teams/none/traces")
+    expect unknown.status() == 404
+    for reply in [
+      bo.get("{team}/members"),
+      bo.get("{team}/traces"),
+      upload(bo, team, burst),
+      bo.get(trace_path),
+      bo.get("{trace_path}/file"),
+      bo.delete(trace_path),
+      ask(bo, trace_path),
+      bo.get("{trace_path}/replays"),
+      bo.get(replay_path),
+      bo.get("{replay_path}/ledger"),
+      bo.delete(replay_path),
+    ] {
+      expect reply.status() == 404 and reply.body == unknown.body
+    }
+
+    // Reusing Ann's report would tell Bo that she has the same trace.
+    own_team = start_team(bo)
+    expect upload(bo, own_team, burst).text_at("status") == "checking"
+    expect ask(bo, add_trace(bo, own_team, burst)).text_at("status") == "pending"
   })
 }
 
