@@ -1,0 +1,181 @@
+#!/usr/bin/env python3
+"""Runs the built server at its real sizes, on real sockets and files."""
+import collections
+import gzip
+import http.client
+import json
+import os
+import random
+import subprocess
+import time
+from fractions import Fraction
+from math import ceil
+
+HEADER = "time_us,channel,bytes\n"
+MAX_TRACE_BYTES = 1 << 30
+
+
+def start_server():
+    server = subprocess.Popen([os.environ["PROGRAM"]], stdout=subprocess.PIPE)
+    assert server.stdout.readline(), "the server didn't start"
+    return server
+
+
+def call(method, path, body=None, headers={}):
+    connection = http.client.HTTPConnection("127.0.0.1", int(os.environ["PORT"]), timeout=120)
+    if isinstance(body, dict):
+        body, headers = json.dumps(body), {**headers, "content-type": "application/json"}
+    connection.request(method, path, body, headers)
+    reply = connection.getresponse()
+    data = reply.read()
+    connection.close()
+    assert reply.status < 300, (method, path, reply.status, data)
+    return json.loads(data) if "json" in reply.getheader("content-type", "") else data
+
+
+class Team:
+    def __init__(self, name):
+        token = call("POST", "/join", {"name": name, "password": "a long password"})["token"]
+        self.headers = {"authorization": f"Bearer {token}"}
+        self.path = "/teams/" + self.call("POST", "/teams", {"name": name})["id"]
+
+    def call(self, method, path, body=None):
+        return call(method, path, body, self.headers)
+
+    def settled(self, path):
+        deadline = time.monotonic() + 600
+        while (found := self.call("GET", path))["status"] in ("checking", "pending"):
+            assert time.monotonic() < deadline, f"{path} wasn't finished"
+            time.sleep(0.05)
+        return found
+
+    def upload(self, body):
+        uploaded = self.call("POST", f"{self.path}/traces?name=run", body)
+        path = f"{self.path}/traces/{uploaded['id']}"
+        assert self.settled(path)["status"] == "ready"
+        return path
+
+    def ask(self, trace, settings):
+        asked = self.call("POST", f"{trace}/replays", {"settings": settings})
+        return f"{trace}/replays/{asked['id']}"
+
+
+def setting(rate, bucket, queue):
+    return {"bytes_per_second": rate, "bucket_bytes": bucket, "queue_packets": queue}
+
+
+def reference(packets, chosen):
+    """The spec's bucket and queue, run an event at a time in exact fractions."""
+    rate, size = Fraction(chosen["bytes_per_second"], 10**6), chosen["bucket_bytes"]
+    tokens, clock, queue, fates = Fraction(size), 0, collections.deque(), {}
+
+    def send_waiting(until):
+        nonlocal tokens, clock
+        while queue:
+            line, arrived, length = queue[0]
+            leaves = clock + (length - tokens) / rate
+            if leaves > until:
+                return
+            queue.popleft()
+            tokens, clock, fates[line] = 0, leaves, f"delayed,{ceil(leaves - arrived)}"
+
+    for line, arrived, length in packets:
+        send_waiting(arrived)
+        tokens, clock = min(size, tokens + (arrived - clock) * rate), arrived
+        if length > size:
+            fates[line] = "dropped_too_large,"
+        elif not queue and length <= tokens:
+            tokens, fates[line] = tokens - length, "passed,0"
+        elif len(queue) < chosen["queue_packets"]:
+            queue.append((line, arrived, length))
+        else:
+            fates[line] = "dropped_queue_full,"
+    send_waiting(float("inf"))
+    return fates
+
+
+def check_most_channels(team):
+    """1,000 channels with the longest names, in bursts that span slices, against the reference."""
+    rng = random.Random(1)
+    names = [f"c{number:063}" for number in range(1000)]
+    settings = {
+        name: setting(rng.randint(1, 30_000), rng.randint(1, 2000), rng.randint(0, 20))
+        for name in names
+    }
+    lines, by_channel, now = [], collections.defaultdict(list), 1_800_000_000_000_000
+    for line in range(150_000):
+        now += 2_000_000 if line % 20_000 == 0 else rng.randint(0, 20)
+        name, length = rng.choice(names), rng.randint(1, 600)
+        lines.append(f"{now},{name},{length}")
+        by_channel[name].append((line, now, length))
+
+    replay = team.ask(team.upload(HEADER + "\n".join(lines)), settings)
+    report = team.settled(replay)["report"]
+    fates = {}
+    for name in names:
+        fates.update(reference(by_channel[name], settings[name]))
+    ledger = gzip.decompress(team.call("GET", f"{replay}/ledger")).decode().splitlines()
+    assert ledger[1:] == [f"{text},{fates[line]}" for line, text in enumerate(lines)]
+
+    assert [row["channel"] for row in report] == names
+    for row in report:
+        offered = by_channel[row["channel"]]
+        for outcome in ("passed", "delayed", "dropped"):
+            sizes = [size for line, _, size in offered if fates[line].startswith(outcome)]
+            assert row[outcome] == {"packets": len(sizes), "bytes": sum(sizes)}
+
+
+def single_burst(line, size):
+    """A trace of exactly `size` bytes that repeats one line, and its count of packets."""
+    count, spare = divmod(size - len(HEADER), len(line))
+
+    def chunks():
+        yield (HEADER + "\n" * spare).encode()
+        for done in range(0, count, 100_000):
+            yield line.encode() * min(100_000, count - done)
+
+    return chunks(), count
+
+
+def check_turns(busy, quiet):
+    """One team's long replays don't hold up another's short one."""
+    long_trace = busy.upload(single_burst("0,a,1\n", 128 << 20)[0])
+    short_trace = quiet.upload(HEADER + "0,a,1\n")
+    long_replays = [busy.ask(long_trace, {"a": setting(rate, 1, 10)}) for rate in range(1, 13)]
+    time.sleep(0.1)
+    assert quiet.settled(quiet.ask(short_trace, {"a": setting(1, 1, 0)}))["status"] == "done"
+    assert all(busy.call("GET", path)["status"] == "pending" for path in long_replays)
+    busy.call("DELETE", long_trace)
+
+
+def main():
+    server = start_server()
+    try:
+        red, blue = Team("red"), Team("blue")
+        check_most_channels(red)
+        check_turns(red, blue)
+
+        # The largest trace, with the longest queue. The server is killed as it replays that, and
+        # finishes the replay when it's back.
+        chunks, count = single_burst("1800000000000000,accelerometer,1000000\n", MAX_TRACE_BYTES)
+        trace = red.upload(chunks)
+        replay = red.ask(trace, {"accelerometer": setting(1, 10**6, 10**6)})
+        time.sleep(0.5)
+        server.kill()
+        server.wait()
+        server = start_server()
+        [row] = red.settled(replay)["report"]
+        packets = [row[kind]["packets"] for kind in ("offered", "passed", "delayed", "dropped")]
+        assert packets == [count, 1, 10**6, count - 1 - 10**6] and row["max_delay_us"] == 10**18
+
+        # A shutdown doesn't wait for a replay.
+        red.ask(trace, {"accelerometer": setting(2, 10**6, 10**6)})
+        time.sleep(0.5)
+        server.terminate()
+        assert server.wait(30) == 0, "the server didn't stop cleanly"
+    finally:
+        server.kill()
+
+
+if __name__ == "__main__":
+    main()
