@@ -49,6 +49,10 @@ pub fn Shaper.offer(edit self, time_us: Micros, bytes: PacketBytes) -> Outcome {
   claim (result is :too_large) == (bytes > @setting.bucket_bytes)
   claim @setting == old @setting
 
+  // No packet is held back if it could go, or dropped if it could wait.
+  claim (result is :passed) == (old self).can_pass(time_us, bytes)
+  claim if result is :queue_full { @queue.size == @setting.queue_packets }
+
   // A dropped packet takes no tokens, and so holds up no other.
   claim if result is :too_large | :queue_full { @bucket == old @bucket }
 
@@ -71,6 +75,12 @@ pub fn Shaper.offer(edit self, time_us: Micros, bytes: PacketBytes) -> Outcome {
   @tally.record(bytes, outcome)
   @last_arrival_us = time_us
   outcome
+}
+
+// Whether every earlier packet has left, and the bucket has the tokens for this one.
+spec fn Shaper.can_pass(self, time_us: Int, bytes: Int) -> Bool {
+  idle = time_us * @setting.bytes_per_second - @bucket.paid_at
+  idle >= 0 and min(@bucket.tokens + idle, @bucket.capacity) >= bytes * tokens_per_byte
 }
 
 fn Shaper.admit(edit self, time_us: Micros, bytes: PacketBytes) -> Outcome {
