@@ -19,3 +19,26 @@
 5. A trace and setting that we've already replayed aren't replayed again, even after a restart.
 6. A replay that was accepted gets finished, and another team's long replays don't block it.
 7. Nobody outside my team sees or changes our traces and reports.
+
+## Other rules
+- A bucket starts full and refills continuously. A packet leaves whole, once it has all its tokens.
+- A packet waits behind any that are already waiting, even if there are tokens for it.
+- A full queue drops the packet that arrives. One that leaves at that same instant makes room first.
+- Packets with the same time arrive in the order of their lines.
+- Departures are exact. A reported delay is rounded up to a microsecond, and the mean of those, over
+  the delayed packets alone, to the nearest.
+- A trace may have CR LF line endings, blank lines and a byte order mark. A line has at most 200 bytes.
+- An invalid trace is kept until it's deleted. Replaying it, or one that's being checked, gets 409.
+- A file that's uploaded again keeps its first name.
+- A setting for a channel that isn't in the trace is ignored, and doesn't make a new replay.
+- A report is kept until it or its trace is deleted, and is reused only within its team.
+- A team runs up to four replays at once, and the service 256, which share four workers. Others wait.
+- A replay that a restart or a disk fault interrupts stays pending, and begins again from the start.
+- A replay whose ledger would take the team past `TEAM_BYTES` ends as `over_quota`, with no report.
+  Asking for it again runs it again.
+- A team may have 1,000 traces, 5,000 replays, and 1,000 members and invitations. A person may be in
+  100 teams.
+- Every member may do everything in a team, including removing another. That withdraws any
+  invitation to or from that person.
+- A team ends when its last member leaves, which they can do only once it has no traces.
+- An account can't be deleted.

@@ -1,4 +1,88 @@
 # Telemetry shaping ledger
 
 An HTTP service that replays recorded telemetry through a token bucket for each channel, and reports
-which packets passed at once, which were delayed and for how long, and which were dropped.
+which packets passed at once, which were delayed and for how long, and which were dropped. Replays
+run in the background, taking turns between teams, and each report is kept, so a setting that you
+come back to is answered at once.
+
+## Run it
+
+    stet build
+    tmp/main
+
+It listens on `HOST` (127.0.0.1) and `PORT` (8080), and keeps its data in the folder `DATA` (data).
+`TEAM_BYTES` is how much each team's traces and ledgers may take (100 GiB).
+
+Sign up, start a team, upload a trace and replay it:
+
+    url=127.0.0.1:8080
+    field() { python3 -c "import json, sys; print(json.load(sys.stdin)['$1'])"; }
+    token=$(curl -s $url/join --json '{"name": "ann", "password": "a long password"}' | field token)
+    api() { curl -s -H "Authorization: Bearer $token" "$@"; }
+
+    team=$url/teams/$(api $url/teams --json '{"name": "Avionics"}' | field id)
+    printf 'time_us,channel,bytes\n0,imu,100\n0,imu,10\n0,imu,20\n7,imu,101\n' > run.csv
+    trace=$team/traces/$(api -X POST -T run.csv "$team/traces?name=hot-fire-1" | field id)
+    while [ "$(api $trace | field status)" = checking ]; do sleep 1; done
+
+    settings='{"imu": {"bytes_per_second": 1000, "bucket_bytes": 100, "queue_packets": 1}}'
+    replay=$trace/replays/$(api $trace/replays --json "{\"settings\": $settings}" | field id)
+    while [ "$(api $replay | field status)" = pending ]; do sleep 1; done
+    api $replay | field report
+    api $replay/ledger | gunzip
+
+The **report** has, for each channel, the `packets` and `bytes` that were `offered`, `passed`,
+`delayed` and `dropped`. It splits the last into `dropped_too_large` and `dropped_queue_full`, and
+gives `max_delay_us`, `mean_delay_us` and `peak_queue_packets`. The **ledger** has every packet:
+
+    time_us,channel,bytes,outcome,delay_us
+    0,imu,100,passed,0
+    0,imu,10,delayed,10000
+    0,imu,20,dropped_queue_full,
+    7,imu,101,dropped_too_large,
+
+## Routes
+
+TEAM stands for `/teams/:id`, TRACE for `TEAM/traces/:id`, and REPLAY for `TRACE/replays/:id`.
+
+| Route | What it does |
+|-|-|
+| `POST /join`, `/login`, `/logout` | Signs up, in or out |
+| `POST /teams`, `GET /teams` | Starts a team, or lists yours |
+| `PUT TEAM/invitations/:name` | Invites someone, who accepts with `POST TEAM/join` |
+| `GET TEAM/members`, `DELETE TEAM/members/:name` | Lists members, or removes one |
+| `POST TEAM/traces?name=…` | Uploads a trace: 201, or 200 if the team has that file already |
+| `GET TEAM/traces`, `GET TRACE` | A trace is `checking`, `ready` with its `channels`, or `invalid` with its `problem` |
+| `GET TRACE/file` | Downloads it |
+| `POST TRACE/replays` | Asks for a replay: 202 while it's pending, or 200 with the kept report |
+| `GET TRACE/replays?limit=…&from=…` | Lists the settings that were tried, newest first. Pass `next` as `from` |
+| `GET REPLAY` | A replay is `pending`, `done` with its `report`, or `over_quota` |
+| `GET REPLAY/ledger` | Downloads the ledger, as gzipped CSV |
+| `DELETE TRACE`, `DELETE REPLAY` | Deletes a trace with its replays, or one replay, even as it runs |
+
+A trace is CSV, of up to 1 GiB and 1,000 channels, with the header `time_us,channel,bytes`. Times
+are whole microseconds below 2^53, in order within each channel. A packet has 1 to 1,000,000 bytes.
+A channel's name is a letter or digit, and then up to 63 of those or `_ - . /`.
+
+Each of the trace's channels needs a `bytes_per_second` (1 to 10^12), a `bucket_bytes` (1 to 10^10)
+and a `queue_packets` (0 or more). One replay's queues may hold 1,000,000 packets in all.
+
+## What's proved, and what isn't
+
+**Proved,** for any setting and any packets that a channel is given:
+- Each packet is counted once and whole, as passed, delayed or dropped, and those add up exactly to
+  what was offered, in packets and in bytes.
+- A bucket's tokens stay between zero and its size, and every byte that's sent is paid for.
+- A packet that's larger than the bucket is dropped at once, and takes no tokens.
+- A packet passes at once exactly when none is ahead of it and the bucket has its tokens.
+- No packet leaves before one that arrived earlier on its channel.
+
+**Checked each time that something is saved:** a report adds up to what a separate pass counted in
+its trace, a finished report is never replaced, and only a team's members and its background jobs
+change its traces and replays.
+
+**Only tested:**
+- The length of each delay, and when a queue is full, against two independent models.
+- Reading a trace so that each packet reaches its channel once, and writing the ledger.
+- That a report is reused, and an accepted replay is finished, through races, crashes and full disks.
+- That one team's replays don't block another's, and that outsiders can't see a team's data.
