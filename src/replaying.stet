@@ -7,6 +7,7 @@ import cores
 import error
 import gzip
 import json { Json }
+import runtime
 import system
 import tasks
 import server/attachments
@@ -14,9 +15,9 @@ import server/jobs
 import server/private_rows { Private }
 import server/rules
 import server/saved_state { Tx }
-import server/tenancy
 import server/work_queue
 import ./access
+import ./ids
 import ./replayer { ChannelReport, Replayer }
 import ./slices { Slices }
 import ./state { database, Progress, ReplayKey, State }
@@ -76,6 +77,7 @@ const unwanted_code = "replay_unwanted"
 fn replay(job: jobs.Job<Order>) -> Ending {
   order = job.value
   var (slices, replayer) = starting_point(database.state(), order) else return :unwanted
+  runtime.set_tenant(ids.tenant_number(order.team_id))  // This is whose turns they are.
   attachments.create(
     rules.no_caller(),
     order.team_id,
@@ -86,7 +88,7 @@ fn replay(job: jobs.Job<Order>) -> Ending {
       if not is_pending(database.state(), order) { fail error.conflict(code: unwanted_code) }
 
       turn = Turn { replayer, slice: Frozen.of(try slices.next()) }
-      result = tenancy.with_tenant(order.team_id, () => work_queue.call(Turns, turn))
+      result = work_queue.call(Turns, turn)
       replayer = result.replayer
       result.ledger_part
     },
