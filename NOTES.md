@@ -34,8 +34,9 @@
 - A report is kept until it or its trace is deleted, and is reused only within its team.
 - A team runs up to four replays at once, and the service 256, which share four workers. Others wait.
 - A replay that a restart or a disk fault interrupts stays pending, and begins again from the start.
-- A replay whose ledger would take the team past `TEAM_BYTES` ends as `over_quota`, with no report.
-  Asking for it again runs it again.
+- A replay whose ledger would take the team's past `TEAM_BYTES` ends as `over_quota`, with no
+  report. Asking for it again runs it again. A trace that's over the quota gets 403.
+- A team may have 16 uploads under way, and each may take two hours.
 - A team may have 1,000 traces, 5,000 replays, and 1,000 members and invitations. A person may be in
   100 teams.
 - Every member may do everything in a team, including removing another. That withdraws any

@@ -11,7 +11,8 @@ come back to is answered at once.
     tmp/main
 
 It listens on `HOST` (127.0.0.1) and `PORT` (8080), and keeps its data in the folder `DATA` (data).
-`TEAM_BYTES` is how much each team's traces and ledgers may take (100 GiB).
+Each team may keep `TEAM_BYTES` (100 GiB) of traces, and as much again of ledgers. The traces are in
+`DATA/traces`, beside the store, so copy that folder too when you take a backup.
 
 Sign up, start a team, upload a trace and replay it:
 

@@ -17,6 +17,7 @@ import ./replaying
 import ./replays
 import ./state { database }
 import ./teams
+import ./trace_files
 import ./traces
 
 // A team's rows can only be read for its members, its jobs and the store's rules. That takes this
@@ -35,6 +36,7 @@ fn add_routes(edit router: http.Router<Text>) {
   replays.add_routes(edit router)
   router.background(checking.run)
   router.background(replaying.run)
+  router.background(trace_files.run_removals)
   router.health("/healthz", () => true)
 }
 
@@ -43,7 +45,7 @@ fn sign_in(request: http.SignInRequest) -> auth.SignIn<Text> {
 }
 
 // HOSTS lists the names that the server answers to, DATA is the folder for its data, and TEAM_BYTES
-// is how much each team's traces and ledgers may take.
+// is how much each team's traces may take, and as much again its ledgers.
 fn main() {
   system.private_file_modes()  // so that this machine's other users can't read what it saves
   host = settings.host("HOST") else "127.0.0.1"
@@ -57,7 +59,9 @@ fn main() {
 
   // Check the settings first, since opening the data may upgrade it, and that can't be undone.
   http_config.validate(host)
-  with saved_state.Store = database.open(saved_state.Options { files }) {
+  with saved_state.Store = database.open(saved_state.Options { files }),
+      settings.Given = settings.give(traces.Quota { team_bytes }) {
+    trace_files.prepare()
     cores.each(config.core_count(port), _ => {
       http.serve(
         host,

@@ -111,6 +111,7 @@ test "a trace is checked, and is the same trace if it's uploaded again" with sce
 
     again = upload(ann, team, burst)
     expect again.status() == 200 and again.body == checked.body
+    expect scenarios.count_files_containing(burst) == 1
     expect ann.delete("{team}/members/ann").text_at("error") == "last_member"
   })
 }
@@ -274,7 +275,7 @@ test "the ledger has each packet of a trace of several slices, once and in order
 }
 
 test "a replay whose ledger doesn't fit says so, and can be asked for again" with scenarios {
-  scenarios.run(main, settings: ["TEAM_BYTES={each(burst.size, 200)}"], () => {
+  scenarios.run(main, settings: ["TEAM_BYTES={burst.size}"], () => {
     ann = sign_up("ann")
     trace_path = add_trace(ann, start_team(ann), burst)
     replay_path = finish(ann, trace_path, ask(ann, trace_path))
@@ -405,6 +406,47 @@ test "nobody outside a team can tell what it has uploaded or replayed" with scen
     own_team = start_team(bo)
     expect upload(bo, own_team, burst).text_at("status") == "checking"
     expect ask(bo, add_trace(bo, own_team, burst)).text_at("status") == "pending"
+  })
+}
+
+test "a team's traces and its ledgers each have a quota, and deleting makes room" with scenarios {
+  scenarios.run(main, settings: ["TEAM_BYTES=200"], () => {
+    ann = sign_up("ann")
+    team = start_team(ann)
+    (trace_path, spare) = (add_trace(ann, team, burst), add_trace(ann, team, "{burst}9,imu,1"))
+    expect upload(ann, team, "{burst}9,imu,2").text_at("error") == "over_quota"
+    expect scenarios.count_files_containing("9,imu,2") == 0
+    expect ann.delete(spare).status() == 204 and upload(ann, team, "{burst}9,imu,2").status() == 201
+
+    first = finish(ann, trace_path, ask(ann, trace_path))
+    other = [setting("gps"), setting("imu", queue: 1)]
+    second = finish(ann, trace_path, ask(ann, trace_path, other))
+    expect ann.get(second).text_at("status") == "over_quota"
+    expect ann.delete(first).status() == 204
+    expect ann.get(finish(ann, trace_path, ask(ann, trace_path, other))).text_at("status") == "done"
+  })
+}
+
+test "whatever fails, a trace has its file, and a restart leaves no file without a trace"
+    with scenarios {
+  set_time_limit(5m)
+  with_server(() => {
+    ann = sign_up("ann")
+    team = start_team(ann)
+    older = add_trace(ann, team, "{burst}1,marker,1")
+    simulate(() => {
+      _ = tasks.all(() => upload(ann, team, "{burst}2,marker,1"), () => ann.delete(older))
+      scenarios.wait(1s)
+    })
+
+    start([])
+    listed = ann.get("{team}/traces")
+    count = listed.int_at("traces.size")
+    expect scenarios.count_files_containing(",marker,1") == count
+    for index in 0..count {
+      id = listed.text_at("traces.{index}.id")
+      expect ann.get("{team}/traces/{id}/file").body.starts_with(burst)
+    }
   })
 }
 

@@ -27,8 +27,22 @@ pub TeamIndexes is store.Indexes<Text, Private<Team>> {
 
 pub type Check = checking | ready(channels: List<ChannelTotal>) | invalid(problem: Text)
 
-// The recording of one test run. Its id comes from its file's hash.
-pub data Trace { name: Name, uploaded_at: Moment, file: attachments.File, check: Check }
+// A file in DATA/traces.
+pub data TraceFile { name: Text, size: Size, sha256: Text }
+
+// The recording of one test run. Its key is its team's id and its own, which comes from its hash.
+pub data Trace { name: Name, uploaded_at: Moment, file: TraceFile, check: Check }
+
+// These find a trace by its file's name, and add up the sizes of each team's files.
+pub data TraceIndexes { file: store.Index<Text>, bytes: store.Index<Text> }
+
+pub TraceIndexes is store.Indexes<(Text, Text), Private<Trace>> {
+  fn add_keys(edit self, key: (Text, Text), stored: Private<Trace>) {
+    file = stored.read_for_index(@file).file
+    @file.add(file.name)
+    @bytes.add_amount(key.0, file.size)
+  }
+}
 
 // A replay's ledger is saved just before its report, and isn't shown until then.
 pub type Progress =
@@ -54,7 +68,8 @@ pub ReplayIndexes is store.Indexes<ReplayKey, Private<Replay>> {
 // Every row is private to its team, so a handler can only look inside one through access.stet.
 pub type State {
   pub teams: store.Table<Text, Private<Team>, store.InMemory, TeamIndexes> = store.Table(),
-  pub traces: store.Table<(Text, Text), Private<Trace>> = store.Table(),  // by team and id
+  pub traces: store.Table<(Text, Text), Private<Trace>, store.InMemory, TraceIndexes> =
+    store.Table(),
   pub replays: store.Table<ReplayKey, Private<Replay>, store.InMemory, ReplayIndexes> =
     store.Table(),
 }
@@ -74,6 +89,10 @@ pub fn State.is_invited(self, member_id: Str, team_id: Str) -> Bool {
 pub fn State.team_ids_of(self, member_id: Str) -> List<Text> {
   @teams.all_by(it => it.seat).under(member_id).keys()
 }
+
+pub fn State.has_trace_file(self, name: Str) -> Bool { @traces.count_by(it => it.file, name) > 0 }
+
+pub fn State.trace_bytes_of(self, team_id: Str) -> Size { @traces.sum_by(it => it.bytes, team_id) }
 
 pub State is saved_state.Stored {
   keeps_members = true

@@ -52,7 +52,7 @@ test "someone who is invited can change a team only by joining it" {
 }
 
 fn put_trace(edit state: State, id: Str, take check: Check, owner: Str = "red") {
-  file = fake_file()
+  file = TraceFile { name: id, size: 0, sha256: "" }
   row = Trace { name: "hot fire", uploaded_at: Moment.epoch(), file, check }
   state.traces.put(("red", id), Private(owner, row))
 }

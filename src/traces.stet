@@ -1,17 +1,26 @@
 // The routes for a team's traces.
+import error
 import json { Json }
-import server/attachments
+import settings
 import server/http { Request, Response, SignedIn }
 import server/private_rows { Private }
 import server/rules
+import server/saved_state { Tx }
+import server/slots
 import server/verbs { Verbs }
 import ./access
 import ./checking
 import ./ids
-import ./state { database, Name, Trace }
+import ./state { database, Name, State, Trace, TraceFile }
 import ./survey { ChannelTotal }
+import ./trace_files
 
 const max_trace_bytes = 1 << 30
+
+// An upload doesn't count toward the quota until it has all arrived.
+const uploads_at_once = slots.Limit { name: "uploads", max_per_key: 16 }
+
+pub data Quota { team_bytes: Int }
 
 pub fn add_routes(edit router: http.Router<Text>) {
   uploads = http.Options { max_body: max_trace_bytes, stream_body: true, time_limit: 2h }
@@ -43,7 +52,7 @@ fn summary(id: Str, found: Trace) -> TraceView {
   TraceView {
     id,
     name: found.name,
-    size: found.file.blob.size,
+    size: found.file.size,
     uploaded_at: found.uploaded_at,
     status,
     problem,
@@ -66,27 +75,44 @@ fn upload(
   team_id: Str,
   label: Label,
 ) {
-  attachments.receive(
-    request,
-    rules.caller(caller),
-    database.upload_folder(),
-    max_trace_bytes,
-    edit out,
-    database,
-    (state, tx) => access.viewer_for(state, tx.user_id, team_id).team_id(),
-    (state, tx, file) => {
-      viewer = access.viewer_for(state, tx.user_id, team_id)
-      id = ids.of_contents(team_id, file.sha256)
-      if viewer.find_trace(state, id) is some(known) {
-        return http.json_of(200, in_full(id, known))
-      }
+  // This refuses an outsider before any of their file is read.
+  _ = database.read(request, state => access.viewer_for(state, caller.id, team_id).team(state))
 
-      new = Trace { name: label.name, uploaded_at: tx.now, file, check: :checking }
-      state.traces.insert(viewer.trace_key(id), Private(team_id, new))
-      checking.request(edit tx, team_id, id)
-      http.json_of(201, in_full(id, new))
-    },
-  )
+  stored =
+    slots.try_run(uploads_at_once, team_id, () => trace_files.store(() => out.next_chunk(request)))
+  file = stored else fail error.new(429, "the team has too many uploads under way")
+  quota = settings.Given<Quota>.get()
+  (is_new, view) = database.change(rules.caller(caller), (state, tx) => {
+    add_trace(edit state, edit tx, team_id, label.name, file, quota)
+  }) catch e {
+    if e.had_no_effect() { trace_files.discard(file) }
+    fail e
+  }
+
+  if not is_new { trace_files.discard(file) }
+  out.send(http.json_of(if is_new { 201 } else { 200 }, view))
+}
+
+// Returns whether the trace is new, and how it now looks.
+fn add_trace(
+  edit state: State,
+  edit tx: Tx,
+  team_id: Str,
+  name: Name,
+  file: TraceFile,
+  quota: Quota,
+) -> (Bool, TraceView) {
+  viewer = access.viewer_for(state, tx.user_id, team_id)
+  id = ids.of_contents(team_id, file.sha256)
+  if viewer.find_trace(state, id) is some(known) { return (false, in_full(id, known)) }
+  if state.trace_bytes_of(team_id) + file.size > quota.team_bytes {
+    fail error.forbidden("the team's traces would take too much room", code: "over_quota")
+  }
+
+  new = Trace { name, uploaded_at: tx.now, file, check: :checking }
+  state.traces.insert(viewer.trace_key(id), Private(team_id, new))
+  checking.request(edit tx, team_id, id)
+  (true, in_full(id, new))
 }
 
 data TraceList is Json { traces: List<TraceView> }
@@ -121,13 +147,14 @@ fn download(
     access.viewer_for(state, caller.id, team_id).get_trace(state, trace_id).file
   })
 
-  attachments.send(request, database.upload_folder(), file, "text/csv", "trace.csv", edit out)
+  head = http.user_file_download("text/csv", "trace.csv", [])
+  out.send_file(request, trace_files.open(file), head)
 }
 
 fn delete(caller: SignedIn<Text>, request: Request, team_id: Str, trace_id: Str) -> Response {
   database.write(request, caller, (state, tx) => {
     viewer = access.viewer_for(state, tx.user_id, team_id)
-    _ = viewer.get_trace(state, trace_id)
+    trace_files.remove_later(edit tx, team_id, viewer.get_trace(state, trace_id).file)
     state.traces.remove(viewer.trace_key(trace_id))
     _ = state.replays.remove_range(:under(viewer.trace_key(trace_id)))
     http.empty(204)
