@@ -7,7 +7,11 @@ pub type Tick = i128 where it >= 0
 pub type Bucket { pub readonly capacity: Int, pub readonly tokens: Int, pub readonly paid_at: Tick }
   claim 0 <= @tokens <= @capacity
 
-pub fn Bucket.full(capacity: Size) -> Bucket { Bucket { capacity, tokens: capacity, paid_at: 0 } }
+pub fn Bucket.full(capacity: Size) -> Bucket {
+  claim result.capacity == capacity and result.tokens == capacity and result.paid_at == 0
+
+  Bucket { capacity, tokens: capacity, paid_at: 0 }
+}
 
 // What the bucket holds at `tick`, if nothing is paid before then.
 pub fn Bucket.tokens_at(self, tick: Tick) -> Int {

@@ -33,6 +33,8 @@ pub type Shaper {
   claim @queue.size <= @peak_queue_packets <= @setting.queue_packets
 
 pub fn Shaper.new(setting: Setting) -> Shaper {
+  claim result.is_new(setting)
+
   Shaper {
     setting,
     tally: Tally.new(),
@@ -41,6 +43,16 @@ pub fn Shaper.new(setting: Setting) -> Shaper {
     bucket: Bucket.full(setting.bucket_bytes * tokens_per_byte),
     queue: Deque(),
   }
+}
+
+// Whether it has this setting and a full bucket, and has seen no packet.
+pub spec fn Shaper.is_new(self, setting: Setting) -> Bool {
+  @setting == setting
+    and @bucket.tokens == @bucket.capacity
+    and @bucket.paid_at == 0
+    and @tally.is_empty()
+    and @last_arrival_us == 0
+    and @peak_queue_packets == 0
 }
 
 pub fn Shaper.offer(edit self, time_us: Micros, bytes: PacketBytes) -> Outcome {

@@ -17,7 +17,19 @@ pub type Tally {
   claim @offered.packets
     == @passed.packets + @delayed.packets + @too_large.packets + @queue_full.packets
 
-pub fn Tally.new() -> Tally { Tally {} }
+pub fn Tally.new() -> Tally {
+  claim result.is_empty()
+
+  Tally {}
+}
+
+pub spec fn Tally.is_empty(self) -> Bool {
+  every count in [@offered, @passed, @delayed, @too_large, @queue_full] {
+    count.packets == 0 and count.bytes == 0
+  }
+    and @max_delay_us == 0
+    and @total_delay_us == 0
+}
 
 pub fn Tally.record(edit self, bytes: PacketBytes, outcome: Outcome) {
   claim counts_once(old self, self, bytes, outcome)
@@ -36,13 +48,19 @@ pub fn Tally.record(edit self, bytes: PacketBytes, outcome: Outcome) {
 }
 
 // Whether `after` is `before` with one more packet offered, which is counted whole under its own
-// outcome, and under no other.
+// outcome, and under no other. Its delay, if it has one, is counted once too.
 pub spec fn counts_once(before: Tally, after: Tally, bytes: Int, outcome: Outcome) -> Bool {
   grows_if(true, before.offered, after.offered, bytes)
     and grows_if(outcome is :passed, before.passed, after.passed, bytes)
     and grows_if(outcome is :delayed(_), before.delayed, after.delayed, bytes)
     and grows_if(outcome is :too_large, before.too_large, after.too_large, bytes)
     and grows_if(outcome is :queue_full, before.queue_full, after.queue_full, bytes)
+    and if outcome is :delayed(delay_us) {
+      after.total_delay_us == before.total_delay_us + delay_us
+        and after.max_delay_us == max(before.max_delay_us, delay_us)
+    } else {
+      after.total_delay_us == before.total_delay_us and after.max_delay_us == before.max_delay_us
+    }
 }
 
 spec fn grows_if(is_counted: Bool, before: Count, after: Count, bytes: Int) -> Bool {
@@ -55,6 +73,11 @@ spec fn grows_if(is_counted: Bool, before: Count, after: Count, bytes: Int) -> B
 
 // To the nearest microsecond, over the delayed packets alone. It's 0 if there are none.
 pub fn Tally.mean_delay_us(self) -> Int {
+  claim if @delayed.packets == 0 { result == 0 }
+  claim if @delayed.packets > 0 {
+    -@delayed.packets <= 2 * (result * @delayed.packets - @total_delay_us) <= @delayed.packets
+  }
+
   if @delayed.packets == 0 { return 0 }
   Int(@total_delay_us.div_round(@delayed.packets, :half_up) else panic("the count isn't zero"))
 }
