@@ -19,8 +19,12 @@ pub type QueueLimit = Int where 0 <= it <= max_queued_packets
 pub data Setting { bytes_per_second: Rate, bucket_bytes: BucketBytes, queue_packets: QueueLimit }
 pub Setting is Json
 
+// A packet that wasn't dropped, and the tick at which it leaves.
+spec data Sent { leaves_at: Int, bytes: Int }
+
 // A delayed packet's departure is settled as it arrives, since no later packet can change it. So
 // the bucket is as the last packet to leave will leave it, and the queue holds only departures.
+// Only proofs have `sent`, which is in the order of arrival.
 pub type Shaper {
   pub readonly setting: Setting,
   pub readonly tally: Tally,
@@ -28,9 +32,26 @@ pub type Shaper {
   pub readonly peak_queue_packets: Int,
   bucket: Bucket,
   queue: Deque<Tick>,
+  sent: ProofOnly<List<Sent>>,
 }
   claim @bucket.capacity == @setting.bucket_bytes * tokens_per_byte
   claim @queue.size <= @peak_queue_packets <= @setting.queue_packets
+  claim leave_in_order(@sent, @bucket.paid_at)
+  claim is_queue_of(@queue.items(), @sent, @last_arrival_us * @setting.bytes_per_second)
+
+spec fn leave_in_order(sent: [Sent], last_departure: Int) -> Bool {
+  (sent.last()?.leaves_at else 0) == last_departure and every later in 0..sent.size {
+    every earlier in 0..later { sent[earlier].leaves_at <= sent[later].leaves_at }
+  }
+}
+
+// Whether `queue` has the departures of the latest packets, and all the others have left by `now`.
+spec fn is_queue_of(queue: [Tick], sent: [Sent], now: Int) -> Bool {
+  gone = sent.size - queue.size
+  gone >= 0 and every at in 0..sent.size {
+    if at < gone { sent[at].leaves_at <= now } else { sent[at].leaves_at == queue[at - gone] }
+  }
+}
 
 pub fn Shaper.new(setting: Setting) -> Shaper {
   claim result.is_new(setting)
@@ -42,6 +63,7 @@ pub fn Shaper.new(setting: Setting) -> Shaper {
     peak_queue_packets: 0,
     bucket: Bucket.full(setting.bucket_bytes * tokens_per_byte),
     queue: Deque(),
+    sent: proof_only([]),
   }
 }
 
@@ -50,6 +72,7 @@ pub spec fn Shaper.is_new(self, setting: Setting) -> Bool {
   @setting == setting
     and @bucket.tokens == @bucket.capacity
     and @bucket.paid_at == 0
+    and @sent.size == 0
     and @tally.is_empty()
     and @last_arrival_us == 0
     and @peak_queue_packets == 0
@@ -62,8 +85,34 @@ pub fn Shaper.offer(edit self, time_us: Micros, bytes: PacketBytes) -> Outcome {
   claim @setting == old @setting
 
   // No packet is held back if it could go, or dropped if it could wait.
-  claim (result is :passed) == (old self).can_pass(time_us, bytes)
+  claim (result is :passed) == (old self).can_send(time_us * @setting.bytes_per_second, bytes)
   claim if result is :queue_full { @queue.size == @setting.queue_packets }
+  claim if result is :queue_full { (old self).waiting_at(time_us) == @setting.queue_packets }
+  claim if result is :delayed(_) { (old self).waiting_at(time_us) < @setting.queue_packets }
+  claim @peak_queue_packets
+    == if result is :delayed(_) {
+      max(old @peak_queue_packets, (old self).waiting_at(time_us) + 1)
+    } else {
+      old @peak_queue_packets
+    }
+
+  // A delayed packet leaves at its first chance, and only the delay that's reported is rounded up.
+  claim if result is :delayed(delay_us) {
+    arrives_at = time_us * @setting.bytes_per_second
+    waits = @bucket.paid_at - arrives_at
+    (old self).can_send(@bucket.paid_at, bytes)
+      and every tick: Tick {
+        if tick < @bucket.paid_at { not (old self).can_send(tick, bytes) }
+      }
+      and (delay_us - 1) * @setting.bytes_per_second < waits <= delay_us * @setting.bytes_per_second
+  }
+
+  claim if result is :passed | :delayed(_) {
+    @sent == old @sent + [Sent { leaves_at: @bucket.paid_at, bytes }]
+      and @bucket.tokens == (old self).tokens_at(@bucket.paid_at) - bytes * tokens_per_byte
+  } else {
+    @sent == old @sent
+  }
 
   // A dropped packet takes no tokens, and so holds up no other.
   claim if result is :too_large | :queue_full { @bucket == old @bucket }
@@ -83,29 +132,59 @@ pub fn Shaper.offer(edit self, time_us: Micros, bytes: PacketBytes) -> Outcome {
       <= old @bucket.tokens + (@bucket.paid_at - old @bucket.paid_at)
   }
 
+  @last_arrival_us = time_us
   outcome = if bytes > @setting.bucket_bytes { Outcome.too_large } else { @admit(time_us, bytes) }
   @tally.record(bytes, outcome)
-  @last_arrival_us = time_us
   outcome
 }
 
-// Whether every earlier packet has left, and the bucket has the tokens for this one.
-spec fn Shaper.can_pass(self, time_us: Int, bytes: Int) -> Bool {
-  idle = time_us * @setting.bytes_per_second - @bucket.paid_at
-  idle >= 0 and min(@bucket.tokens + idle, @bucket.capacity) >= bytes * tokens_per_byte
+// Whether every earlier packet has left by `tick`, and the bucket has the tokens for this one.
+spec fn Shaper.can_send(self, tick: Int, bytes: Int) -> Bool {
+  tick >= @bucket.paid_at and @tokens_at(tick) >= bytes * tokens_per_byte
+}
+
+spec fn Shaper.tokens_at(self, tick: Int) -> Int {
+  min(@bucket.tokens + (tick - @bucket.paid_at), @bucket.capacity)
+}
+
+// How many packets have yet to leave. This doesn't look at the queue.
+spec fn Shaper.waiting_at(self, time_us: Int) -> Int {
+  still_waiting(@sent, time_us * @setting.bytes_per_second)
+}
+
+spec fn still_waiting(sent: [Sent], now: Int) -> Int {
+  sent.count(packet => packet.leaves_at > now)
+}
+
+proof fn queue_is_what_waits(queue: [Tick], sent: [Sent], now: Int, last_departure: Int) {
+  require leave_in_order(sent, last_departure), is_queue_of(queue, sent, now)
+  require queue.size == 0 or queue[0] > now
+  claim still_waiting(sent, now) == queue.size
+
+  gone = sent.size - queue.size
+  count_join(sent[..gone], sent[gone..], packet => packet.leaves_at > now)
+  prove still_waiting(sent[..gone], now) == 0
+  prove every packet in sent[gone..] { packet.leaves_at > now }
+  prove still_waiting(sent[gone..], now) == queue.size
 }
 
 fn Shaper.admit(edit self, time_us: Micros, bytes: PacketBytes) -> Outcome {
-  proved require bytes <= @setting.bucket_bytes
+  proved require bytes <= @setting.bucket_bytes and time_us == @last_arrival_us
 
   now = i128(time_us) * @setting.bytes_per_second
-  while @queue.first() is some(departure) and departure <= now { @queue.pop_front() }
+  while @queue.first() is some(departure) and departure <= now {
+    invariant is_queue_of(@queue.items(), @sent, now)
 
+    @queue.pop_front()
+  }
+
+  proof queue_is_what_waits(@queue.items(), @sent, now, @bucket.paid_at)
   cost = bytes * tokens_per_byte
   departure = @bucket.first_chance(now, cost)
   if departure > now and @queue.size >= @setting.queue_packets { return :queue_full }
 
   @bucket.pay(departure, cost)
+  @sent = proof_only(@sent + [Sent { leaves_at: departure, bytes }])
   if departure == now { return :passed }
 
   @queue.push_back(departure)
