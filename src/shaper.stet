@@ -3,6 +3,8 @@
 // A token is a millionth of a byte, so a bucket whose rate is r bytes a second gains exactly r
 // tokens, in r ticks, each microsecond. Only the delay that's reported is ever rounded, so no error
 // builds up from one packet or burst to the next.
+part departures
+
 import json { Json }
 import ./bucket { Bucket, Tick }
 import ./packets { Micros, PacketBytes }
@@ -18,9 +20,6 @@ pub type QueueLimit = Int where 0 <= it <= max_queued_packets
 
 pub data Setting { bytes_per_second: Rate, bucket_bytes: BucketBytes, queue_packets: QueueLimit }
 pub Setting is Json
-
-// A packet that wasn't dropped, and the tick at which it leaves.
-spec data Sent { leaves_at: Int, bytes: Int }
 
 // A delayed packet's departure is settled as it arrives, since no later packet can change it. So
 // the bucket is as the last packet to leave will leave it, and the queue holds only departures.
@@ -38,20 +37,9 @@ pub type Shaper {
   claim @queue.size <= @peak_queue_packets <= @setting.queue_packets
   claim leave_in_order(@sent, @bucket.paid_at)
   claim is_queue_of(@queue.items(), @sent, @last_arrival_us * @setting.bytes_per_second)
-
-spec fn leave_in_order(sent: [Sent], last_departure: Int) -> Bool {
-  (sent.last()?.leaves_at else 0) == last_departure and every later in 0..sent.size {
-    every earlier in 0..later { sent[earlier].leaves_at <= sent[later].leaves_at }
-  }
-}
-
-// Whether `queue` has the departures of the latest packets, and all the others have left by `now`.
-spec fn is_queue_of(queue: [Tick], sent: [Sent], now: Int) -> Bool {
-  gone = sent.size - queue.size
-  gone >= 0 and every at in 0..sent.size {
-    if at < gone { sent[at].leaves_at <= now } else { sent[at].leaves_at == queue[at - gone] }
-  }
-}
+  claim drains_in_time(@queue.items(), @bucket, @last_arrival_us * @setting.bytes_per_second)
+  claim has_paid_for(@bucket, @sent)
+  claim never_overruns(@sent, @setting)
 
 pub fn Shaper.new(setting: Setting) -> Shaper {
   claim result.is_new(setting)
@@ -82,7 +70,7 @@ pub fn Shaper.offer(edit self, time_us: Micros, bytes: PacketBytes) -> Outcome {
   require time_us >= @last_arrival_us
   claim tally.counts_once(old @tally, @tally, bytes, result)
   claim (result is :too_large) == (bytes > @setting.bucket_bytes)
-  claim @setting == old @setting
+  claim @setting == old @setting and @last_arrival_us == time_us
 
   // No packet is held back if it could go, or dropped if it could wait.
   claim (result is :passed) == (old self).can_send(time_us * @setting.bytes_per_second, bytes)
@@ -107,6 +95,13 @@ pub fn Shaper.offer(edit self, time_us: Micros, bytes: PacketBytes) -> Outcome {
       and (delay_us - 1) * @setting.bytes_per_second < waits <= delay_us * @setting.bytes_per_second
   }
 
+  // No packet waits forever: at most as long as it takes to fill the bucket for each in the queue.
+  claim if result is :delayed(delay_us) {
+    (delay_us - 1) * @setting.bytes_per_second
+      < @setting.queue_packets * @setting.bucket_bytes * 1_000_000
+  }
+
+  // A packet that's sent leaves once, and takes exactly its tokens.
   claim if result is :passed | :delayed(_) {
     @sent == old @sent + [Sent { leaves_at: @bucket.paid_at, bytes }]
       and @bucket.tokens == (old self).tokens_at(@bucket.paid_at) - bytes * tokens_per_byte
@@ -152,28 +147,13 @@ spec fn Shaper.waiting_at(self, time_us: Int) -> Int {
   still_waiting(@sent, time_us * @setting.bytes_per_second)
 }
 
-spec fn still_waiting(sent: [Sent], now: Int) -> Int {
-  sent.count(packet => packet.leaves_at > now)
-}
-
-proof fn queue_is_what_waits(queue: [Tick], sent: [Sent], now: Int, last_departure: Int) {
-  require leave_in_order(sent, last_departure), is_queue_of(queue, sent, now)
-  require queue.size == 0 or queue[0] > now
-  claim still_waiting(sent, now) == queue.size
-
-  gone = sent.size - queue.size
-  count_join(sent[..gone], sent[gone..], packet => packet.leaves_at > now)
-  prove still_waiting(sent[..gone], now) == 0
-  prove every packet in sent[gone..] { packet.leaves_at > now }
-  prove still_waiting(sent[gone..], now) == queue.size
-}
-
 fn Shaper.admit(edit self, time_us: Micros, bytes: PacketBytes) -> Outcome {
   proved require bytes <= @setting.bucket_bytes and time_us == @last_arrival_us
 
   now = i128(time_us) * @setting.bytes_per_second
   while @queue.first() is some(departure) and departure <= now {
     invariant is_queue_of(@queue.items(), @sent, now)
+    invariant drains_in_time(@queue.items(), @bucket, now)
 
     @queue.pop_front()
   }
