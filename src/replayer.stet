@@ -4,7 +4,7 @@ import json { Json }
 import ./packets { Count }
 import ./shaper { Setting, Shaper }
 import ./tally { Outcome }
-import ./trace_format { Packet }
+import ./trace_format { Packet, Reader }
 
 pub const ledger_header = "time_us,channel,bytes,outcome,delay_us"
 
@@ -36,13 +36,15 @@ pub fn Replayer.new(plan: [ChannelSetting]) -> Replayer {
 // Replays the next slice of a trace that has passed its survey, and returns its part of the ledger.
 pub fn Replayer.add_slice(edit self, slice: [u8]) -> Text {
   var ledger = if @lines_read == 0 { "{ledger_header}\n" } else { "" }
-  trace_format.each_packet(slice, edit @lines_read, packet => {
+  var reader = Reader(slice, @lines_read)
+  loop {
+    next = reader.next() catch bad { panic("a checked trace is bad at line {bad.number}") }
+    packet = next else break
     edit shaper = @shapers.get(packet.channel) else panic("the plan has every channel")
     add_entry(edit ledger, packet, shaper.offer(packet.time_us, packet.bytes))
-  }) catch bad {
-    panic("a checked trace is bad at line {bad.number}")
   }
 
+  @lines_read = reader.lines_read
   ledger
 }
 

@@ -1,7 +1,7 @@
 // Checks a whole trace, and counts what each of its channels offers.
 import json { Json }
 import ./packets { Count, Micros }
-import ./trace_format { Packet, Problem }
+import ./trace_format { Packet, Problem, Reader }
 
 pub const max_channels = 1000
 
@@ -15,7 +15,12 @@ pub type Survey { lines_read: Int = 0, channels: Map<Text, Seen> = Map() }
 pub fn Survey.new() -> Survey { Survey {} }
 
 pub fn Survey.add_slice(edit self, slice: [u8]) {
-  trace_format.each_packet(slice, edit @lines_read, packet => count(edit @channels, packet))
+  var reader = Reader(slice, @lines_read)
+  while reader.next() is some(packet) {
+    count(edit @channels, packet) catch problem { fail reader.bad_line(problem) }
+  }
+
+  @lines_read = reader.lines_read
 }
 
 // Channels don't affect each other, so only each one's own packets have to be in order of time.

@@ -44,30 +44,103 @@ pub fn slice_size(window: [u8], ends_trace: Bool) -> Size {
   last_newline + 1
 }
 
-// Calls `use` with each packet of the next slice. It may fail with a Problem of its own.
-pub fn each_packet(slice: [u8], edit lines_read: Int, use: fn(Packet) fails Problem) {
-  var rest = slice
-  loop {
-    (ended, after) = rest.cut('\n')
-    line = ended.strip_suffix("\r") else ended
-    lines_read += 1
-    read_line(line, lines_read, use) catch problem { fail BadLine { number: lines_read, problem } }
+// A packet as its line gives it.
+pub spec data Recorded { time_us: Int, channel: [u8], bytes: Int }
 
-    rest = after else return
-    if rest.is_empty() { return }
-  }
+pub spec fn Packet.recorded(self) -> Recorded {
+  Recorded { time_us: @time_us, channel: @channel.bytes, bytes: @bytes }
 }
 
-fn read_line(line: [u8], number: Int, use: fn(Packet) fails Problem) {
+// What a trace or a slice holds, for claims: a packet for each line that has a number, a name and a
+// number. That leaves out the header and blank lines.
+pub spec fn packets_in(text: [u8]) -> [Recorded] {
+  text.parts('\n').flat_map(line => packets_on(line))
+}
+
+spec fn packets_on(line: [u8]) -> [Recorded] {
+  from_fields((if line.ends_with("\r") { line[..line.size - 1] } else { line }).parts(','))
+}
+
+spec fn from_fields(fields: [[u8]]) -> [Recorded] {
+  if fields.size != 3 { return [] }
+  time_us = parsed_int(fields[0]) else return []
+  bytes = parsed_int(fields[2]) else return []
+  [Recorded { time_us, channel: fields[1], bytes }]
+}
+
+// Cutting a trace after any line loses no packet and repeats none.
+pub proof fn slices_add_up(slice: [u8], rest: [u8]) {
+  require slice.ends_with("\n")
+  claim packets_in(slice + rest) == packets_in(slice) + packets_in(rest)
+
+  lines = slice[..slice.size - 1]
+  parts_join(lines, '\n', rest)
+  parts_join(lines, '\n', [])
+  prove slice + rest == lines + ['\n'] + rest
+  prove slice == lines + ['\n'] + []
+}
+
+// Reads the packets of one slice. `rest` is none once its last line has been read.
+pub type Reader { rest: [u8]?, pub readonly lines_read: Int }
+
+// `lines_read` is how many lines the earlier slices had.
+pub fn Reader.new(slice: [u8], lines_read: Int) -> Reader {
+  claim result.unread() == packets_in(slice)
+
+  Reader { rest: slice, lines_read }
+}
+
+pub spec fn Reader.unread(self) -> [Recorded] {
+  if @rest is some(rest) { packets_in(rest) } else { [] }
+}
+
+pub fn Reader.next(edit self) -> Packet? {
+  claim if succeeds {
+    if result is some(packet) {
+      (old self).unread() == [packet.recorded()] + @unread()
+    } else {
+      (old self).unread() == [] and @unread() == []
+    }
+  }
+
+  while @rest is some(rest) {
+    invariant @unread() == (old self).unread()
+
+    (line, after) = rest.cut('\n')
+    @rest = if after is some(more) and not more.is_empty() { more } else { none }
+    @lines_read += 1
+    prove packets_in(rest) == packets_on(line) + @unread()
+    found = read_line(line, @lines_read) catch problem { fail @bad_line(problem) }
+    if found is not none { return found }
+  }
+
+  none
+}
+
+// Blames the line that was read last.
+pub fn Reader.bad_line(self, problem: Problem) -> BadLine {
+  BadLine { number: @lines_read, problem }
+}
+
+fn read_line(ended: [u8], number: Int) -> Packet? {
+  claim if succeeds {
+    packets_on(ended) == if result is some(packet) { [packet.recorded()] } else { [] }
+  }
+
+  line = ended.strip_suffix("\r") else ended
   if line.size > max_line_bytes { fail Problem.too_long }
   if number == 1 {
     if (line.strip_prefix(byte_order_mark) else line) != header.bytes { fail Problem.no_header }
-  } else if not line.is_empty() {
-    use(parse_packet(line))
+    return none
   }
+
+  if line.is_empty() { none } else { parse_packet(line) }
 }
 
 fn parse_packet(line: [u8]) -> Packet {
+  claim if succeeds { from_fields(line.parts(',')) == [result.recorded()] }
+
+  proof parts_three(line, ',')
   (time_field, after_time) = line.cut(',')
   (channel_field, after_channel) = (after_time else fail Problem.not_three_fields).cut(',')
   size_field = after_channel else fail Problem.not_three_fields

@@ -1,10 +1,9 @@
 fn read_all(text: [u8]) -> List<Text> {
-  var lines_read = 0, found = List<Text>()
-  each_packet(
-    text,
-    edit lines_read,
-    packet => found.push("{packet.time_us} {packet.channel} {packet.bytes}"),
-  )
+  var reader = Reader(text, 0), found = List<Text>()
+  while reader.next() is some(packet) {
+    found.push("{packet.time_us} {packet.channel} {packet.bytes}")
+  }
+
   found
 }
 
