@@ -8,7 +8,7 @@ part departures
 import json { Json }
 import ./bucket { Bucket, Tick }
 import ./packets { Micros, PacketBytes }
-import ./tally { Outcome, Tally }
+import ./tally { Fate, Outcome, Tally }
 
 const tokens_per_byte = 1_000_000
 
@@ -23,16 +23,18 @@ pub Setting is Json
 
 // A delayed packet's departure is settled as it arrives, since no later packet can change it. So
 // the bucket is as the last packet to leave will leave it, and the queue holds only departures.
-// Only proofs have `sent`, which is in the order of arrival.
+// Only proofs have `fates` and `sent`, which are in the order of arrival.
 pub type Shaper {
   pub readonly setting: Setting,
   pub readonly tally: Tally,
   pub readonly last_arrival_us: Micros,
   pub readonly peak_queue_packets: Int,
+  pub readonly fates: ProofOnly<List<Fate>>,
   bucket: Bucket,
   queue: Deque<Tick>,
   sent: ProofOnly<List<Sent>>,
 }
+  claim @tally.is_of(@fates)
   claim @bucket.capacity == @setting.bucket_bytes * tokens_per_byte
   claim @queue.size <= @peak_queue_packets <= @setting.queue_packets
   claim leave_in_order(@sent, @bucket.paid_at)
@@ -49,6 +51,7 @@ pub fn Shaper.new(setting: Setting) -> Shaper {
     tally: Tally.new(),
     last_arrival_us: 0,
     peak_queue_packets: 0,
+    fates: proof_only([]),
     bucket: Bucket.full(setting.bucket_bytes * tokens_per_byte),
     queue: Deque(),
     sent: proof_only([]),
@@ -60,6 +63,7 @@ pub spec fn Shaper.is_new(self, setting: Setting) -> Bool {
   @setting == setting
     and @bucket.tokens == @bucket.capacity
     and @bucket.paid_at == 0
+    and @fates.size == 0
     and @sent.size == 0
     and @tally.is_empty()
     and @last_arrival_us == 0
@@ -68,6 +72,7 @@ pub spec fn Shaper.is_new(self, setting: Setting) -> Bool {
 
 pub fn Shaper.offer(edit self, time_us: Micros, bytes: PacketBytes) -> Outcome {
   require time_us >= @last_arrival_us
+  claim @fates == old @fates + [Fate { time_us, bytes, outcome: result }]
   claim tally.counts_once(old @tally, @tally, bytes, result)
   claim (result is :too_large) == (bytes > @setting.bucket_bytes)
   claim @setting == old @setting and @last_arrival_us == time_us
@@ -130,6 +135,7 @@ pub fn Shaper.offer(edit self, time_us: Micros, bytes: PacketBytes) -> Outcome {
   @last_arrival_us = time_us
   outcome = if bytes > @setting.bucket_bytes { Outcome.too_large } else { @admit(time_us, bytes) }
   @tally.record(bytes, outcome)
+  @fates = proof_only(@fates + [Fate { time_us, bytes, outcome }])
   outcome
 }
 

@@ -71,6 +71,22 @@ spec fn grows_if(is_counted: Bool, before: Count, after: Count, bytes: Int) -> B
   }
 }
 
+// A packet that a channel was offered, and what became of it.
+pub spec data Fate { time_us: Int, bytes: Int, outcome: Outcome }
+
+// Whether it counts just these packets, each under its own outcome.
+pub spec fn Tally.is_of(self, fates: [Fate]) -> Bool {
+  is_count_of(@offered, fates)
+    and is_count_of(@passed, fates.filter(fate => fate.outcome is :passed))
+    and is_count_of(@delayed, fates.filter(fate => fate.outcome is :delayed(_)))
+    and is_count_of(@too_large, fates.filter(fate => fate.outcome is :too_large))
+    and is_count_of(@queue_full, fates.filter(fate => fate.outcome is :queue_full))
+}
+
+pub spec fn is_count_of(count: Count, fates: [Fate]) -> Bool {
+  count.packets == fates.size and count.bytes == fates.sum(fate => fate.bytes)
+}
+
 // To the nearest microsecond, over the delayed packets alone. It's 0 if there are none.
 pub fn Tally.mean_delay_us(self) -> Int {
   claim if @delayed.packets == 0 { result == 0 }

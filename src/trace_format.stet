@@ -45,7 +45,7 @@ pub fn slice_size(window: [u8], ends_trace: Bool) -> Size {
 }
 
 // A packet as its line gives it.
-pub spec data Recorded { time_us: Int, channel: [u8], bytes: Int }
+pub spec data Recorded { time_us: Int, channel: List<u8>, bytes: Int }
 
 pub spec fn Packet.recorded(self) -> Recorded {
   Recorded { time_us: @time_us, channel: @channel.bytes, bytes: @bytes }
