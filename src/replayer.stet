@@ -1,9 +1,11 @@
 // Replays a whole trace, a slice at a time. It makes a report, which has a summary of each channel,
 // and a ledger, which is CSV with a line for each packet.
+part entries
+
 import json { Json }
 import ./packets { Count }
 import ./shaper { Setting, Shaper }
-import ./tally { Fate, is_count_of, Outcome }
+import ./tally { Fate, is_count_of, is_longest_delay, is_mean, Outcome, total_delay }
 import ./trace_format { Packet, packets_in, Reader, Recorded }
 
 pub const ledger_header = "time_us,channel,bytes,outcome,delay_us"
@@ -26,9 +28,6 @@ pub data ChannelReport {
 
 pub ChannelReport is Json
 
-// A line of the ledger.
-spec data Entry { packet: Recorded, outcome: Outcome }
-
 // Only proofs have `plan` and `entries`, which is the ledger so far.
 pub type Replayer {
   lines_read: Int,
@@ -38,30 +37,6 @@ pub type Replayer {
 }
   claim follows(@shapers, @plan)
   claim is_shared_out(@entries, @shapers)
-
-// Whether there's a shaper for each of the plan's channels, in order and with its setting.
-spec fn follows(shapers: Map<Text, Shaper>, plan: [ChannelSetting]) -> Bool {
-  shapers.size == plan.size and every at, each in shapers.entry_list() {
-    each.key == plan[at].channel and each.value.setting == plan[at].setting
-  }
-}
-
-// Whether each packet went to a shaper, and each shaper was offered just its own, once and in
-// order.
-spec fn is_shared_out(entries: [Entry], shapers: Map<Text, Shaper>) -> Bool {
-  every channel, shaper in shapers { shaper.fates == fates_on(channel, entries) }
-    and every entry in entries {
-      any channel, _ in shapers { channel.bytes == entry.packet.channel }
-    }
-}
-
-spec fn fates_on(channel: [u8], entries: [Entry]) -> [Fate] {
-  entries.filter(entry => entry.packet.channel == channel).map(entry => {
-    Fate { time_us: entry.packet.time_us, bytes: entry.packet.bytes, outcome: entry.outcome }
-  })
-}
-
-spec fn packets_of(entries: [Entry]) -> [Recorded] { entries.map(entry => entry.packet) }
 
 // `plan` has to have every channel of the trace, once.
 pub fn Replayer.new(plan: [ChannelSetting]) -> Replayer {
@@ -77,12 +52,14 @@ pub fn Replayer.new(plan: [ChannelSetting]) -> Replayer {
 pub fn Replayer.add_slice(edit self, slice: [u8]) -> Text {
   claim @plan == old @plan and (old @entries).is_prefix_of(@entries)
   claim packets_of(@entries) == packets_of(old @entries) + packets_in(slice)
+  claim result.bytes == heading(old @lines_read) + lines_of(@entries[(old @entries).size..])
 
   var ledger = if @lines_read == 0 { "{ledger_header}\n" } else { "" }
   var reader = Reader(slice, @lines_read)
   loop {
     invariant follows(@shapers, @plan) and is_shared_out(@entries, @shapers)
     invariant (old @entries).is_prefix_of(@entries)
+    invariant ledger.bytes == heading(old @lines_read) + lines_of(@entries[(old @entries).size..])
     invariant packets_of(@entries) + reader.unread() == packets_of(old @entries) + packets_in(slice)
 
     next = reader.next() catch bad { panic("a checked trace is bad at line {bad.number}") }
@@ -98,6 +75,8 @@ pub fn Replayer.add_slice(edit self, slice: [u8]) -> Text {
 }
 
 fn add_entry(edit ledger: Text, packet: Packet, outcome: Outcome) {
+  claim ledger.bytes == (old ledger).bytes + line_of(Entry { packet: packet.recorded(), outcome })
+
   ledger.add("{packet.time_us},{packet.channel},{packet.bytes},")
   match outcome {
     :passed => ledger.add("passed,0\n")
@@ -117,15 +96,6 @@ pub fn Replayer.report(self) -> List<ChannelReport> {
   @shapers.map(report_on)
 }
 
-// Whether it counts just these packets, each under its own outcome.
-spec fn ChannelReport.is_of(self, fates: [Fate]) -> Bool {
-  is_count_of(@offered, fates)
-    and is_count_of(@passed, fates.filter(fate => fate.outcome is :passed))
-    and is_count_of(@delayed, fates.filter(fate => fate.outcome is :delayed(_)))
-    and is_count_of(@dropped_too_large, fates.filter(fate => fate.outcome is :too_large))
-    and is_count_of(@dropped_queue_full, fates.filter(fate => fate.outcome is :queue_full))
-}
-
 fn report_on(channel: Text, shaper: Shaper) -> ChannelReport {
   claim result.channel == channel and result.offered == shaper.tally.offered
   claim result.passed == shaper.tally.passed and result.delayed == shaper.tally.delayed
@@ -136,7 +106,7 @@ fn report_on(channel: Text, shaper: Shaper) -> ChannelReport {
   claim result.dropped_too_large == shaper.tally.too_large
   claim result.dropped_queue_full == shaper.tally.queue_full
   claim result.max_delay_us == shaper.tally.max_delay_us
-  claim result.mean_delay_us == shaper.tally.mean_delay_us()
+  claim is_mean(result.mean_delay_us, shaper.tally.total_delay_us, result.delayed.packets)
   claim result.peak_queue_packets == shaper.peak_queue_packets
 
   tally = shaper.tally

@@ -81,6 +81,24 @@ pub spec fn Tally.is_of(self, fates: [Fate]) -> Bool {
     and is_count_of(@delayed, fates.filter(fate => fate.outcome is :delayed(_)))
     and is_count_of(@too_large, fates.filter(fate => fate.outcome is :too_large))
     and is_count_of(@queue_full, fates.filter(fate => fate.outcome is :queue_full))
+    and is_longest_delay(@max_delay_us, fates)
+    and @total_delay_us == total_delay(fates)
+}
+
+spec fn Fate.delay_us(self) -> Int {
+  if @outcome is :delayed(delay_us) { delay_us } else { 0 }
+}
+
+pub spec fn total_delay(fates: [Fate]) -> Int { fates.sum(fate => fate.delay_us()) }
+
+pub spec fn is_longest_delay(delay_us: Int, fates: [Fate]) -> Bool {
+  delay_us >= 0
+    and every fate in fates { fate.delay_us() <= delay_us }
+    and (delay_us == 0 or any fate in fates { fate.delay_us() == delay_us })
+}
+
+pub spec fn is_mean(mean: Int, total: Int, count: Int) -> Bool {
+  if count == 0 { mean == 0 } else { -count <= 2 * (mean * count - total) <= count }
 }
 
 pub spec fn is_count_of(count: Count, fates: [Fate]) -> Bool {
@@ -89,10 +107,7 @@ pub spec fn is_count_of(count: Count, fates: [Fate]) -> Bool {
 
 // To the nearest microsecond, over the delayed packets alone. It's 0 if there are none.
 pub fn Tally.mean_delay_us(self) -> Int {
-  claim if @delayed.packets == 0 { result == 0 }
-  claim if @delayed.packets > 0 {
-    -@delayed.packets <= 2 * (result * @delayed.packets - @total_delay_us) <= @delayed.packets
-  }
+  claim if @delayed.packets >= 0 { is_mean(result, @total_delay_us, @delayed.packets) }
 
   if @delayed.packets == 0 { return 0 }
   Int(@total_delay_us.div_round(@delayed.packets, :half_up) else panic("the count isn't zero"))
