@@ -19,9 +19,39 @@ pub data TeamIndexes { seat: store.Index<(Text, Text)>, invitation: store.Index<
 
 pub TeamIndexes is store.Indexes<Text, Private<Team>> {
   fn add_keys(edit self, team_id: Text, stored: Private<Team>) {
+    claim gains(old @seat, @seat, stored.read_for_index(@seat).member_ids, team_id)
+    claim gains(
+      old @invitation,
+      @invitation,
+      stored.read_for_index(@seat).invitations.keys(),
+      team_id,
+    )
+
     team = stored.read_for_index(@seat)
-    for id in team.member_ids { @seat.add((id, team_id)) }
-    for id, _ in team.invitations { @invitation.add((id, team_id)) }
+    add_people(edit @seat, team.member_ids, team_id)
+    add_people(edit @invitation, team.invitations.keys(), team_id)
+  }
+}
+
+fn add_people(edit index: store.Index<(Text, Text)>, ids: [Text], team_id: Text) {
+  claim gains(old index, index, ids, team_id)
+
+  for at, id in ids {
+    invariant gains(old index, index, ids[..at], team_id)
+
+    index.add((id, team_id))
+  }
+}
+
+// Whether `after` has the keys of `before`, and one for each of these people, and no others.
+spec fn gains(
+  before: store.Index<(Text, Text)>,
+  after: store.Index<(Text, Text)>,
+  ids: [Text],
+  team_id: Text,
+) -> Bool {
+  every key: (Text, Text) {
+    after.has(key) == (before.has(key) or (ids.has(key.0) and key.1 == team_id))
   }
 }
 
@@ -113,27 +143,31 @@ pub State is saved_state.Stored {
       }
     })
 
-    tx.guard_rule("only its members, and those who are joining, change a team", by_members)
+    kept_by_members =
+      tx.keeps_rule("only its members, and those who are joining, change a team", by_members)
+    proved require kept_by_members
 
     traces_by_members = traces.all_changes(before.traces, ((team_id, _), was, now) => {
       reader = private_rows.read_as(team_id)
       before.is_member(tx.user_id, team_id) or ends_check(inside(was, reader), inside(now, reader))
     })
 
-    tx.guard_rule(
+    kept_traces_by_members = tx.keeps_rule(
       "only members change a team's traces, apart from checking them",
       traces_by_members,
     )
+    proved require kept_traces_by_members
 
     replays_by_members = replays.all_changes(before.replays, ((team_id, _, _), was, now) => {
       reader = private_rows.read_as(team_id)
       before.is_member(tx.user_id, team_id) or advances(inside(was, reader), inside(now, reader))
     })
 
-    tx.guard_rule(
+    kept_replays_by_members = tx.keeps_rule(
       "only members change a team's replays, apart from running them",
       replays_by_members,
     )
+    proved require kept_replays_by_members
 
     // The totals were counted by the trace's check, in a pass of its own.
     accounted = replays.all_changes(before.replays, ((team_id, trace_id, _), _, now) => {
@@ -150,13 +184,16 @@ pub State is saved_state.Stored {
       now is not none or replays.count_under(key) == 0
     })
 
-    tx.guard_rule("a trace's replays are deleted with it", no_orphans)
+    kept_no_orphans = tx.keeps_rule("a trace's replays are deleted with it", no_orphans)
+    proved require kept_no_orphans
 
     reports_kept = replays.all_changes(before.replays, ((team_id, _, _), was, now) => {
       now is none or inside(was, private_rows.read_as(team_id))?.progress is not some(:done(_, _))
     })
 
-    tx.guard_rule("a replay that's done is never run again or changed", reports_kept)
+    kept_reports_kept =
+      tx.keeps_rule("a replay that's done is never run again or changed", reports_kept)
+    proved require kept_reports_kept
 
     // A row's owner decides who can read it.
     true_owners = teams.all_changes(before.teams, (team_id, _, row) => is_owned_by(row, team_id))
@@ -165,7 +202,8 @@ pub State is saved_state.Stored {
         before.replays,
         ((team_id, _, _), _, row) => is_owned_by(row, team_id),
       )
-    tx.guard_rule("a row belongs to the team in its key", true_owners)
+    kept_true_owners = tx.keeps_rule("a row belongs to the team in its key", true_owners)
+    proved require kept_true_owners
 
     few_traces = traces.all_changes(before.traces, ((team_id, _), _, _) => {
       traces.count_under(team_id) <= 1000
