@@ -28,6 +28,21 @@ pub data ChannelReport {
 
 pub ChannelReport is Json
 
+// Whether what was offered is all passed, delayed or dropped, and each drop has one reason.
+pub fn ChannelReport.adds_up(self) -> Bool {
+  is_sum(@offered, @passed, @delayed, @dropped)
+    and is_sum(@dropped, @dropped_too_large, @dropped_queue_full, Count {})
+}
+
+fn is_sum(total: Count, a: Count, b: Count, c: Count) -> Bool {
+  total.packets == i128(a.packets) + b.packets + c.packets
+    and total.bytes == i128(a.bytes) + b.bytes + c.bytes
+}
+
+// Only a Replayer makes one, so the change that saves it knows that it adds up.
+pub type Report { pub readonly rows: List<ChannelReport> }
+  claim @rows.all(row => row.adds_up())
+
 // Only proofs have `plan` and `entries`, which is the ledger so far.
 pub type Replayer {
   lines_read: Int,
@@ -87,13 +102,13 @@ fn add_entry(edit ledger: Text, packet: Packet, outcome: Outcome) {
 }
 
 // In the order of the plan. A packet that's still waiting has already been counted as delayed.
-pub fn Replayer.report(self) -> List<ChannelReport> {
-  claim result.size == @plan.size
-  claim every at, row in result {
+pub fn Replayer.report(self) -> Report {
+  claim result.rows.size == @plan.size
+  claim every at, row in result.rows {
     row.channel == @plan[at].channel and row.is_of(fates_on(row.channel.bytes, @entries))
   }
 
-  @shapers.map(report_on)
+  Report { rows: @shapers.map(report_on) }
 }
 
 fn report_on(channel: Text, shaper: Shaper) -> ChannelReport {
@@ -103,6 +118,9 @@ fn report_on(channel: Text, shaper: Shaper) -> ChannelReport {
   claim result.offered.packets
     == result.passed.packets + result.delayed.packets + result.dropped.packets
 
+  claim result.dropped.bytes == result.dropped_too_large.bytes + result.dropped_queue_full.bytes
+  claim result.dropped.packets
+    == result.dropped_too_large.packets + result.dropped_queue_full.packets
   claim result.dropped_too_large == shaper.tally.too_large
   claim result.dropped_queue_full == shaper.tally.queue_full
   claim result.max_delay_us == shaper.tally.max_delay_us

@@ -20,7 +20,7 @@ fn replay(lines: Str, window_size: Int) -> (List<ChannelReport>, Text) {
     at += size
   }
 
-  (replayer.report(), ledger)
+  (replayer.report().rows, ledger)
 }
 
 test "each channel has its own bucket, and each packet its own line in the ledger" {

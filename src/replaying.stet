@@ -18,7 +18,7 @@ import server/saved_state { Tx }
 import server/work_queue
 import ./access
 import ./ids
-import ./replayer { ChannelReport, Replayer }
+import ./replayer { Replayer, Report }
 import ./slices { Slices }
 import ./state { database, Progress, ReplayKey, State }
 
@@ -69,7 +69,7 @@ pub fn run() {
 }
 
 // How a job ends. A replay is `unwanted` if it has been deleted, or was finished by another job.
-type Ending = finished(report: List<ChannelReport>) | over_quota | unwanted
+type Ending = finished(report: Report) | over_quota | unwanted
 
 const unwanted_code = "replay_unwanted"
 
@@ -129,7 +129,7 @@ fn take_turn(turn: Turn) -> TurnResult {
 
 fn save(edit state: State, edit _tx: Tx, order: Order, ending: Ending) {
   advance(edit state, order, ledger => match (ending, ledger) {
-    (:finished(report), some(file)) => :done(report, file)
+    (:finished(report), some(file)) => :done(report.rows, file)
     (:over_quota, _) => :over_quota
 
     // It was deleted and asked for again, so a newer job will finish it.

@@ -180,6 +180,14 @@ pub State is saved_state.Stored {
 
     tx.guard_rule("a replay is of a valid trace, and reports exactly what that offered", accounted)
 
+    balanced = replays.all_changes(before.replays, ((team_id, _, _), _, now) => {
+      progress = inside(now, private_rows.read_as(team_id))?.progress
+      if progress is some(:done(report, _)) { report.all(row => row.adds_up()) } else { true }
+    })
+
+    kept_balanced = tx.keeps_rule("each row of a report adds up", balanced)
+    proved require kept_balanced
+
     no_orphans = traces.all_changes(before.traces, (key, _, now) => {
       now is not none or replays.count_under(key) == 0
     })
@@ -253,5 +261,6 @@ fn accounts_for(report: [ChannelReport], totals: [ChannelTotal]) -> Bool {
     },
   })
 
-  accounted == totals
+  offered = report.map(row => ChannelTotal { channel: row.channel, offered: row.offered })
+  accounted == totals and offered == totals
 }

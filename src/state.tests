@@ -1,6 +1,7 @@
 // These tests break each rule in `State.rules` on purpose. The routes never do, so nothing else
 // would notice if a rule were weakened or removed.
 import server/attachments { fake_file }
+import ./shaper { Setting }
 
 // Returns whether the rules let `user_id` make this edit, starting from `before`.
 fn is_allowed(before: State, user_id: Str, make_edit: fn(edit State)) -> Bool {
@@ -78,8 +79,14 @@ test "a team has at most 1,000 traces" {
   expect not is_allowed(before, "ann", state => put_trace(edit state, "b", :checking))
 }
 
-fn put_replay(edit state: State, id: Str, take progress: Progress, owner: Str = "red") {
-  row = Replay { plan: [], requested_at: Moment.epoch(), progress }
+fn put_replay(
+  edit state: State,
+  id: Str,
+  take progress: Progress,
+  owner: Str = "red",
+  plan: List<ChannelSetting> = [],
+) {
+  row = Replay { plan, requested_at: Moment.epoch(), progress }
   state.replays.put(("red", "ready", id), Private(owner, row))
 }
 
@@ -111,34 +118,66 @@ test "a team has at most 5,000 replays" {
   expect not is_allowed(before, "ann", state => put_replay(edit state, "b", :pending(none)))
 }
 
-// Whether a job may report these as passed and dropped, on a channel that offered 2 packets of 30
-// bytes in all.
-fn may_report(passed: Count, dropped: Count) -> Bool {
-  offered = Count { packets: 2, bytes: 30 }
-  var before = with_team()
-  put_trace(edit before, "ready", :ready([ChannelTotal { channel: "imu", offered }]))
-  put_replay(edit before, "a", :pending(none))
-  row = ChannelReport {
+const imu_plan: List<ChannelSetting> = [
+  ChannelSetting {
     channel: "imu",
-    offered,
-    passed,
-    delayed: Count {},
-    dropped,
-    dropped_too_large: dropped,
-    dropped_queue_full: Count {},
-    max_delay_us: 0,
-    mean_delay_us: 0,
-    peak_queue_packets: 0,
-  }
+    setting: Setting { bytes_per_second: 1, bucket_bytes: 10, queue_packets: 0 },
+  },
+]
 
-  is_allowed(before, "", state => put_replay(edit state, "a", :done([row], fake_file())))
+const imu_row = ChannelReport {
+  channel: "imu",
+  offered: Count { packets: 2, bytes: 30 },
+  passed: Count { packets: 1, bytes: 10 },
+  delayed: Count {},
+  dropped: Count { packets: 1, bytes: 20 },
+  dropped_too_large: Count { packets: 1, bytes: 20 },
+  dropped_queue_full: Count {},
+  max_delay_us: 0,
+  mean_delay_us: 0,
+  peak_queue_packets: 0,
+}
+
+// Ann's team has the trace "ready", whose channel "imu" offered 2 packets of 30 bytes in all.
+fn with_imu_trace() -> State {
+  var state = with_team()
+  put_trace(edit state, "ready", :ready([
+    ChannelTotal { channel: "imu", offered: imu_row.offered },
+  ]))
+  state
+}
+
+fn may_report(rows: List<ChannelReport>) -> Bool {
+  var before = with_imu_trace()
+  put_replay(edit before, "a", :pending(none), plan: imu_plan)
+  is_allowed(
+    before,
+    "",
+    state => put_replay(edit state, "a", :done(rows, fake_file()), plan: imu_plan),
+  )
 }
 
 test "a report accounts for exactly what its trace offered" {
-  passed = Count { packets: 1, bytes: 10 }
-  expect may_report(passed, Count { packets: 1, bytes: 20 })
-  expect not may_report(passed, Count { packets: 1, bytes: each(19, 21) })
-  expect not may_report(passed, Count { packets: each(0, 2), bytes: 20 })
+  expect may_report([imu_row])
+  expect not may_report([]) and not may_report([imu_row, imu_row])
+  expect not may_report([ChannelReport { ..imu_row, channel: "gps" }])
+
+  (packets, bytes) = each((1, 19), (1, 21), (0, 20), (2, 20))
+  dropped = Count { packets, bytes }
+  wrong = ChannelReport { ..imu_row, dropped, dropped_too_large: dropped }
+  offered = Count { packets: packets + 1, bytes: bytes + 10 }
+  expect not may_report([wrong]) and not may_report([ChannelReport { ..wrong, offered }])
+  expect not may_report([ChannelReport { ..imu_row, offered }])
+}
+
+test "the two kinds of drop add up to what was dropped" {
+  expect may_report([
+    ChannelReport { ..imu_row, dropped_too_large: Count {}, dropped_queue_full: imu_row.dropped },
+  ])
+
+  extra = each(Count { packets: 1 }, Count { bytes: 1 })
+  expect not may_report([ChannelReport { ..imu_row, dropped_queue_full: extra }])
+  expect not may_report([ChannelReport { ..imu_row, dropped_too_large: extra }])
 }
 
 test "a replay needs a valid trace, and is deleted with it" {
