@@ -147,9 +147,11 @@ pub State is saved_state.Stored {
       tx.keeps_rule("only its members, and those who are joining, change a team", by_members)
     proved require kept_by_members
 
+    is_job = tx.user_id == ""
     traces_by_members = traces.all_changes(before.traces, ((team_id, _), was, now) => {
       reader = private_rows.read_as(team_id)
-      before.is_member(tx.user_id, team_id) or ends_check(inside(was, reader), inside(now, reader))
+      before.is_member(tx.user_id, team_id)
+        or (is_job and ends_check(inside(was, reader), inside(now, reader)))
     })
 
     kept_traces_by_members = tx.keeps_rule(
@@ -160,7 +162,8 @@ pub State is saved_state.Stored {
 
     replays_by_members = replays.all_changes(before.replays, ((team_id, _, _), was, now) => {
       reader = private_rows.read_as(team_id)
-      before.is_member(tx.user_id, team_id) or advances(inside(was, reader), inside(now, reader))
+      before.is_member(tx.user_id, team_id)
+        or (is_job and advances(inside(was, reader), inside(now, reader)))
     })
 
     kept_replays_by_members = tx.keeps_rule(
@@ -168,6 +171,30 @@ pub State is saved_state.Stored {
       replays_by_members,
     )
     proved require kept_replays_by_members
+
+    // Kept reports are reused, so what they were made from has to stay as it was.
+    traces_fixed = traces.all_changes(before.traces, ((team_id, _), was, now) => {
+      reader = private_rows.read_as(team_id)
+      earlier = inside(was, reader) else return true
+      later = inside(now, reader) else return true
+      later.file == earlier.file and (earlier.check is :checking or later.check == earlier.check)
+    })
+
+    kept_traces_fixed = tx.keeps_rule("a trace keeps its file, and is checked once", traces_fixed)
+    proved require kept_traces_fixed
+
+    // A replay that lacked a channel could never finish.
+    planned = replays.all_changes(before.replays, ((team_id, trace_id, _), was, now) => {
+      reader = private_rows.read_as(team_id)
+      plan = inside(now, reader)?.plan else return true
+      if inside(was, reader)?.plan == plan { return true }
+      source = inside(traces.get((team_id, trace_id)), reader) else return false
+      source.check is :ready(totals) and covers(plan, totals)
+    })
+
+    kept_planned =
+      tx.keeps_rule("a replay has a setting for each channel of a valid trace", planned)
+    proved require kept_planned
 
     // The totals were counted by the trace's check, in a pass of its own.
     accounted = replays.all_changes(before.replays, ((team_id, trace_id, _), _, now) => {
@@ -194,6 +221,13 @@ pub State is saved_state.Stored {
 
     kept_no_orphans = tx.keeps_rule("a trace's replays are deleted with it", no_orphans)
     proved require kept_no_orphans
+
+    no_lost_traces = teams.all_changes(before.teams, (team_id, _, now) => {
+      now is not none or traces.count_under(team_id) == 0
+    })
+
+    kept_no_lost_traces = tx.keeps_rule("a team that has traces doesn't end", no_lost_traces)
+    proved require kept_no_lost_traces
 
     reports_kept = replays.all_changes(before.replays, ((team_id, _, _), was, now) => {
       now is none or inside(was, private_rows.read_as(team_id))?.progress is not some(:done(_, _))
@@ -250,6 +284,10 @@ fn advances(was: Replay?, now: Replay?) -> Bool {
     and earlier.progress is :pending(_)
     and now is some(later)
     and later == Replay { ..earlier, progress: later.progress }
+}
+
+fn covers(plan: [ChannelSetting], totals: [ChannelTotal]) -> Bool {
+  plan.size == totals.size and every at in 0..plan.size { plan[at].channel == totals[at].channel }
 }
 
 fn accounts_for(report: [ChannelReport], totals: [ChannelTotal]) -> Bool {

@@ -64,6 +64,7 @@ test "only members change a team's traces, apart from checking them" {
   put_trace(edit before, "bad", :invalid("line 1"))
   expect is_allowed(before, "ann", state => put_trace(edit state, "more", :checking))
   expect is_allowed(before, "", state => put_trace(edit state, "new", :ready([])))
+  expect not is_allowed(before, "bo", state => put_trace(edit state, "new", :ready([])))
 
   outsider = each("", "bo")
   expect not is_allowed(before, outsider, state => put_trace(edit state, "more", :checking))
@@ -103,6 +104,7 @@ test "only members change a team's replays, apart from running them" {
   put_replay(edit before, "old", :done([], fake_file()))
   expect is_allowed(before, "ann", state => put_replay(edit state, "more", :pending(none)))
   expect is_allowed(before, "", state => put_replay(edit state, "new", :done([], fake_file())))
+  expect not is_allowed(before, "bo", state => put_replay(edit state, "new", :over_quota))
 
   outsider = each("", "bo")
   expect not is_allowed(before, outsider, state => put_replay(edit state, "more", :pending(none)))
@@ -196,4 +198,41 @@ test "a replay that's done is never run again" {
   put_replay(edit before, "a", :done([], fake_file()))
   expect not is_allowed(before, "ann", state => put_replay(edit state, "a", :pending(none)))
   expect is_allowed(before, "ann", state => state.replays.remove(("red", "ready", "a")))
+}
+
+test "a replay has a setting for each channel of its trace, and for no other" {
+  before = with_imu_trace()
+  expect is_allowed(
+    before,
+    "ann",
+    state => put_replay(edit state, "a", :pending(none), plan: imu_plan),
+  )
+
+  gps = ChannelSetting { ..imu_plan[0], channel: "gps" }
+  plan = each(List<ChannelSetting>(), [gps], imu_plan + [gps], imu_plan + imu_plan)
+  expect not is_allowed(
+    before,
+    "ann",
+    state => put_replay(edit state, "a", :pending(none), plan: plan),
+  )
+}
+
+test "a trace keeps its file, and is checked once" {
+  again = each(Check.checking, :invalid("line 1"), :ready([]))
+  expect not is_allowed(with_imu_trace(), "ann", state => put_trace(edit state, "ready", again))
+
+  file = TraceFile { name: "another", size: 0, sha256: "" }
+  row = Private("red", Trace {
+    name: "hot fire",
+    uploaded_at: Moment.epoch(),
+    file,
+    check: :ready([]),
+  })
+
+  expect not is_allowed(with_trace(), "ann", state => state.traces.put(("red", "ready"), row))
+}
+
+test "a team that has traces doesn't end" {
+  expect is_allowed(with_team(), "ann", state => state.teams.remove("red"))
+  expect not is_allowed(with_trace(), "ann", state => state.teams.remove("red"))
 }
