@@ -29,6 +29,8 @@ claim never uses private_rows.read_as except [
   state.State.rules,
 ]
 
+claim never uses replaying.request except [replays.find_or_start]
+
 fn add_routes(edit router: http.Router<Text>) {
   accounts.add_routes(edit router)
   teams.add_routes(edit router)

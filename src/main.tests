@@ -1,6 +1,8 @@
 // These tests run the real server on a simulated network, disk and clock.
+import codec
 import gzip
 import json
+import sha256
 import tasks
 import server/access_test { Customer }
 import server/request_search
@@ -108,6 +110,10 @@ test "a trace is checked, and is the same trace if it's uploaded again" with sce
     checked = settled(ann, "{team}/traces/{first.text_at("id")}")
     expect checked.text_at("status") == "ready" and checked.int_at("size") == burst.size
     expect checked.json_at("channels.1") == `{"channel":"imu","offered":{"packets":5,"bytes":261}}`
+
+    // Replays are kept under this id, so it mustn't change from one release to the next.
+    named = "{team.trim_prefix("/teams/")}/{codec.hex(sha256.sha256(burst))}"
+    expect first.text_at("id") == codec.hex(sha256.sha256(named)[..16])
 
     again = upload(ann, team, burst)
     expect again.status() == 200 and again.body == checked.body
@@ -318,18 +324,45 @@ fn expect_burst_replayed(client: TestClient, replay_path: Str) {
   expect ledger_of(client, replay_path).lines().size == 7
 }
 
+fn runs_since(since: scenarios.Checkpoint) -> Int {
+  since.log_lines().count(line => line.contains("starting the replay"))
+}
+
+test "asking again starts no second run, while a replay is pending or once it's done"
+    with scenarios {
+  with_server(() => {
+    ann = sign_up("ann")
+    trace_path = add_trace(ann, start_team(ann), steady_trace(1000))
+    since = scenarios.checkpoint()
+
+    // With slow syncs, the first run is still saving its ledger when the others ask.
+    scenarios.set_disk_fault(:slow(1s))
+    first = ask(ann, trace_path, [setting(long_name)])
+    again = tasks.map([1, 2, 3], _ => ask(ann, trace_path, [setting(long_name)]))
+    expect again.all(reply => reply.status() == 202 and reply.body == first.body)
+
+    scenarios.set_disk_fault(:ok)
+    _ = finish(ann, trace_path, first)
+    start([])
+    expect ask(ann, trace_path, [setting(long_name)]).status() == 200
+    scenarios.wait(1m)
+    expect runs_since(since) == 1
+  })
+}
+
 // With `only: []` there are no faults, and just the order of the server's tasks changes.
 test "colleagues who ask at the same time share one trace and one replay" with scenarios {
   with_server(() => {
     people = [sign_up("ann"), sign_up("bo")]
     team = start_team(people[0])
     bring_in(people[0], team, people[1])
+    since = scenarios.checkpoint()
     paths = simulate(only: [], () => tasks.map(people, client => {
       trace_path = add_trace(client, team, burst)
       finish(client, trace_path, ask(client, trace_path))
     }))
 
-    expect paths[0] == paths[1]
+    expect paths[0] == paths[1] and runs_since(since) == 1
     expect scenarios.stored_rows("traces").size == 1 and scenarios.stored_rows("replays").size == 1
     expect_burst_replayed(people[0], paths[0])
   })

@@ -77,6 +77,7 @@ const unwanted_code = "replay_unwanted"
 fn replay(job: jobs.Job<Order>) -> Ending {
   order = job.value
   var (slices, replayer) = starting_point(database.state(), order) else return :unwanted
+  Log.line("starting the replay {order.replay_id} of the trace {order.trace_id}")
   runtime.set_tenant(ids.tenant_number(order.team_id))  // This is whose turns they are.
   attachments.create(
     rules.no_caller(),

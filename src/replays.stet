@@ -4,13 +4,14 @@ import json { Json }
 import server/attachments
 import server/http { Request, Response, SignedIn }
 import server/private_rows { Private }
+import server/saved_state { Tx }
 import server/verbs { Verbs }
-import ./access
+import ./access { Viewer }
 import ./ids
 import ./replayer { ChannelReport, ChannelSetting }
 import ./replaying
 import ./shaper { max_queued_packets, Setting }
-import ./state { database, Replay, Trace }
+import ./state { database, Replay, ReplayKey, State, Trace }
 
 pub fn add_routes(edit router: http.Router<Text>) {
   router.with(http.Options { max_body: 1 << 20 }, group => {
@@ -90,21 +91,45 @@ fn create(
   database.write(request, caller, (state, tx) => {
     viewer = access.viewer_for(state, tx.user_id, team_id)
     plan = plan_for(viewer.get_trace(state, trace_id), new.settings)
-    id = ids.of_contents(trace_id, json.encode(plan))
-    key = viewer.replay_key(trace_id, id)
-    if viewer.find_replay(state, key) is some(known) {
-      match known.progress {
-        :done(_, _) => return http.json_of(200, in_full(id, known))
-        :pending(_) => return http.json_of(202, in_full(id, known))
-        :over_quota => {}  // It has no report, and the team may have made room since.
-      }
-    }
-
-    replay = Replay { plan, requested_at: tx.now, progress: :pending(none) }
-    state.replays.put(key, Private(team_id, replay))
-    replaying.request(edit tx, key)
-    http.json_of(202, in_full(id, replay))
+    id = id_of(trace_id, plan)
+    replay = find_or_start(edit state, edit tx, viewer, viewer.replay_key(trace_id, id), plan)
+    http.json_of(if replay.progress is :done(_, _) { 200 } else { 202 }, in_full(id, replay))
   })
+}
+
+// Kept reports are found by this, so it mustn't change from one release to the next.
+fn id_of(trace_id: Str, plan: List<ChannelSetting>) -> Text {
+  ids.of_contents(trace_id, json.encode(plan))
+}
+
+// Nothing else starts a replay, as main.stet says.
+pub fn find_or_start(
+  edit state: State,
+  edit tx: Tx,
+  viewer: Viewer,
+  key: ReplayKey,
+  plan: List<ChannelSetting>,
+) -> Replay {
+  claim if viewer.find_replay(old state, key) is some(known) and known.progress is not :over_quota {
+    result == known and identical(state, old state) and replaying.request never called
+  } else {
+    result.plan == plan
+      and result.progress is :pending(_)
+      and viewer.find_replay(state, key) == result
+      and replaying.request.calls.size == 1
+  }
+
+  claim before replaying.request(_, wanted) { wanted == key }
+
+  // One that was over the quota has no report, and the team may have made room since.
+  if viewer.find_replay(state, key) is some(known) and known.progress is not :over_quota {
+    return known
+  }
+
+  replay = Replay { plan, requested_at: tx.now, progress: :pending(none) }
+  state.replays.put(key, Private(viewer.team_id(), replay))
+  replaying.request(edit tx, key)
+  replay
 }
 
 type PageSize = Int where 1 <= it <= 50
