@@ -460,6 +460,23 @@ test "a team's traces and its ledgers each have a quota, and deleting makes room
   })
 }
 
+// The quota has room for one ledger, and not for two.
+test "whatever interrupts it, a replay whose ledger fits isn't over the quota" with scenarios {
+  set_time_limit(5m)
+  scenarios.run(main, settings: ["TEAM_BYTES=200"], () => {
+    ann = sign_up("ann")
+    trace_path = add_trace(ann, start_team(ann), burst)
+    asked = simulate(() => {
+      reply = ask(ann, trace_path)
+      scenarios.wait(1s)
+      reply
+    })
+
+    accepted = if asked.end is :status(202) { asked } else { ask(ann, trace_path) }
+    expect_burst_replayed(ann, "{trace_path}/replays/{accepted.text_at("id")}")
+  })
+}
+
 test "whatever fails, a trace has its file, and a restart leaves no file without a trace"
     with scenarios {
   set_time_limit(5m)
