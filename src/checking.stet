@@ -1,16 +1,23 @@
 // Checks each uploaded trace in the background, since a large one takes too long for a request.
+// Checks take turns between teams a slice at a time, as replays do.
 import cores
 import error
 import json { Json }
+import runtime
 import tasks
 import server/jobs
 import server/private_rows { Private }
 import server/saved_state { Tx }
+import server/slots
 import ./access
+import ./ids
 import ./slices { Slices }
 import ./state { Check, database, State }
 import ./survey { Survey }
 import ./trace_format { BadLine }
+
+const worker_count = 4
+const max_started = 256  // Each holds a slice in memory.
 
 data Order { team_id: Text, trace_id: Text }
 Order is Json { is_saved = true }
@@ -31,7 +38,7 @@ pub fn request(edit tx: Tx, team_id: Str, trace_id: Str) {
 pub fn run() {
   Checks {}.run(database, :exact, check_trace, save, jobs.Options {
     give_up: :not_ever,
-    max_concurrent: 32,
+    max_concurrent: max_started,
     max_concurrent_per_owner: 2,
     try_timeout: forever,
     limits: tasks.Limits {},
@@ -44,16 +51,22 @@ fn check_trace(job: jobs.Job<Order>) -> Check? {
   found = try access.worker_for(team_id).find_trace(database.state(), trace_id)
   if found.check is not :checking { return none }
 
+  runtime.set_tenant(ids.tenant_number(team_id))  // This is whose turns they are.
   var slices = Slices(found.file), survey = Survey()
   while slices.next() is some(slice) {
-    next = cores.compute(() => surveyed(copy survey, slice)) catch BadLine(bad) {
-      return Check.invalid(bad.describe())
-    }
+    next = take_turn(survey, slice) catch BadLine(bad) { return Check.invalid(bad.describe()) }
 
     survey = next else fail error.unavailable("the check was interrupted")
   }
 
   Check.ready(survey.totals())
+}
+
+// Returns none if the job is canceled.
+fn take_turn(survey: Survey, slice: [u8]) -> Survey? {
+  try slots.run_when_free("checks", () => worker_count, forever, () => {
+    cores.compute(() => surveyed(copy survey, slice))
+  })
 }
 
 fn surveyed(take survey: Survey, slice: [u8]) -> Survey {

@@ -1,13 +1,16 @@
 #!/usr/bin/env python3
 """Runs the built server at its real sizes, on real sockets and files."""
 import collections
+import copy
 import gzip
 import http.client
 import json
 import os
 import random
 import subprocess
+import threading
 import time
+from concurrent.futures import ThreadPoolExecutor
 from fractions import Fraction
 from math import ceil
 
@@ -42,6 +45,12 @@ class Team:
     def call(self, method, path, body=None):
         return call(method, path, body, self.headers)
 
+    def another(self):
+        """A new team of the same person's."""
+        team = copy.copy(self)
+        team.path = "/teams/" + self.call("POST", "/teams", {"name": "another"})["id"]
+        return team
+
     def settled(self, path):
         deadline = time.monotonic() + 600
         while (found := self.call("GET", path))["status"] in ("checking", "pending"):
@@ -49,9 +58,12 @@ class Team:
             time.sleep(0.05)
         return found
 
-    def upload(self, body):
+    def send(self, body):
         uploaded = self.call("POST", f"{self.path}/traces?name=run", body)
-        path = f"{self.path}/traces/{uploaded['id']}"
+        return f"{self.path}/traces/{uploaded['id']}"
+
+    def upload(self, body):
+        path = self.send(body)
         assert self.settled(path)["status"] == "ready"
         return path
 
@@ -148,12 +160,44 @@ def check_turns(busy, quiet):
     busy.call("DELETE", long_trace)
 
 
+def check_turns_among_many(busy, quiet):
+    """The long checks and replays of 100 teams don't hold up another team's short ones."""
+    teams = [busy] + [busy.another() for _ in range(99)]
+    all_sent = threading.Barrier(len(teams), timeout=300)
+
+    def long_trace():
+        yield from single_burst("0,a,1\n", 16 << 20)[0]
+        all_sent.wait()  # so that their checks begin together
+
+    def unfinished(paths):
+        return sum(busy.call("GET", path)["status"] in ("checking", "pending") for path in paths)
+
+    # Long jobs that take turns end at about the same time. If the newcomer had to wait for a place,
+    # most of them would end before its job did.
+    with ThreadPoolExecutor(len(teams)) as pool:
+        traces = list(pool.map(lambda team: team.send(long_trace()), teams))
+    before = unfinished(traces)
+    short_trace = quiet.upload(HEADER + "0,a,2\n")
+    after = unfinished(traces)
+    assert after >= before / 2, f"a short check waited for {before - after} of {before} long ones"
+
+    assert all(busy.settled(trace)["status"] == "ready" for trace in traces)
+    replays = [busy.ask(trace, {"a": setting(n, 1, 10)}) for trace in traces for n in range(1, 5)]
+    before = unfinished(replays)
+    assert quiet.settled(quiet.ask(short_trace, {"a": setting(1, 1, 0)}))["status"] == "done"
+    after = unfinished(replays)
+    assert after >= before * 0.9, f"a short replay waited for {before - after} of {before} long ones"
+    for trace in traces:
+        busy.call("DELETE", trace)
+
+
 def main():
     server = start_server()
     try:
         red, blue = Team("red"), Team("blue")
         check_most_channels(red)
         check_turns(red, blue)
+        check_turns_among_many(red, blue)
 
         # The largest trace, with the longest queue. The server is killed as it replays that, and
         # finishes the replay when it's back.
