@@ -442,6 +442,99 @@ test "nobody outside a team can tell what it has uploaded or replayed" with scen
   })
 }
 
+data Ids { team: Text, trace_id: Text, replay_id: Text }
+
+// Gives the team the usual trace and replay, if it lacks them.
+fn replay_burst(client: TestClient, team: Str) -> Ids {
+  trace_path = add_trace(client, team, burst)
+  replay_path = finish(client, trace_path, ask(client, trace_path))
+  Ids { team, trace_id: last_id(trace_path), replay_id: last_id(replay_path) }
+}
+
+fn last_id(path: Str) -> Text { path.cut_last('/').1 else "" }
+
+// All of a reply but the times in it.
+fn as_seen(reply: Reply) -> Text {
+  headers = reply.header_text.lines().filter(line => not line.lower_ascii().starts_with("date:"))
+  body = reply.body.split('"').map(word => if word.starts_with("2027-") { "TIME" } else { word })
+  "{reply.status()} {headers.join(" ")} {body.join(`"`)}"
+}
+
+// Calls every route with each mix of the hidden ids and the outsider's own, apart from the writes
+// that name only their own. Then the outsider uploads, replays and deletes the same file as Ann
+// has.
+fn probe(outsider: TestClient, own: Ids, hidden: Ids) -> List<Text> {
+  var seen = List<Text>()
+  for (method, pattern) in scenarios.served_routes() {
+    var paths = Set<Text>()
+    for mix in 0..8 {
+      if method != "GET" and mix == 0 { continue }
+      path = pattern
+        .replace("/teams/:team_id", (if mix % 2 == 1 { hidden } else { own }).team)
+        .replace(":trace_id", (if mix / 2 % 2 == 1 { hidden } else { own }).trace_id)
+        .replace(":replay_id", (if mix / 4 == 1 { hidden } else { own }).replay_id)
+        .replace(":name", "ann")
+      names_hidden = [hidden.team, hidden.trace_id, hidden.replay_id].any(id => path.contains(id))
+      if method == "GET" or names_hidden { paths.add(path) }
+    }
+
+    body = if method == "POST" {
+      "\{\"settings\":\{{setting("gps")},{setting("imu")}}}"
+    } else {
+      ""
+    }
+
+    for path in paths {
+      seen.push("{method} {path}: {as_seen(outsider.call(method, "{path}?name=run", body))}")
+    }
+  }
+
+  uploaded = upload(outsider, own.team, longer_burst)
+  trace_path = "{own.team}/traces/{uploaded.text_at("id")}"
+  checked = settled(outsider, trace_path)
+  asked = ask(outsider, trace_path)
+  done = outsider.get(finish(outsider, trace_path, asked))
+  expect done.text_at("status") == "done"
+  seen + [uploaded, checked, asked, done, outsider.delete(trace_path)].map(as_seen)
+}
+
+const longer_burst = "{burst}9,imu,1"
+
+// The quota has room for just two traces and two ledgers, so it would show if teams shared one.
+test "an outsider's replies are the same whatever another team holds" with scenarios {
+  scenarios.run(main, settings: ["TEAM_BYTES=300"], () => {
+    (ann, bo, cy) = (sign_up("ann"), sign_up("bo"), sign_up("cy"))
+    team = start_team(ann)
+    bring_in(ann, team, bo)
+    expect ann.delete("{team}/members/bo").status() == 204
+    (own, hidden) = (replay_burst(bo, start_team(bo)), replay_burst(ann, team))
+    trace_path = "{team}/traces/{hidden.trace_id}"
+    at_first = probe(bo, own, hidden)
+    expect at_first.size > 50
+
+    bring_in(ann, team, cy)
+    second = add_trace(ann, team, longer_burst)
+    expect ann.get(finish(ann, second, ask(ann, second))).text_at("status") == "done"
+    expect probe(bo, own, hidden) == at_first
+
+    expect ann.delete("{trace_path}/replays/{hidden.replay_id}").status() == 204
+    _ = finish(ann, second, ask(ann, second, [setting("gps"), setting("imu", queue: 1)]))
+    expect ann.get(finish(ann, trace_path, ask(ann, trace_path))).text_at("status") == "over_quota"
+    _ = add_trace(ann, team, "nonsense")
+    expect probe(bo, own, hidden) == at_first
+
+    listed = ann.get("{team}/traces")
+    for index in 0..3 {
+      expect ann.delete("{team}/traces/{listed.text_at("traces.{index}.id")}").status() == 204
+    }
+
+    expect probe(bo, own, hidden) == at_first
+
+    for name in ["cy", "ann"] { expect ann.delete("{team}/members/{name}").status() == 204 }
+    expect probe(bo, own, hidden) == at_first
+  })
+}
+
 test "a team's traces and its ledgers each have a quota, and deleting makes room" with scenarios {
   scenarios.run(main, settings: ["TEAM_BYTES=200"], () => {
     ann = sign_up("ann")
