@@ -13,6 +13,7 @@ import server/saved_state
 import ./access
 import ./accounts
 import ./checking
+import ./privacy
 import ./replaying
 import ./replays
 import ./state { database }

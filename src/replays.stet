@@ -25,7 +25,7 @@ pub fn add_routes(edit router: http.Router<Text>) {
 }
 
 // It has a `report` once it's done.
-data ReplayView is Json {
+pub data ReplayView is Json {
   id: Text,
   requested_at: Moment,
   status: Text,
@@ -132,11 +132,10 @@ pub fn find_or_start(
   replay
 }
 
-type PageSize = Int where 1 <= it <= 50
-data WantedPage is http.Query { from: Text = "", limit: PageSize = 20 }
-data ReplayList is Json { replays: List<ReplayView>, next: Text? }
+pub type PageSize = Int where 1 <= it <= 50
+pub data WantedPage is http.Query { from: Text = "", limit: PageSize = 20 }
+pub data ReplayList is Json { replays: List<ReplayView>, next: Text? }
 
-// The newest is first.
 fn list(
   caller: SignedIn<Text>,
   request: Request,
@@ -144,14 +143,23 @@ fn list(
   trace_id: Str,
   wanted: WantedPage,
 ) -> ReplayList {
-  database.read(request, state => {
-    viewer = access.viewer_for(state, caller.id, team_id)
-    _ = viewer.get_trace(state, trace_id)
-    rows = state.replays.all_by(it => it.requested).under(viewer.trace_key(trace_id)).reversed()
-    page =
-      rows.page(wanted.from, wanted.limit, ((_, _, id), stored) => summary(id, viewer.open(stored)))
-    ReplayList { replays: page.items, next: page.next }
-  })
+  database.read(request, state => list_for(state, caller.id, team_id, trace_id, wanted))
+}
+
+// The newest is first.
+pub fn list_for(
+  state: State,
+  user_id: Str,
+  team_id: Str,
+  trace_id: Str,
+  wanted: WantedPage,
+) -> ReplayList {
+  viewer = access.viewer_for(state, user_id, team_id)
+  _ = viewer.get_trace(state, trace_id)
+  rows = state.replays.all_by(it => it.requested).under(viewer.trace_key(trace_id)).reversed()
+  page =
+    rows.page(wanted.from, wanted.limit, ((_, _, id), stored) => summary(id, viewer.open(stored)))
+  ReplayList { replays: page.items, next: page.next }
 }
 
 fn show(
@@ -161,10 +169,18 @@ fn show(
   trace_id: Str,
   replay_id: Str,
 ) -> ReplayView {
-  database.read(request, state => {
-    viewer = access.viewer_for(state, caller.id, team_id)
-    in_full(replay_id, viewer.get_replay(state, trace_id, replay_id))
-  })
+  database.read(request, state => view_for(state, caller.id, team_id, trace_id, replay_id))
+}
+
+pub fn view_for(
+  state: State,
+  user_id: Str,
+  team_id: Str,
+  trace_id: Str,
+  replay_id: Str,
+) -> ReplayView {
+  viewer = access.viewer_for(state, user_id, team_id)
+  in_full(replay_id, viewer.get_replay(state, trace_id, replay_id))
 }
 
 fn download_ledger(
@@ -175,13 +191,8 @@ fn download_ledger(
   trace_id: Str,
   replay_id: Str,
 ) {
-  ledger = database.read(request, state => {
-    replay = access.viewer_for(state, caller.id, team_id).get_replay(state, trace_id, replay_id)
-    :done(_, file) =
-      replay.progress else fail error.conflict("the replay isn't done", code: "not_done")
-    file
-  })
-
+  ledger =
+    database.read(request, state => ledger_for(state, caller.id, team_id, trace_id, replay_id))
   attachments.send(
     request,
     database.upload_folder(),
@@ -190,6 +201,19 @@ fn download_ledger(
     "ledger.csv.gz",
     edit out,
   )
+}
+
+pub fn ledger_for(
+  state: State,
+  user_id: Str,
+  team_id: Str,
+  trace_id: Str,
+  replay_id: Str,
+) -> attachments.File {
+  replay = access.viewer_for(state, user_id, team_id).get_replay(state, trace_id, replay_id)
+  :done(_, file) =
+    replay.progress else fail error.conflict("the replay isn't done", code: "not_done")
+  file
 }
 
 // If it's running, it stops at its next turn.

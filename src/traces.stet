@@ -32,7 +32,7 @@ pub fn add_routes(edit router: http.Router<Text>) {
 }
 
 // It has `channels` once it's ready, or a `problem` if it's invalid.
-data TraceView is Json {
+pub data TraceView is Json {
   id: Text,
   name: Text,
   size: Int,
@@ -115,25 +115,29 @@ fn add_trace(
   (true, in_full(id, new))
 }
 
-data TraceList is Json { traces: List<TraceView> }
+pub data TraceList is Json { traces: List<TraceView> }
+
+fn list(caller: SignedIn<Text>, request: Request, team_id: Str) -> TraceList {
+  database.read(request, state => list_for(state, caller.id, team_id))
+}
 
 // The newest is first. A team's quota keeps this short enough for one response.
-fn list(caller: SignedIn<Text>, request: Request, team_id: Str) -> TraceList {
-  database.read(request, state => {
-    viewer = access.viewer_for(state, caller.id, team_id)
-    var views = List<TraceView>()
-    for row in state.traces.all().under(team_id) {
-      views.push(summary(row.key().1, viewer.open(row.value())))
-    }
+pub fn list_for(state: State, user_id: Str, team_id: Str) -> TraceList {
+  viewer = access.viewer_for(state, user_id, team_id)
+  var views = List<TraceView>()
+  for row in state.traces.all().under(team_id) {
+    views.push(summary(row.key().1, viewer.open(row.value())))
+  }
 
-    TraceList { traces: views.sorted_by(view => view.uploaded_at).reversed() }
-  })
+  TraceList { traces: views.sorted_by(view => view.uploaded_at).reversed() }
 }
 
 fn show(caller: SignedIn<Text>, request: Request, team_id: Str, trace_id: Str) -> TraceView {
-  database.read(request, state => {
-    in_full(trace_id, access.viewer_for(state, caller.id, team_id).get_trace(state, trace_id))
-  })
+  database.read(request, state => view_for(state, caller.id, team_id, trace_id))
+}
+
+pub fn view_for(state: State, user_id: Str, team_id: Str, trace_id: Str) -> TraceView {
+  in_full(trace_id, access.viewer_for(state, user_id, team_id).get_trace(state, trace_id))
 }
 
 fn download(
@@ -143,12 +147,13 @@ fn download(
   team_id: Str,
   trace_id: Str,
 ) {
-  file = database.read(request, state => {
-    access.viewer_for(state, caller.id, team_id).get_trace(state, trace_id).file
-  })
-
+  file = database.read(request, state => file_for(state, caller.id, team_id, trace_id))
   head = http.user_file_download("text/csv", "trace.csv", [])
   out.send_file(request, trace_files.open(file), head)
+}
+
+pub fn file_for(state: State, user_id: Str, team_id: Str, trace_id: Str) -> TraceFile {
+  access.viewer_for(state, user_id, team_id).get_trace(state, trace_id).file
 }
 
 fn delete(caller: SignedIn<Text>, request: Request, team_id: Str, trace_id: Str) -> Response {
