@@ -55,6 +55,10 @@ data NewReplay is Json { settings: Map<Text, Setting> }
 // The plan has just the trace's channels, in the trace's order, so two requests that mean the same
 // get the same plan.
 fn plan_for(source: Trace, settings: Map<Text, Setting>) -> List<ChannelSetting> {
+  claim if succeeds {
+    every each in result { settings.get(each.channel) == each.setting }
+  }
+
   totals = match source.check {
     :ready(channels) => channels
     :checking => fail error.conflict("the trace is still being checked", code: "trace_not_ready")
