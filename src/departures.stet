@@ -56,8 +56,5 @@ proof fn queue_is_what_waits(queue: [Tick], sent: [Sent], now: Int, last_departu
   claim still_waiting(sent, now) == queue.size
 
   gone = sent.size - queue.size
-  count_join(sent[..gone], sent[gone..], packet => packet.leaves_at > now)
   prove still_waiting(sent[..gone], now) == 0
-  prove every packet in sent[gone..] { packet.leaves_at > now }
-  prove still_waiting(sent[gone..], now) == queue.size
 }

@@ -37,6 +37,7 @@ fn add_people(edit index: store.Index<(Text, Text)>, ids: [Text], team_id: Text)
   claim gains(old index, index, ids, team_id)
 
   for at, id in ids {
+    // It has gained just the people so far.
     invariant gains(old index, index, ids[..at], team_id)
 
     index.add((id, team_id))

@@ -74,9 +74,7 @@ pub proof fn slices_add_up(slice: [u8], rest: [u8]) {
   claim packets_in(slice + rest) == packets_in(slice) + packets_in(rest)
 
   lines = slice[..slice.size - 1]
-  parts_join(lines, '\n', rest)
   parts_join(lines, '\n', [])
-  prove slice + rest == lines + ['\n'] + rest
   prove slice == lines + ['\n'] + []
 }
 
@@ -140,7 +138,6 @@ fn read_line(ended: [u8], number: Int) -> Packet? {
 fn parse_packet(line: [u8]) -> Packet {
   claim if succeeds { from_fields(line.parts(',')) == [result.recorded()] }
 
-  proof parts_three(line, ',')
   (time_field, after_time) = line.cut(',')
   (channel_field, after_channel) = (after_time else fail Problem.not_three_fields).cut(',')
   size_field = after_channel else fail Problem.not_three_fields
