@@ -1,6 +1,10 @@
 # Notes
 
 ## Open questions about the spec
+- **How many teams may be busy at once without blocking another?** The spec gives no number, but each
+  replay that has started holds up to about 17 MB, so there are 256 places, and as many for checks.
+  That's enough for 100 teams that run all they can. Once every place is taken, a newcomer waits for
+  whole jobs to end, against rule 6, and a few accounts with 100 teams each could bring that about.
 - **Is a queue limit in packets or in bytes?** Here it counts packets, as a router's does. Rates and
   buckets are in bytes.
 - **Is a delayed packet counted as passed too?** No. Passed means passed at once, so each packet is
@@ -33,6 +37,7 @@
 - A setting for a channel that isn't in the trace is ignored, and doesn't make a new replay.
 - A report is kept until it or its trace is deleted, and is reused only within its team.
 - A team runs up to four replays at once, and the service 256, which share four workers. Others wait.
+- A team has up to two traces checked at once, and the service 256, which share four more workers.
 - A replay that a restart or a disk fault interrupts stays pending, and begins again from the start.
 - A replay whose ledger would take the team's past `TEAM_BYTES` ends as `over_quota`, with no
   report. Asking for it again runs it again. A trace that's over the quota gets 403.

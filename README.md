@@ -70,20 +70,64 @@ and a `queue_packets` (0 or more). One replay's queues may hold 1,000,000 packet
 
 ## What's proved, and what isn't
 
-**Proved,** for any setting and any packets that a channel is given:
-- Each packet is counted once and whole, as passed, delayed or dropped, and those add up exactly to
-  what was offered, in packets and in bytes.
-- A bucket's tokens stay between zero and its size, and every byte that's sent is paid for.
+### Shaping a channel
+
+**Proved,** for any setting and any packets:
+- A channel starts with the setting that was asked for, a full bucket and nothing counted.
+- A bucket's tokens stay between zero and its size, and each packet that's sent takes exactly its own.
 - A packet that's larger than the bucket is dropped at once, and takes no tokens.
 - A packet passes at once exactly when none is ahead of it and the bucket has its tokens.
+- Any other waits, unless the packets that really have yet to leave already fill its queue.
+- A delayed packet leaves at its first chance, and its delay is that wait, rounded up to a
+  microsecond. It's never more than the time to fill the bucket once for each place in the queue.
 - No packet leaves before one that arrived earlier on its channel.
+- In any stretch of time, a channel sends at most one bucket more than its rate allows.
 
-**Checked each time that something is saved:** a report adds up to what a separate pass counted in
-its trace, a finished report is never replaced, and only a team's members and its background jobs
-change its traces and replays.
+### Replaying a trace
 
-**Only tested:**
-- The length of each delay, and when a queue is full, against two independent models.
-- Reading a trace so that each packet reaches its channel once, and writing the ledger.
-- That a report is reused, and an accepted replay is finished, through races, crashes and full disks.
-- That one team's replays don't block another's, and that outsiders can't see a team's data.
+**Proved:**
+- Each packet in a slice of a trace goes to its own channel, once and in order, and has one line in
+  the ledger, with its outcome. Cutting a trace after a line loses no packet and repeats none.
+- A report has a row for each channel, whose counts and delays are those of that channel's lines in
+  the ledger. Passed, delayed and dropped add up exactly to what was offered, in packets and in
+  bytes, and the two kinds of drop add up to what was dropped.
+- Each slice is read from where the last one ended, until the end of the file.
+
+These proofs are about calls that return, and stop at the job that joins the parts. It's **only
+tested** that a valid trace is accepted and an invalid one refused, that the job hands every slice
+to the replay, and that the ledger is compressed and stored whole, with one header.
+
+### Saved data
+
+**Proved for every route and job,** and also checked at each save:
+- Only a team's members and its background jobs change its traces and replays. Only its members, and
+  those who are joining by invitation, change a team.
+- A replay starts with a setting for each channel of a valid trace, and each row of its report adds up.
+- A finished report is never replaced, and a trace's file and the result of its check never change.
+- A trace's replays are deleted with it, and a team that has traces doesn't end.
+
+It's also **proved** that asking for a replay queues one run if there's no such replay or it was over
+the quota, and none if it's pending or done, and that nothing else queues one. That the same trace and
+setting get the same id, in this release and the next, is **only tested**.
+
+**Only checked at each save:** a report matches what a separate pass counted in its trace, and a team
+has at most 1,000 traces and 5,000 replays.
+
+### Privacy
+
+It's **proved** that adding, changing or removing a trace or a replay of a team that you aren't in
+makes no difference to what you get, or how you're refused, when you read a trace or a replay or ask
+for its file. That goes for the lists of traces and replays too, if you ask for another team's.
+
+The proof is about the stored rows. It trusts each handler to pass the real caller, and says nothing
+of timing, though teams share workers. For your own team's lists, for writes and for the routes about
+teams, it's **only tested** that replies are the same whatever another team holds.
+
+### Also only tested
+
+- That an accepted trace is checked and an accepted replay is finished, through races, crashes and
+  full disks, and the quotas of bytes.
+- That the long checks and replays of up to 100 teams don't hold up another team's short ones.
+  NOTES.md says what happens with more.
+
+The proofs take the store and Stet's other libraries at their word.
