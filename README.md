@@ -79,7 +79,8 @@ and a `queue_packets` (0 or more). One replay's queues may hold 1,000,000 packet
 - A packet passes at once exactly when none is ahead of it and the bucket has its tokens.
 - Any other waits, unless the packets that really have yet to leave already fill its queue.
 - A delayed packet leaves at its first chance, and its delay is that wait, rounded up to a
-  microsecond. It's never more than the time to fill the bucket once for each place in the queue.
+  microsecond. Rounding aside, it's at most the time to fill the bucket once for each place in the
+  queue.
 - No packet leaves before one that arrived earlier on its channel.
 - In any stretch of time, a channel sends at most one bucket more than its rate allows.
 
@@ -94,8 +95,8 @@ and a `queue_packets` (0 or more). One replay's queues may hold 1,000,000 packet
 - Each slice is read from where the last one ended, until the end of the file.
 
 These proofs are about calls that return, and stop at the job that joins the parts. It's **only
-tested** that a valid trace is accepted and an invalid one refused, that the job hands every slice
-to the replay, and that the ledger is compressed and stored whole, with one header.
+tested** that a valid trace is accepted and an invalid one refused, that the job hands the saved
+settings and every slice to the replay, and that the ledger is stored whole, with one header.
 
 ### Saved data
 
