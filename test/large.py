@@ -1,79 +1,17 @@
 #!/usr/bin/env python3
 """Runs the built server at its real sizes, on real sockets and files."""
 import collections
-import copy
 import gzip
-import http.client
-import json
-import os
 import random
-import subprocess
 import threading
 import time
 from concurrent.futures import ThreadPoolExecutor
 from fractions import Fraction
 from math import ceil
 
-HEADER = "time_us,channel,bytes\n"
+from service import HEADER, Team, setting, single_burst, start_server
+
 MAX_TRACE_BYTES = 1 << 30
-
-
-def start_server():
-    server = subprocess.Popen([os.environ["PROGRAM"]], stdout=subprocess.PIPE)
-    assert server.stdout.readline(), "the server didn't start"
-    return server
-
-
-def call(method, path, body=None, headers={}):
-    connection = http.client.HTTPConnection("127.0.0.1", int(os.environ["PORT"]), timeout=120)
-    if isinstance(body, dict):
-        body, headers = json.dumps(body), {**headers, "content-type": "application/json"}
-    connection.request(method, path, body, headers)
-    reply = connection.getresponse()
-    data = reply.read()
-    connection.close()
-    assert reply.status < 300, (method, path, reply.status, data)
-    return json.loads(data) if "json" in reply.getheader("content-type", "") else data
-
-
-class Team:
-    def __init__(self, name):
-        token = call("POST", "/join", {"name": name, "password": "a long password"})["token"]
-        self.headers = {"authorization": f"Bearer {token}"}
-        self.path = "/teams/" + self.call("POST", "/teams", {"name": name})["id"]
-
-    def call(self, method, path, body=None):
-        return call(method, path, body, self.headers)
-
-    def another(self):
-        """A new team of the same person's."""
-        team = copy.copy(self)
-        team.path = "/teams/" + self.call("POST", "/teams", {"name": "another"})["id"]
-        return team
-
-    def settled(self, path):
-        deadline = time.monotonic() + 600
-        while (found := self.call("GET", path))["status"] in ("checking", "pending"):
-            assert time.monotonic() < deadline, f"{path} wasn't finished"
-            time.sleep(0.05)
-        return found
-
-    def send(self, body):
-        uploaded = self.call("POST", f"{self.path}/traces?name=run", body)
-        return f"{self.path}/traces/{uploaded['id']}"
-
-    def upload(self, body):
-        path = self.send(body)
-        assert self.settled(path)["status"] == "ready"
-        return path
-
-    def ask(self, trace, settings):
-        asked = self.call("POST", f"{trace}/replays", {"settings": settings})
-        return f"{trace}/replays/{asked['id']}"
-
-
-def setting(rate, bucket, queue):
-    return {"bytes_per_second": rate, "bucket_bytes": bucket, "queue_packets": queue}
 
 
 def reference(packets, chosen):
@@ -135,18 +73,6 @@ def check_most_channels(team):
         for outcome in ("passed", "delayed", "dropped"):
             sizes = [size for line, _, size in offered if fates[line].startswith(outcome)]
             assert row[outcome] == {"packets": len(sizes), "bytes": sum(sizes)}
-
-
-def single_burst(line, size):
-    """A trace of exactly `size` bytes that repeats one line, and its count of packets."""
-    count, spare = divmod(size - len(HEADER), len(line))
-
-    def chunks():
-        yield (HEADER + "\n" * spare).encode()
-        for done in range(0, count, 100_000):
-            yield line.encode() * min(100_000, count - done)
-
-    return chunks(), count
 
 
 def check_turns(busy, quiet):
