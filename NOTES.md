@@ -36,6 +36,7 @@
 - A file that's uploaded again keeps its first name.
 - A setting for a channel that isn't in the trace is ignored, and doesn't make a new replay.
 - A report is kept until it or its trace is deleted, and is reused only within its team.
+- A trace's replays are deleted 100 at a time, so a `DELETE` that fails may have removed some.
 - A team runs up to four replays at once, and the service 256, which share four workers. Others wait.
 - A team has up to two traces checked at once, and the service 256, which share four more workers.
 - A replay that a restart or a disk fault interrupts stays pending, and begins again from the start.

@@ -319,6 +319,27 @@ test "a trace's replays are listed in pages, and are deleted singly or with it" 
   })
 }
 
+test "a trace with many replays is deleted whole, and a repeat of that request deletes nothing"
+    with scenarios {
+  with_server(() => {
+    ann = sign_up("ann")
+    team = start_team(ann)
+    _ = replay_burst(ann, team)
+
+    // The file has the same path when it's uploaded again.
+    for replays_left in [1, 251] {
+      trace_path = add_trace(ann, team, longer_burst)
+      for rate in 1..=250 {
+        _ = ask(ann, trace_path, [setting("gps"), setting("imu", rate: rate)])
+      }
+
+      expect ann.with_header("idempotency-key", "one").delete(trace_path).status() == 204
+      expect scenarios.stored_rows("replays").size == replays_left
+      expect ann.get(trace_path).status() == if replays_left == 1 { 404 } else { 200 }
+    }
+  })
+}
+
 fn expect_burst_replayed(client: TestClient, replay_path: Str) {
   expect settled(client, replay_path).json_at("report.1.dropped") == `{"packets":2,"bytes":131}`
   expect ledger_of(client, replay_path).lines().size == 7

@@ -28,7 +28,9 @@ pub fn add_routes(edit router: http.Router<Text>) {
   router.read("GET /teams/:team_id/traces", list)
   router.read("GET /teams/:team_id/traces/:trace_id", show)
   router.stream("GET /teams/:team_id/traces/:trace_id/file", download)
-  router.write("DELETE /teams/:team_id/traces/:trace_id", delete)
+  router.with(http.Options { time_limit: 10m }, group => {
+    group.write("DELETE /teams/:team_id/traces/:trace_id", delete)
+  })
 }
 
 // It has `channels` once it's ready, or a `problem` if it's invalid.
@@ -156,12 +158,39 @@ pub fn file_for(state: State, user_id: Str, team_id: Str, trace_id: Str) -> Trac
   access.viewer_for(state, user_id, team_id).get_trace(state, trace_id).file
 }
 
+// Every other writer waits for a change, and a replay's row may take a third of a megabyte.
+const max_replays_per_change = 100
+
+const too_many_replays_code = "too_many_replays"
+
+// The write comes first, so that a request that repeats an idempotency key removes nothing.
 fn delete(caller: SignedIn<Text>, request: Request, team_id: Str, trace_id: Str) -> Response {
-  database.write(request, caller, (state, tx) => {
-    viewer = access.viewer_for(state, tx.user_id, team_id)
-    trace_files.remove_later(edit tx, team_id, viewer.get_trace(state, trace_id).file)
-    state.traces.remove(viewer.trace_key(trace_id))
-    _ = state.replays.remove_range(:under(viewer.trace_key(trace_id)))
-    http.empty(204)
-  })
+  loop {
+    return database.write(request, caller, (state, tx) => {
+      remove_trace(edit state, edit tx, team_id, trace_id)
+      http.empty(204)
+    }) catch e {
+      if e.client_code() != too_many_replays_code { fail e }
+
+      database.change(rules.caller(caller), (state, tx) => {
+        key = access.viewer_for(state, tx.user_id, team_id).trace_key(trace_id)
+        _ = state.replays.remove_range(:under(key), max_replays_per_change)
+      })
+
+      continue
+    }
+  }
+}
+
+fn remove_trace(edit state: State, edit tx: Tx, team_id: Str, trace_id: Str) {
+  viewer = access.viewer_for(state, tx.user_id, team_id)
+  key = viewer.trace_key(trace_id)
+  if state.replays.count_under(key) > max_replays_per_change {
+    tx.rollback()  // This lets the request try its write again.
+    fail error.conflict(code: too_many_replays_code)
+  }
+
+  trace_files.remove_later(edit tx, team_id, viewer.get_trace(state, trace_id).file)
+  state.traces.remove(key)
+  _ = state.replays.remove_range(:under(key))
 }
