@@ -29,28 +29,46 @@ def unfinished(jobs):
     return sum(team.call("GET", path)["status"] in ("checking", "pending") for team, path in jobs)
 
 
-def check_newcomer():
-    """A newcomer doesn't wait for long jobs to end, though there are more than can start."""
-    quiet = Team("quiet")
+def goes_ahead_of(long_jobs, newcomers, work):
+    """Returns what `work` gives for each newcomer, who mustn't wait for the long jobs to end."""
+    before = unfinished(long_jobs)
+    with ThreadPoolExecutor(len(newcomers)) as pool:
+        results = list(pool.map(lambda newcomer: work(*newcomer), newcomers))
+    waited_for = before - unfinished(long_jobs)
+    assert before > len(long_jobs) / 2, "the long jobs ended too soon to tell"
+    assert waited_for <= before / 10, f"{work.__name__} waited for {waited_for} of {before} long jobs"
+    return results
+
+
+def check_newcomers():
+    """No kind of short job waits for long ones to end, though there are more than can start."""
+    def check(team, lines, queue):
+        return team, team.upload(HEADER + "".join(lines)), queue
+
+    def replay(team, trace, queue):
+        channels = team.call("GET", trace)["channels"]
+        settings = {total["channel"]: setting(1, 1, queue) for total in channels}
+        assert team.settled(team.ask(trace, settings))["status"] == "done"
+
+    newcomers = [
+        (Team("empty"), [], 0),
+        (Team("short"), ["0,a,1\n"], 0),
+        (Team("wide"), [f"0,c{number},1\n" for number in range(1000)], 1000),
+        (Team("bursty"), ["0,a,1\n"] * 170_000, 10**6),
+    ]
     traces = send_together(start_teams(300), 8 << 20)
-    before = unfinished(traces)
-    short_trace = quiet.upload(HEADER + "0,a,1\n")
-    after = unfinished(traces)
-    assert after >= before * 0.75, f"a check waited for {before - after} of {before} long ones"
+    newcomers = goes_ahead_of(traces, newcomers, check)
 
     assert all(team.settled(trace)["status"] == "ready" for team, trace in traces)
     replays = [(team, team.ask(trace, {"a": setting(rate, 1, 10)}))
                for team, trace in traces for rate in range(1, 5)]
-    before = unfinished(replays)
-    assert quiet.settled(quiet.ask(short_trace, {"a": setting(1, 1, 0)}))["status"] == "done"
-    after = unfinished(replays)
-    assert after >= before * 0.9, f"a replay waited for {before - after} of {before} long ones"
+    goes_ahead_of(replays, newcomers, replay)
 
 
 def main():
     server = start_server()
     try:
-        check_newcomer()
+        check_newcomers()
     finally:
         server.kill()
 
