@@ -2,7 +2,7 @@
 
 ## Open questions about the spec
 - **How many teams may be busy at once without blocking another?** The spec gives no number, but each
-  replay that has started holds up to about 17 MB, so there are 256 places, and as many for checks.
+  replay that has started holds up to about 17 MB, so there are 256 places.
   That's enough for 100 teams that run all they can. Once every place is taken, a newcomer waits for
   whole jobs to end, against rule 6, and a few accounts with 100 teams each could bring that about.
 - **Is a queue limit in packets or in bytes?** Here it counts packets, as a router's does. Rates and
@@ -38,7 +38,7 @@
 - A report is kept until it or its trace is deleted, and is reused only within its team.
 - A trace's replays are deleted 100 at a time, so a `DELETE` that fails may have removed some.
 - A team runs up to four replays at once, and the service 256, which share four workers. Others wait.
-- A team has up to two traces checked at once, and the service 256, which share four more workers.
+- A team has up to two traces checked at once. All teams' checks share four more workers.
 - A replay that a restart or a disk fault interrupts stays pending, and begins again from the start.
 - A replay whose ledger would take the team's past `TEAM_BYTES` ends as `over_quota`, with no
   report. Asking for it again runs it again. A trace that's over the quota gets 403.

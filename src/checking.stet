@@ -4,6 +4,7 @@ import cores
 import error
 import json { Json }
 import runtime
+import system
 import tasks
 import server/jobs
 import server/private_rows { Private }
@@ -12,12 +13,11 @@ import server/slots
 import ./access
 import ./ids
 import ./slices { Slices }
-import ./state { Check, database, State }
+import ./state { Check, database, State, TraceFile }
 import ./survey { Survey }
 import ./trace_format { BadLine }
 
 const worker_count = 4
-const max_started = 256  // Each holds a slice in memory.
 
 data Order { team_id: Text, trace_id: Text }
 Order is Json { is_saved = true }
@@ -34,11 +34,12 @@ pub fn request(edit tx: Tx, team_id: Str, trace_id: Str) {
   Checks {}.add(edit tx, team_id, Order { team_id, trace_id })
 }
 
-// A job is never given up, so a trace that's waiting for its check always has one.
+// A job is never given up, so a trace that's waiting for its check always has one. Any number may
+// start, since one holds only its channels' totals between turns.
 pub fn run() {
   Checks {}.run(database, :exact, check_trace, save, jobs.Options {
     give_up: :not_ever,
-    max_concurrent: max_started,
+    max_concurrent: system.no_limit,
     max_concurrent_per_owner: 2,
     try_timeout: forever,
     limits: tasks.Limits {},
@@ -47,26 +48,34 @@ pub fn run() {
 
 // Returns none if the trace has been deleted, or was checked by another job.
 fn check_trace(job: jobs.Job<Order>) -> Check? {
-  Order { team_id, trace_id } = job.value
-  found = try access.worker_for(team_id).find_trace(database.state(), trace_id)
-  if found.check is not :checking { return none }
-
-  runtime.set_tenant(ids.tenant_number(team_id))  // This is whose turns they are.
-  var slices = Slices(found.file), survey = Survey()
-  while slices.next() is some(slice) {
-    next = take_turn(survey, slice) catch BadLine(bad) { return Check.invalid(bad.describe()) }
-
-    survey = next else fail error.unavailable("the check was interrupted")
+  order = job.value
+  var slices = Slices(try unchecked_file(order)), survey = Survey()
+  runtime.set_tenant(ids.tenant_number(order.team_id))  // This is whose turns they are.
+  while not slices.is_finished {
+    survey = take_turn(survey, edit slices) catch e {
+      match e {
+        BadLine(bad) => return Check.invalid(bad.describe())
+        error.Error(cause) => if unchecked_file(order) is none { return none } else { fail cause }
+      }
+    }
   }
 
   Check.ready(survey.totals())
 }
 
-// Returns none if the job is canceled.
-fn take_turn(survey: Survey, slice: [u8]) -> Survey? {
-  try slots.run_when_free("checks", () => worker_count, forever, () => {
+fn unchecked_file(order: Order) -> TraceFile? {
+  found = try access.worker_for(order.team_id).find_trace(database.state(), order.trace_id)
+  if found.check is :checking { found.file } else { none }
+}
+
+fn take_turn(survey: Survey, edit slices: Slices) -> Survey {
+  turn = slots.run_when_free("checks", () => worker_count, forever, () => {
+    slice = slices.next()
     cores.compute(() => surveyed(copy survey, slice))
   })
+
+  some(some(next)) = turn else fail error.unavailable("the check was interrupted")
+  next
 }
 
 fn surveyed(take survey: Survey, slice: [u8]) -> Survey {

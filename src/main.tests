@@ -406,6 +406,20 @@ test "a replay that's deleted as it runs, and asked for again, is finished whole
   })
 }
 
+test "a trace that's deleted as it's checked, and uploaded again, is checked whole" with scenarios {
+  with_server(() => {
+    ann = sign_up("ann")
+    team = start_team(ann)
+    trace_path = simulate(only: [], () => {
+      expect ann.delete("{team}/traces/{upload(ann, team, burst).text_at("id")}").status() == 204
+      add_trace(ann, team, burst)
+    })
+
+    expect ann.get(trace_path).int_at("channels.1.offered.bytes") == 261
+    expect becomes_true(1m, () => scenarios.stored_rows("kit_jobs").is_empty())
+  })
+}
+
 // This runs many times, with a crash, a power loss, a full disk or a failed sync at each write.
 test "whatever fails, an accepted trace is checked and an accepted replay is finished"
     with scenarios {

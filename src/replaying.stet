@@ -37,9 +37,9 @@ Replays is jobs.Queue {
   Value = Order
 }
 
-// The large parts are frozen, so that the queue doesn't copy them.
-data Turn { replayer: Frozen<Replayer>, slice: Frozen<List<u8>> }
-data TurnResult { replayer: Frozen<Replayer>, ledger_part: List<u8> }
+// The replayer is frozen, so that the queue doesn't copy it.
+data Turn { replayer: Frozen<Replayer>, slices: Slices }
+data TurnResult { replayer: Frozen<Replayer>, slices: Slices, ledger_part: List<u8> }
 
 locked port Turns = work_queue.Queue<Turn, TurnResult>
 
@@ -71,8 +71,6 @@ pub fn run() {
 // How a job ends. A replay is `unwanted` if it has been deleted, or was finished by another job.
 type Ending = finished(report: Report) | over_quota | unwanted
 
-const unwanted_code = "replay_unwanted"
-
 // The ledger is written to its file as the turns make it.
 fn replay(job: jobs.Job<Order>) -> Ending {
   order = job.value
@@ -86,17 +84,18 @@ fn replay(job: jobs.Job<Order>) -> Ending {
     system.no_limit,
     () => {
       // This has to fail, since returning none would save a ledger that's cut short.
-      if not is_pending(database.state(), order) { fail error.conflict(code: unwanted_code) }
+      if not is_pending(database.state(), order) { fail error.conflict("the replay is unwanted") }
+      if slices.is_finished { return none }
 
-      turn = Turn { replayer, slice: Frozen.of(try slices.next()) }
-      result = work_queue.call(Turns, turn)
+      result = work_queue.call(Turns, Turn { replayer, slices })
       replayer = result.replayer
+      slices = result.slices
       result.ledger_part
     },
     database,
     (state, _, ledger) => advance(edit state, order, _ => :pending(ledger)),
   ) catch e {
-    if e.client_code() == unwanted_code { return :unwanted }
+    if not is_pending(database.state(), order) { return :unwanted }
     if e.client_code() == "over_quota" { return :over_quota }
     fail e
   }
@@ -119,10 +118,12 @@ fn is_pending(state: State, order: Order) -> Bool {
 
 // Each part of the ledger is compressed by itself. Joined together, they're one gzip file.
 fn take_turn(turn: Turn) -> TurnResult {
+  var slices = turn.slices
+  slice = slices.next()
   result = cores.compute(() => {
     var replayer = turn.replayer
-    lines = replayer.edit_value(it => it.add_slice(turn.slice))
-    TurnResult { replayer, ledger_part: gzip.compress(lines, :gzip, level: :fast) }
+    lines = replayer.edit_value(it => it.add_slice(slice))
+    TurnResult { replayer, slices, ledger_part: gzip.compress(lines, :gzip, level: :fast) }
   })
 
   result else fail error.unavailable("the replay was interrupted")
