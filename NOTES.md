@@ -1,10 +1,9 @@
 # Notes
 
 ## Open questions about the spec
-- **How many teams may be busy at once without blocking another?** The spec gives no number, but each
-  replay that has started holds up to about 17 MB, so there are 256 places.
-  That's enough for 100 teams that run all they can. Once every place is taken, a newcomer waits for
-  whole jobs to end, against rule 6, and a few accounts with 100 teams each could bring that about.
+- **May a replay wait for others of about its own length?** Here it may, once 512 of them have
+  started, which takes 128 busy teams. To end that too, a replay would have to save its progress to
+  disk, and give up its place between turns.
 - **Is a queue limit in packets or in bytes?** Here it counts packets, as a router's does. Rates and
   buckets are in bytes.
 - **Is a delayed packet counted as passed too?** No. Passed means passed at once, so each packet is
@@ -37,7 +36,9 @@
 - A setting for a channel that isn't in the trace is ignored, and doesn't make a new replay.
 - A report is kept until it or its trace is deleted, and is reused only within its team.
 - A trace's replays are deleted 100 at a time, so a `DELETE` that fails may have removed some.
-- A team runs up to four replays at once, and the service 256, which share four workers. Others wait.
+- A team runs up to four replays at once, and its others wait. All teams' share four workers.
+- Traces of up to 2 MiB, 16 MiB, 128 MiB and 1 GiB each have their own 512 places for replays, or
+  fewer if the process can open under 4,096 files.
 - A team has up to two traces checked at once. All teams' checks share four more workers.
 - A replay that a restart or a disk fault interrupts stays pending, and begins again from the start.
 - A replay whose ledger would take the team's past `TEAM_BYTES` ends as `over_quota`, with no

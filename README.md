@@ -128,7 +128,7 @@ teams, it's **only tested** that replies are the same whatever another team hold
 
 - That an accepted trace is checked and an accepted replay is finished, through races, crashes and
   full disks, and the quotas of bytes.
-- That the long checks and replays of up to 100 teams don't hold up another team's short ones.
-  NOTES.md says what happens with more.
+- That the long checks and replays of 300 teams don't hold up another team's short ones. NOTES.md
+  says when a replay waits for others of its own length.
 
 The proofs take the store and Stet's other libraries at their word.

@@ -18,12 +18,12 @@ import server/saved_state { Tx }
 import server/work_queue
 import ./access
 import ./ids
-import ./replayer { Replayer, Report }
+import ./places
+import ./replayer { ChannelSetting, Replayer, Report }
 import ./slices { Slices }
-import ./state { database, Progress, ReplayKey, State }
+import ./state { database, Progress, ReplayKey, State, Trace }
 
 const worker_count = 4
-const max_started = 256  // Each holds a slice and its queues in memory.
 
 data Order { team_id: Text, trace_id: Text, replay_id: Text }
 Order is Json { is_saved = true }
@@ -49,18 +49,18 @@ pub fn request(edit tx: Tx, key: ReplayKey) {
   Replays {}.add(edit tx, team_id, Order { team_id, trace_id, replay_id })
 }
 
-// A job is never given up, so a pending replay always has one.
+// A job is never given up, so a pending replay always has one. Any number may wait for a place.
 pub fn run() {
   options = jobs.Options {
     give_up: :not_ever,
-    max_concurrent: max_started,
+    max_concurrent: system.no_limit,
     max_concurrent_per_owner: worker_count,
     try_timeout: forever,
     limits: tasks.Limits {},
   }
 
   // A job has one turn at a time, so with no reserve the queue is never full.
-  with Turns = work_queue.new(max_started, reserve: 0) {
+  with Turns = work_queue.new(places.max_started, reserve: 0) {
     _ = tasks.all(
       () => Replays {}.run(database, :exact, replay, save, options),
       () => tasks.each_index(worker_count, _ => work_queue.worker(Turns, take_turn)),
@@ -71,12 +71,17 @@ pub fn run() {
 // How a job ends. A replay is `unwanted` if it has been deleted, or was finished by another job.
 type Ending = finished(report: Report) | over_quota | unwanted
 
-// The ledger is written to its file as the turns make it.
 fn replay(job: jobs.Job<Order>) -> Ending {
   order = job.value
+  trace_bytes = inputs(database.state(), order).map(((source, _)) => source.file.size)
+  runtime.set_tenant(ids.tenant_number(order.team_id))  // This is whose turns they are.
+  places.run(trace_bytes else return :unwanted, () => replay_now(order))
+}
+
+// The ledger is written to its file as the turns make it.
+fn replay_now(order: Order) -> Ending {
   var (slices, replayer) = starting_point(database.state(), order) else return :unwanted
   Log.line("starting the replay {order.replay_id} of the trace {order.trace_id}")
-  runtime.set_tenant(ids.tenant_number(order.team_id))  // This is whose turns they are.
   attachments.create(
     rules.no_caller(),
     order.team_id,
@@ -104,12 +109,17 @@ fn replay(job: jobs.Job<Order>) -> Ending {
 }
 
 fn starting_point(state: State, order: Order) -> (Slices, Frozen<Replayer>)? {
+  (source, plan) = try inputs(state, order)
+  (Slices(source.file), Frozen.of(Replayer(plan)))
+}
+
+fn inputs(state: State, order: Order) -> (Trace, List<ChannelSetting>)? {
   if not is_pending(state, order) { return none }
 
   worker = access.worker_for(order.team_id)
   plan = (try worker.find_replay(state, order.key())).plan
   source = worker.find_trace(state, order.trace_id) else panic("a replay's trace is kept")
-  (Slices(source.file), Frozen.of(Replayer(plan)))
+  (source, plan)
 }
 
 fn is_pending(state: State, order: Order) -> Bool {
