@@ -9,8 +9,9 @@ import time
 HEADER = "time_us,channel,bytes\n"
 
 
-def start_server():
-    server = subprocess.Popen([os.environ["PROGRAM"]], stdout=subprocess.PIPE)
+def start_server(**settings):
+    environment = {**os.environ, **settings}
+    server = subprocess.Popen([os.environ["PROGRAM"]], stdout=subprocess.PIPE, env=environment)
     assert server.stdout.readline(), "the server didn't start"
     return server
 
