@@ -4,17 +4,40 @@ import time
 
 from service import HEADER, Team, setting, single_burst, start_server
 
+MEMORY_MIB = 512
+
+# Each is a count of channels, and of packets in each one's queue. A queue's room comes in powers of
+# two, so the second wastes the most. The last two are short enough to have other places.
+SHAPES = [(1, 10**6), (975, 1025), (1, 300_000), (1000, 33)]
+
+
+def filling_trace(channels, queue):
+    """Fills each queue in one burst, and goes on for a while after that."""
+    lines = "".join(f"0,{number},1\n" for number in range(channels))
+    return HEADER + lines * (queue + queue // 8)
+
+
+def peak_mib(server):
+    with open(f"/proc/{server.pid}/status") as status:
+        return next(int(line.split()[1]) >> 10 for line in status if line.startswith("VmHWM"))
+
 
 def check_long_queues(busy, quiet):
     """They're all finished, and another team is served meanwhile."""
-    teams = [busy.another() for _ in range(20)]
-    traces = [team.upload(single_burst("0,a,1\n", 8 << 20)[0]) for team in teams]
     short_trace = quiet.upload(HEADER + "0,a,1\n")
-    pending = [busy.ask(trace, {"a": setting(rate, 1, 10**6)})
-               for trace in traces for rate in range(1, 5)]
+    wanted = []
+    for channels, queue in SHAPES:
+        for _ in range(10):
+            trace = busy.another().upload(filling_trace(channels, queue))
+            for rate in range(1, 5):
+                settings = {str(number): setting(rate, 1, queue) for number in range(channels)}
+                wanted.append((trace, settings))
+
+    pending = [busy.ask(trace, settings) for trace, settings in wanted]
     for rate in range(1, 3000):
         assert quiet.settled(quiet.ask(short_trace, {"a": setting(rate, 1, 0)}))["status"] == "done"
-        pending = [path for path in pending if busy.call("GET", path)["status"] != "done"]
+        while pending and busy.call("GET", pending[-1])["status"] == "done":
+            pending.pop()
         if not pending:
             return
         time.sleep(0.1)
@@ -22,9 +45,12 @@ def check_long_queues(busy, quiet):
 
 
 def main():
-    server = start_server(STET_MEMORY="512M")
+    server = start_server(STET_MEMORY=f"{MEMORY_MIB}M")
     try:
         check_long_queues(Team("busy"), Team("quiet"))
+
+        # From three quarters of its limit, the server refuses writes and kills jobs.
+        assert peak_mib(server) < MEMORY_MIB * 0.6, f"it took {peak_mib(server)} MiB"
     finally:
         server.kill()
 
