@@ -1,9 +1,10 @@
 # Notes
 
 ## Open questions about the spec
-- **May a replay wait for others of about its own length?** Here it may, once 512 of them have
-  started, which takes 128 busy teams. To end that too, a replay would have to save its progress to
-  disk, and give up its place between turns.
+- **May a replay wait for others of about its own length?** Here it may, once they've taken all of
+  its pool's places or memory (see below). With 24 GiB, that takes 128 busy teams, or 8 whose queues
+  all hold a million packets. To end that too, a replay would have to save its progress to disk, and
+  give up its place between turns.
 - **Is a queue limit in packets or in bytes?** Here it counts packets, as a router's does. Rates and
   buckets are in bytes.
 - **Is a delayed packet counted as passed too?** No. Passed means passed at once, so each packet is
@@ -37,8 +38,10 @@
 - A report is kept until it or its trace is deleted, and is reused only within its team.
 - A trace's replays are deleted 100 at a time, so a `DELETE` that fails may have removed some.
 - A team runs up to four replays at once, and its others wait. All teams' share four workers.
-- Traces of up to 2 MiB, 16 MiB, 128 MiB and 1 GiB each have their own 512 places for replays, or
-  fewer if the process can open under 4,096 files.
+- A replay waits for a place in one of eight pools, by its trace's length (up to 2 MiB, 16 MiB,
+  128 MiB or 1 GiB) and by whether it may need over 2 MiB of memory, as queues of about 50,000
+  packets do. A pool has a 24th of the memory limit, of which one team may take a quarter, and 512
+  places, or fewer if the process can open under 8,192 files.
 - A team has up to two traces checked at once. All teams' checks share four more workers.
 - A replay that a restart or a disk fault interrupts stays pending, and begins again from the start.
 - A replay whose ledger would take the team's past `TEAM_BYTES` ends as `over_quota`, with no

@@ -12,7 +12,8 @@ come back to is answered at once.
 
 It listens on `HOST` (127.0.0.1) and `PORT` (8080), and keeps its data in the folder `DATA` (data).
 Each team may keep `TEAM_BYTES` (100 GiB) of traces, and as much again of ledgers. The traces are in
-`DATA/traces`, beside the store, so copy that folder too when you take a backup.
+`DATA/traces`, beside the store, so copy that folder too when you take a backup. Replays that are
+running take up to about a third of `STET_MEMORY`, which by default is the machine's memory.
 
 Sign up, start a team, upload a trace and replay it:
 
@@ -130,5 +131,6 @@ teams, it's **only tested** that replies are the same whatever another team hold
   full disks, and the quotas of bytes.
 - That the long checks and replays of 300 teams don't hold up another team's short ones. NOTES.md
   says when a replay waits for others of its own length.
+- That replays with long queues wait for memory, and don't use up the server's.
 
 The proofs take the store and Stet's other libraries at their word.

@@ -1,32 +1,52 @@
-// Limits how many replays have started, since each keeps its ledger's file open until it ends.
+// Limits the replays that have started, since each keeps its queues in memory and its ledger's file
+// open until it ends.
 //
-// Traces of about the same length share a pool of places. So however many long replays there are, a
-// much shorter one never waits for one of them to end.
+// Replays of about the same length share a pool of places. So however many long ones there are, a
+// much shorter one never waits for one of them to end. Those that need much memory have pools of
+// their own, so that a few can't crowd out the rest.
 import error
+import net
 import runtime
 import system
 import server/slots
 
-const pool_count = 4
+const pool_count = 8
 const max_per_pool = 512
 
 pub const max_started = pool_count * max_per_pool
 
+pub data Need { trace_bytes: Size, memory_bytes: Size }
+
 // Waits for a place, and runs `replay` in it. Teams take turns at the places that come free.
-pub fn run<R>(trace_bytes: Size, replay: fn() -> R fails error.Error) -> R {
-  // This leaves at least half of the process's files for other work.
-  places = min(max_per_pool, (runtime.read(:handles) else system.no_limit) / (2 * pool_count))
-  slots.run_when_free("replays {pool_of(trace_bytes)}", () => places, forever, replay)
-    else fail error.unavailable("the replay was interrupted")
+pub fn run<R>(need: Need, replay: fn() -> R fails error.Error) -> R {
+  // Between them, the pools get a third of the process's memory and half of its files.
+  pool_bytes = limit_on(:memory_limit) / (3 * pool_count)
+  places = min(max_per_pool, limit_on(:handles) / (2 * pool_count))
+
+  // None counts for less than one place's share, which limits their number too.
+  bytes = max(need.memory_bytes, pool_bytes.ceil_div(places))
+  slots.run_when_free_by_size(
+    "replays {pool_of(need)}",
+    bytes,
+    pool_bytes,
+    forever,
+    max_per_tenant: pool_bytes / 4,
+    replay,
+  ) else fail error.unavailable("the replay was interrupted")
 }
 
-fn pool_of(trace_bytes: Size) -> Int {
+fn limit_on(resource: net.Metric) -> Size { runtime.read(resource) else system.no_limit }
+
+fn pool_of(need: Need) -> Int {
   claim 0 <= result < pool_count
 
-  [2 << 20, 16 << 20, 128 << 20].count(limit => trace_bytes > limit)
+  length = [2 << 20, 16 << 20, 128 << 20].count(limit => need.trace_bytes > limit)
+  2 * length + if need.memory_bytes > 2 << 20 { 1 } else { 0 }
 }
 
 // A replay shares its places only with traces of up to 2 MiB, or up to eight times its own length.
-claim every mine: Size, theirs: Size {
-  if theirs <= 1 << 30 and pool_of(theirs) == pool_of(mine) { theirs <= max(2 << 20, 8 * mine) }
+claim every mine: Need, theirs: Need {
+  if theirs.trace_bytes <= 1 << 30 and pool_of(theirs) == pool_of(mine) {
+    theirs.trace_bytes <= max(2 << 20, 8 * mine.trace_bytes)
+  }
 }

@@ -73,9 +73,9 @@ type Ending = finished(report: Report) | over_quota | unwanted
 
 fn replay(job: jobs.Job<Order>) -> Ending {
   order = job.value
-  trace_bytes = inputs(database.state(), order).map(((source, _)) => source.file.size)
+  need = need_of(database.state(), order) else return :unwanted
   runtime.set_tenant(ids.tenant_number(order.team_id))  // This is whose turns they are.
-  places.run(trace_bytes else return :unwanted, () => replay_now(order))
+  places.run(need, () => replay_now(order))
 }
 
 // The ledger is written to its file as the turns make it.
@@ -106,6 +106,19 @@ fn replay_now(order: Order) -> Ending {
   }
 
   :finished(replayer.report())
+}
+
+fn need_of(state: State, order: Order) -> places.Need? {
+  (source, plan) = try inputs(state, order)
+  :ready(totals) = source.check else panic("a replay's trace is valid")
+
+  // A queue takes 16 bytes a packet, and may have as much again to spare.
+  var memory_bytes = 256 << 10
+  for at, each in plan {
+    memory_bytes += 512 + 32 * min(each.setting.queue_packets, totals[at].offered.packets)
+  }
+
+  places.Need { trace_bytes: source.file.size, memory_bytes }
 }
 
 fn starting_point(state: State, order: Order) -> (Slices, Frozen<Replayer>)? {
