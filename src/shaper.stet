@@ -117,6 +117,9 @@ pub fn Shaper.offer(edit self, time_us: Micros, bytes: PacketBytes) -> Outcome {
   // A dropped packet takes no tokens, and so holds up no other.
   claim if result is :too_large | :queue_full { @bucket == old @bucket }
 
+  // No packet leaves before it has arrived, even by less than a microsecond.
+  claim if result is :passed { @bucket.paid_at == time_us * @setting.bytes_per_second }
+
   // A packet that's sent leaves when its outcome says, and not before any that arrived earlier.
   claim if result is :passed { @last_departure_us() == time_us }
   claim if result is :delayed(delay_us) {
