@@ -82,7 +82,7 @@ and a `queue_packets` (0 or more). One replay's queues may hold 1,000,000 packet
 - A delayed packet leaves at its first chance, and its delay is that wait, rounded up to a
   microsecond. Rounding aside, it's at most the time to fill the bucket once for each place in the
   queue.
-- No packet leaves before one that arrived earlier on its channel.
+- No packet leaves before it arrives, or before one that arrived earlier on its channel.
 - In any stretch of time, a channel sends at most one bucket more than its rate allows.
 
 ### Replaying a trace
@@ -99,6 +99,10 @@ These proofs are about calls that return, and stop at the job that joins the par
 tested** that a valid trace is accepted and an invalid one refused, that the job hands the saved
 settings and every slice to the replay, and that the ledger is stored whole, with one header.
 
+It's also **proved** that a replay shares its pool of places only with traces of up to 2 MiB, or up to
+eight times its own length. That the job asks for the right pool, and waits for nothing else, is **only
+tested**.
+
 ### Saved data
 
 **Proved for every route and job,** and also checked at each save:
@@ -108,9 +112,10 @@ settings and every slice to the replay, and that the ledger is stored whole, wit
 - A finished report is never replaced, and a trace's file and the result of its check never change.
 - A trace's replays are deleted with it, and a team that has traces doesn't end.
 
-It's also **proved** that asking for a replay queues one run if there's no such replay or it was over
-the quota, and none if it's pending or done, and that nothing else queues one. That the same trace and
-setting get the same id, in this release and the next, is **only tested**.
+It's also **proved** that the step which finds or starts a replay queues one job if there's no such
+replay or it was over the quota, and none if it's pending or done, and that no other route or job
+starts one. It's **only tested** that the route takes that step, that the job names that replay, and
+that the same trace and setting get the same id, in this release and the next.
 
 **Only checked at each save:** a report matches what a separate pass counted in its trace, and a team
 has at most 1,000 traces and 5,000 replays.

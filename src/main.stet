@@ -7,6 +7,7 @@ import server/attachments
 import server/auth
 import server/config
 import server/http
+import server/jobs
 import server/members
 import server/private_rows
 import server/saved_state
@@ -31,6 +32,12 @@ claim never uses private_rows.read_as except [
 ]
 
 claim never uses replaying.request except [replays.find_or_start]
+
+claim never uses jobs.Queue.add except [
+  checking.request,
+  replaying.request,
+  trace_files.remove_later,
+]
 
 fn add_routes(edit router: http.Router<Text>) {
   accounts.add_routes(edit router)

@@ -45,6 +45,9 @@ locked port Turns = work_queue.Queue<Turn, TurnResult>
 
 // Call this in the change that makes the replay pending.
 pub fn request(edit tx: Tx, key: ReplayKey) {
+  claim jobs.Queue.add.calls.size == 1
+  claim before jobs.Queue.add(_, _, owner, _) { owner == key.0 }
+
   (team_id, trace_id, replay_id) = key
   Replays {}.add(edit tx, team_id, Order { team_id, trace_id, replay_id })
 }
