@@ -371,6 +371,26 @@ test "asking again starts no second run, while a replay is pending or once it's 
   })
 }
 
+test "a replay that's deleted as it waits, and asked for again, runs once" with scenarios {
+  with_server(() => {
+    ann = sign_up("ann")
+    trace_path = add_trace(ann, start_team(ann), burst)
+    start(["STET_PAUSE_JOBS=1"])
+    since = scenarios.checkpoint()
+    path = "{trace_path}/replays/{ask(ann, trace_path).text_at("id")}"
+    for _ in 0..3 {
+      expect ann.delete(path).status() == 204 and ask(ann, trace_path).status() == 202
+    }
+
+    expect runs_since(since) == 0
+
+    start(["STET_PAUSE_JOBS="])
+    expect_burst_replayed(ann, path)
+    scenarios.wait(1m)
+    expect runs_since(since) == 1
+  })
+}
+
 // With `only: []` there are no faults, and just the order of the server's tasks changes.
 test "colleagues who ask at the same time share one trace and one replay" with scenarios {
   with_server(() => {
