@@ -391,6 +391,36 @@ test "a replay that's deleted as it waits, and asked for again, runs once" with 
   })
 }
 
+type Rate = slow | fast
+type Step = asks(Rate) | deletes(Rate)
+
+test "whatever is asked for and deleted, each replay that's left runs once" (steps: List<Step>)
+    with scenarios {
+  with_server(() => {
+    ann = sign_up("ann")
+    trace_path = add_trace(ann, start_team(ann), burst)
+    start(["STET_PAUSE_JOBS=1"])
+    since = scenarios.checkpoint()
+    var wanted = Map<Int, Text>()
+    for step in steps {
+      match step {
+        :asks(rate) => {
+          asked = ask(ann, trace_path, [setting("gps", rate: Int(rate) + 1), setting("imu")])
+          wanted[Int(rate)] = "{trace_path}/replays/{asked.text_at("id")}"
+        }
+        :deletes(rate) => {
+          expect ann.delete(wanted.swap_remove(Int(rate)) else continue).status() == 204
+        }
+      }
+    }
+
+    start(["STET_PAUSE_JOBS="])
+    for _, path in wanted { expect_burst_replayed(ann, path) }
+    expect becomes_true(1m, () => scenarios.stored_rows("kit_jobs").is_empty())
+    expect runs_since(since) == wanted.size
+  })
+}
+
 // With `only: []` there are no faults, and just the order of the server's tasks changes.
 test "colleagues who ask at the same time share one trace and one replay" with scenarios {
   with_server(() => {
