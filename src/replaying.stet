@@ -15,6 +15,7 @@ import server/jobs
 import server/private_rows { Private }
 import server/rules
 import server/saved_state { Tx }
+import server/slots
 import server/work_queue
 import ./access
 import ./ids
@@ -65,7 +66,7 @@ pub fn run() {
   // A job has one turn at a time, so with no reserve the queue is never full.
   with Turns = work_queue.new(places.max_started, reserve: 0) {
     _ = tasks.all(
-      () => Replays {}.run(database, :exact, replay, save, options),
+      () => Replays {}.run_calls(database, :exact, replay, options),
       () => tasks.each_index(worker_count, _ => work_queue.worker(Turns, take_turn)),
     )
   }
@@ -74,11 +75,22 @@ pub fn run() {
 // How a job ends. A replay is `unwanted` if it has been deleted, or was finished by another job.
 type Ending = finished(report: Report) | over_quota | unwanted
 
-fn replay(job: jobs.Job<Order>) -> Ending {
+// A replay that's deleted and asked for again has two jobs, and either may finish it. Its id comes
+// from its team's and its trace's, so it's the only one with that id.
+const one_run = slots.Limit { name: "runs of a replay", max_per_key: 1 }
+
+fn replay(job: jobs.Job<Order>) {
   order = job.value
-  need = need_of(database.state(), order) else return :unwanted
+  need = need_of(database.state(), order) else return
   runtime.set_tenant(ids.tenant_number(order.team_id))  // This is whose turns they are.
-  places.run(need, () => replay_now(order))
+  ran = slots.try_run(one_run, order.replay_id, () => {
+    ending = places.run(need, () => replay_now(order))
+
+    // This is saved before the slot is freed, or another job could begin the replay again.
+    database.change(rules.no_caller(), (state, _) => save(edit state, order, ending))
+  })
+
+  if ran is none { fail jobs.again_in(10s) }
 }
 
 // The ledger is written to its file as the turns make it.
@@ -155,7 +167,7 @@ fn take_turn(turn: Turn) -> TurnResult {
   result else fail error.unavailable("the replay was interrupted")
 }
 
-fn save(edit state: State, edit _tx: Tx, order: Order, ending: Ending) {
+fn save(edit state: State, order: Order, ending: Ending) {
   advance(edit state, order, ledger => match (ending, ledger) {
     (:finished(report), some(file)) => :done(report.rows, file)
     (:over_quota, _) => :over_quota

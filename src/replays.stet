@@ -220,7 +220,7 @@ pub fn ledger_for(
   file
 }
 
-// If it's running, it stops at its next turn.
+// If it's running, it stops at its next turn, unless it has been asked for again by then.
 fn delete(
   caller: SignedIn<Text>,
   request: Request,
