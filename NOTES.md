@@ -1,6 +1,11 @@
 # Notes
 
 ## Open questions about the spec
+- **Is everyone who can reach the service trusted not to fill it?** Here quotas are by team, and
+  anyone may sign up and start 100 teams. A team at its limits keeps about 1.7 GB of reports in
+  memory and 200 GiB on disk, and has its own turns at the workers. Once memory or the disk is full,
+  every team's writes get 507 until something is deleted. The alternatives are sign-up by invitation,
+  or quotas by person.
 - **May a replay wait for others of about its own length?** Here it may, once they've taken all of
   its pool's places or memory (see below). With 24 GiB, that takes 128 busy teams, or 8 whose queues
   all hold a million packets. To end that too, a replay would have to save its progress to disk, and
@@ -11,6 +16,8 @@
   one of passed, delayed and dropped.
 - **What happens to packets that are still waiting when the trace ends?** They leave when their
   tokens arrive, and count as delayed.
+- **Should a download stop when its member is removed?** Here one that has begun goes on to its end,
+  and no other can begin.
 - **Who may see a trace?** The spec speaks of teams, but not of joining them. Anyone who can reach
   the service may sign up and start a team, and only a team's members see or change what it has.
 
@@ -44,6 +51,7 @@
   places, or fewer if the process can open under 8,192 files.
 - A team has up to two traces checked at once. All teams' checks share four more workers.
 - A replay that a restart or a disk fault interrupts stays pending, and begins again from the start.
+- If a trace's file is missing, as after a restore without `DATA/traces`, its replays stay pending.
 - A replay whose ledger would take the team's past `TEAM_BYTES` ends as `over_quota`, with no
   report. Asking for it again runs it again. A trace that's over the quota gets 403.
 - A team may have 16 uploads under way, and each may take two hours.

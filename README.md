@@ -137,5 +137,7 @@ teams, it's **only tested** that replies are the same whatever another team hold
 - That the long checks and replays of 300 teams don't hold up another team's short ones. NOTES.md
   says when a replay waits for others of its own length.
 - That replays with long queues wait for memory, and don't use up the server's.
+- That a team with all the traces and replays that it may keep can still read and delete them. That's
+  slow/full_team.py, which is run by hand.
 
 The proofs take the store and Stet's other libraries at their word.
