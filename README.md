@@ -15,6 +15,10 @@ Each team may keep `TEAM_BYTES` (100 GiB) of traces, and as much again of ledger
 `DATA/traces`, beside the store, so copy that folder too when you take a backup. Replays that are
 running take up to about a third of `STET_MEMORY`, which by default is the machine's memory.
 
+Anyone who can reach the service may sign up and start teams, and quotas are by team. So **everyone
+who can reach it is trusted not to fill it.** Once its memory or its disk is full, every team's writes
+get 507 until something is deleted.
+
 Sign up, start a team, upload a trace and replay it:
 
     url=127.0.0.1:8080
