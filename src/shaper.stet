@@ -12,10 +12,12 @@ import ./tally { Fate, Outcome, Tally }
 
 const tokens_per_byte = 1_000_000
 
+pub const max_rate = 1_000_000_000_000
+pub const max_bucket_bytes = 10_000_000_000
 pub const max_queued_packets = 1_000_000
 
-pub type Rate = Int where 1 <= it <= 1_000_000_000_000
-pub type BucketBytes = Int where 1 <= it <= 10_000_000_000
+pub type Rate = Int where 1 <= it <= max_rate
+pub type BucketBytes = Int where 1 <= it <= max_bucket_bytes
 pub type QueueLimit = Int where 0 <= it <= max_queued_packets
 
 pub data Setting { bytes_per_second: Rate, bucket_bytes: BucketBytes, queue_packets: QueueLimit }
