@@ -6,6 +6,7 @@ import server/saved_state { Tx }
 import server/store
 import ./packets { Count }
 import ./replayer { ChannelReport, ChannelSetting }
+import ./sizer { ChannelFinding, ChannelGoal }
 import ./survey { ChannelTotal }
 
 // What people call a team or a trace.
@@ -96,12 +97,29 @@ pub ReplayIndexes is store.Indexes<ReplayKey, Private<Replay>> {
   }
 }
 
+// It has `findings` once it's done.
+pub data Sizing { goals: List<ChannelGoal>, requested_at: Moment, findings: List<ChannelFinding>? }
+
+// The ids of the team, the trace and the sizing. The last comes from the goals.
+pub type SizingKey = (Text, Text, Text)
+
+// A team's id, a trace's id, and when the sizing was asked for.
+pub data SizingIndexes { requested: store.Index<(Text, Text, Moment)> }
+
+pub SizingIndexes is store.Indexes<SizingKey, Private<Sizing>> {
+  fn add_keys(edit self, key: SizingKey, stored: Private<Sizing>) {
+    @requested.add((key.0, key.1, stored.read_for_index(@requested).requested_at))
+  }
+}
+
 // Every row is private to its team, so a handler can only look inside one through access.stet.
 pub type State {
   pub teams: store.Table<Text, Private<Team>, store.InMemory, TeamIndexes> = store.Table(),
   pub traces: store.Table<(Text, Text), Private<Trace>, store.InMemory, TraceIndexes> =
     store.Table(),
   pub replays: store.Table<ReplayKey, Private<Replay>, store.InMemory, ReplayIndexes> =
+    store.Table(),
+  pub sizings: store.Table<SizingKey, Private<Sizing>, store.InMemory, SizingIndexes> =
     store.Table(),
 }
 
@@ -133,7 +151,8 @@ pub State is saved_state.Stored {
   // This runs after every change, whichever route or job made it. If a rule is broken, nothing is
   // saved.
   fn rules(before: State, after: State, edit tx: Tx) {
-    State { teams, traces, replays } = after  // A new table won't compile until it's listed here.
+    // A new table won't compile until it's listed here.
+    State { teams, traces, replays, sizings } = after
 
     by_members = teams.all_changes(before.teams, (team_id, was, _) => {
       if was is none {
@@ -173,6 +192,18 @@ pub State is saved_state.Stored {
     )
     proved require kept_replays_by_members
 
+    sizings_by_members = sizings.all_changes(before.sizings, ((team_id, _, _), was, now) => {
+      reader = private_rows.read_as(team_id)
+      before.is_member(tx.user_id, team_id)
+        or (is_job and ends_sizing(inside(was, reader), inside(now, reader)))
+    })
+
+    kept_sizings_by_members = tx.keeps_rule(
+      "only members change a team's sizings, apart from finishing them",
+      sizings_by_members,
+    )
+    proved require kept_sizings_by_members
+
     // Kept reports are reused, so what they were made from has to stay as it was.
     traces_fixed = traces.all_changes(before.traces, ((team_id, _), was, now) => {
       reader = private_rows.read_as(team_id)
@@ -197,6 +228,18 @@ pub State is saved_state.Stored {
       tx.keeps_rule("a replay has a setting for each channel of a valid trace", planned)
     proved require kept_planned
 
+    // Nor could a sizing.
+    aimed = sizings.all_changes(before.sizings, ((team_id, trace_id, _), was, now) => {
+      reader = private_rows.read_as(team_id)
+      goals = inside(now, reader)?.goals else return true
+      if inside(was, reader)?.goals == goals { return true }
+      source = inside(traces.get((team_id, trace_id)), reader) else return false
+      source.check is :ready(totals) and has_goals_for(goals, totals)
+    })
+
+    kept_aimed = tx.keeps_rule("a sizing has a goal for each channel of a valid trace", aimed)
+    proved require kept_aimed
+
     // The totals were counted by the trace's check, in a pass of its own.
     accounted = replays.all_changes(before.replays, ((team_id, trace_id, _), _, now) => {
       reader = private_rows.read_as(team_id)
@@ -217,10 +260,10 @@ pub State is saved_state.Stored {
     proved require kept_balanced
 
     no_orphans = traces.all_changes(before.traces, (key, _, now) => {
-      now is not none or replays.count_under(key) == 0
+      now is not none or (replays.count_under(key) == 0 and sizings.count_under(key) == 0)
     })
 
-    kept_no_orphans = tx.keeps_rule("a trace's replays are deleted with it", no_orphans)
+    kept_no_orphans = tx.keeps_rule("a trace's replays and sizings are deleted with it", no_orphans)
     proved require kept_no_orphans
 
     no_lost_traces = teams.all_changes(before.teams, (team_id, _, now) => {
@@ -238,11 +281,23 @@ pub State is saved_state.Stored {
       tx.keeps_rule("a replay that's done is never run again or changed", reports_kept)
     proved require kept_reports_kept
 
+    findings_kept = sizings.all_changes(before.sizings, ((team_id, _, _), was, now) => {
+      now is none or inside(was, private_rows.read_as(team_id))?.findings is none
+    })
+
+    kept_findings_kept =
+      tx.keeps_rule("a sizing that's done is never run again or changed", findings_kept)
+    proved require kept_findings_kept
+
     // A row's owner decides who can read it.
     true_owners = teams.all_changes(before.teams, (team_id, _, row) => is_owned_by(row, team_id))
       and traces.all_changes(before.traces, ((team_id, _), _, row) => is_owned_by(row, team_id))
       and replays.all_changes(
         before.replays,
+        ((team_id, _, _), _, row) => is_owned_by(row, team_id),
+      )
+      and sizings.all_changes(
+        before.sizings,
         ((team_id, _, _), _, row) => is_owned_by(row, team_id),
       )
     kept_true_owners = tx.keeps_rule("a row belongs to the team in its key", true_owners)
@@ -267,6 +322,16 @@ pub State is saved_state.Stored {
       few_replays,
       message: "a team can have at most 5000 replays",
     )
+
+    few_sizings = sizings.all_changes(before.sizings, ((team_id, _, _), was, _) => {
+      was is not none or sizings.count_under(team_id) <= 1000
+    })
+
+    tx.guard_rule(
+      "a team has at most 1,000 sizings",
+      few_sizings,
+      message: "a team can have at most 1000 sizings",
+    )
   }
 }
 
@@ -287,8 +352,17 @@ fn advances(was: Replay?, now: Replay?) -> Bool {
     and later == Replay { ..earlier, progress: later.progress }
 }
 
+fn ends_sizing(was: Sizing?, now: Sizing?) -> Bool {
+  now is some(sized) and was == Sizing { ..sized, findings: none }
+}
+
 fn covers(plan: [ChannelSetting], totals: [ChannelTotal]) -> Bool {
   plan.size == totals.size and every at in 0..plan.size { plan[at].channel == totals[at].channel }
+}
+
+fn has_goals_for(goals: [ChannelGoal], totals: [ChannelTotal]) -> Bool {
+  goals.size == totals.size
+    and every at in 0..goals.size { goals[at].channel == totals[at].channel }
 }
 
 fn accounts_for(report: [ChannelReport], totals: [ChannelTotal]) -> Bool {

@@ -1,6 +1,7 @@
 // These tests break each rule in `State.rules` on purpose. The routes never do, so nothing else
 // would notice if a rule were weakened or removed.
 import server/attachments { fake_file }
+import ./search { Goal }
 import ./shaper { Setting }
 
 // Returns whether the rules let `user_id` make this edit, starting from `before`.
@@ -42,6 +43,7 @@ test "a row belongs to the team in its key" {
     "ann",
     state => put_replay(edit state, "a", :pending(none), "blue"),
   )
+  expect not is_allowed(with_trace(), "ann", state => put_sizing(edit state, "a", owner: "blue"))
 }
 
 test "someone who is invited can change a team only by joining it" {
@@ -235,4 +237,65 @@ test "a trace keeps its file, and is checked once" {
 test "a team that has traces doesn't end" {
   expect is_allowed(with_team(), "ann", state => state.teams.remove("red"))
   expect not is_allowed(with_trace(), "ann", state => state.teams.remove("red"))
+}
+
+fn put_sizing(
+  edit state: State,
+  id: Str,
+  is_done: Bool = false,
+  owner: Str = "red",
+  goals: List<ChannelGoal> = [],
+) {
+  findings = if is_done { some(List<ChannelFinding>()) } else { none }
+  row = Sizing { goals, requested_at: Moment.epoch(), findings }
+  state.sizings.put(("red", "ready", id), Private(owner, row))
+}
+
+test "only members change a team's sizings, apart from finishing them" {
+  var before = with_trace()
+  put_sizing(edit before, "new")
+  expect is_allowed(before, "ann", state => put_sizing(edit state, "more"))
+  expect is_allowed(before, "", state => put_sizing(edit state, "new", is_done: true))
+  expect not is_allowed(before, "bo", state => put_sizing(edit state, "new", is_done: true))
+
+  outsider = each("", "bo")
+  expect not is_allowed(before, outsider, state => put_sizing(edit state, "more"))
+  expect not is_allowed(before, outsider, state => state.sizings.remove(("red", "ready", "new")))
+}
+
+test "a sizing has a goal for each channel of a valid trace, and for no other" {
+  goal = Goal { bucket_bytes: 10, queue_packets: 0, max_delay_us: 0 }
+  (imu, gps) = (ChannelGoal { channel: "imu", goal }, ChannelGoal { channel: "gps", goal })
+  before = with_imu_trace()
+  expect is_allowed(before, "ann", state => put_sizing(edit state, "a", goals: [imu]))
+
+  goals = each(List<ChannelGoal>(), [gps], [imu, gps], [imu, imu])
+  expect not is_allowed(before, "ann", state => put_sizing(edit state, "a", goals: goals))
+}
+
+test "a sizing needs a valid trace, and is deleted with it" {
+  var before = with_team()
+  expect not is_allowed(before, "ann", state => put_sizing(edit state, "a"))
+  put_trace(edit before, "ready", :checking)
+  expect not is_allowed(before, "ann", state => put_sizing(edit state, "a"))
+
+  before = with_trace()
+  put_sizing(edit before, "a")
+  expect not is_allowed(before, "ann", state => state.traces.remove(("red", "ready")))
+}
+
+test "a sizing that's done is never run again" {
+  var before = with_trace()
+  put_sizing(edit before, "a", is_done: true)
+  expect not is_allowed(before, "ann", state => put_sizing(edit state, "a"))
+  expect is_allowed(before, "ann", state => state.sizings.remove(("red", "ready", "a")))
+}
+
+test "a team has at most 1,000 sizings, and may finish them all" {
+  var before = with_trace()
+  for number in 1..1000 { put_sizing(edit before, "{number}") }
+  expect is_allowed(before, "ann", state => put_sizing(edit state, "a"))
+  put_sizing(edit before, "a")
+  expect not is_allowed(before, "ann", state => put_sizing(edit state, "b"))
+  expect is_allowed(before, "", state => put_sizing(edit state, "a", is_done: true))
 }

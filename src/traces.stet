@@ -158,10 +158,11 @@ pub fn file_for(state: State, user_id: Str, team_id: Str, trace_id: Str) -> Trac
   access.viewer_for(state, user_id, team_id).get_trace(state, trace_id).file
 }
 
-// Every other writer waits for a change, and a replay's row may take a third of a megabyte.
-const max_replays_per_change = 100
+// Every other writer waits for a change, and a replay's or a sizing's row may take a third of a
+// megabyte.
+const max_rows_per_change = 100
 
-const too_many_replays_code = "too_many_replays"
+const too_many_rows_code = "too_many_rows"
 
 // The write comes first, so that a request that repeats an idempotency key removes nothing.
 fn delete(caller: SignedIn<Text>, request: Request, team_id: Str, trace_id: Str) -> Response {
@@ -170,11 +171,12 @@ fn delete(caller: SignedIn<Text>, request: Request, team_id: Str, trace_id: Str)
       remove_trace(edit state, edit tx, team_id, trace_id)
       http.empty(204)
     }) catch e {
-      if e.client_code() != too_many_replays_code { fail e }
+      if e.client_code() != too_many_rows_code { fail e }
 
       database.change(rules.caller(caller), (state, tx) => {
         key = access.viewer_for(state, tx.user_id, team_id).trace_key(trace_id)
-        _ = state.replays.remove_range(:under(key), max_replays_per_change)
+        removed = state.replays.remove_range(:under(key), max_rows_per_change)
+        _ = state.sizings.remove_range(:under(key), max_rows_per_change - removed.size)
       })
 
       continue
@@ -185,12 +187,13 @@ fn delete(caller: SignedIn<Text>, request: Request, team_id: Str, trace_id: Str)
 fn remove_trace(edit state: State, edit tx: Tx, team_id: Str, trace_id: Str) {
   viewer = access.viewer_for(state, tx.user_id, team_id)
   key = viewer.trace_key(trace_id)
-  if state.replays.count_under(key) > max_replays_per_change {
+  if state.replays.count_under(key) + state.sizings.count_under(key) > max_rows_per_change {
     tx.rollback()  // This lets the request try its write again.
-    fail error.conflict(code: too_many_replays_code)
+    fail error.conflict(code: too_many_rows_code)
   }
 
   trace_files.remove_later(edit tx, team_id, viewer.get_trace(state, trace_id).file)
   state.traces.remove(key)
   _ = state.replays.remove_range(:under(key))
+  _ = state.sizings.remove_range(:under(key))
 }
