@@ -9,6 +9,8 @@ import net
 import runtime
 import system
 import server/slots
+import ./shaper { QueueLimit }
+import ./state { Trace }
 
 const pool_count = 8
 const max_per_pool = 512
@@ -16,6 +18,19 @@ const max_per_pool = 512
 pub const max_started = pool_count * max_per_pool
 
 pub data Need { trace_bytes: Size, memory_bytes: Size }
+
+// `queues` has the limit of each channel's queue, in the order of the trace's channels.
+pub fn need_for(source: Trace, queues: [QueueLimit]) -> Need {
+  :ready(totals) = source.check else panic("only a valid trace is shaped")
+
+  // A queue takes 16 bytes a packet, and may have as much again to spare.
+  var memory_bytes = 256 << 10
+  for at, limit in queues {
+    memory_bytes += 512 + 32 * min(limit, totals[at].offered.packets)
+  }
+
+  Need { trace_bytes: source.file.size, memory_bytes }
+}
 
 // Waits for a place, and runs `replay` in it. Teams take turns at the places that come free.
 pub fn run<R>(need: Need, replay: fn() -> R fails error.Error) -> R {

@@ -125,15 +125,7 @@ fn replay_now(order: Order) -> Ending {
 
 fn need_of(state: State, order: Order) -> places.Need? {
   (source, plan) = try inputs(state, order)
-  :ready(totals) = source.check else panic("a replay's trace is valid")
-
-  // A queue takes 16 bytes a packet, and may have as much again to spare.
-  var memory_bytes = 256 << 10
-  for at, each in plan {
-    memory_bytes += 512 + 32 * min(each.setting.queue_packets, totals[at].offered.packets)
-  }
-
-  places.Need { trace_bytes: source.file.size, memory_bytes }
+  places.need_for(source, plan.map(each => each.setting.queue_packets))
 }
 
 fn starting_point(state: State, order: Order) -> (Slices, Frozen<Replayer>)? {

@@ -12,6 +12,7 @@ import ./replayer { ChannelReport, ChannelSetting }
 import ./replaying
 import ./shaper { max_queued_packets, Setting }
 import ./state { database, Replay, ReplayKey, State, Trace }
+import ./traces
 
 pub fn add_routes(edit router: http.Router<Text>) {
   router.with(http.Options { max_body: 1 << 20 }, group => {
@@ -59,13 +60,7 @@ fn plan_for(source: Trace, settings: Map<Text, Setting>) -> List<ChannelSetting>
     every each in result { settings.get(each.channel) == each.setting }
   }
 
-  totals = match source.check {
-    :ready(channels) => channels
-    :checking => fail error.conflict("the trace is still being checked", code: "trace_not_ready")
-    :invalid(_) => fail error.conflict("the trace is invalid", code: "trace_invalid")
-  }
-
-  plan = totals.map(total => ChannelSetting {
+  plan = traces.channels_of(source).map(total => ChannelSetting {
     channel: total.channel,
     setting: error.check_field(
       "settings.{total.channel}",
@@ -74,14 +69,17 @@ fn plan_for(source: Trace, settings: Map<Text, Setting>) -> List<ChannelSetting>
     ),
   })
 
-  if plan.sum(each => each.setting.queue_packets) > max_queued_packets {
+  check_queues(plan.sum(each => each.setting.queue_packets))
+  plan
+}
+
+pub fn check_queues(total_packets: Int) {
+  if total_packets > max_queued_packets {
     fail error.bad_request(
       "the queues can hold at most 1000000 packets in all",
       code: "queues_too_long",
     )
   }
-
-  plan
 }
 
 // If this trace and plan were asked for before, that replay is the answer, and no other is started.

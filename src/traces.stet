@@ -67,6 +67,15 @@ fn in_full(id: Str, found: Trace) -> TraceView {
   view
 }
 
+// Refuses a trace that isn't ready.
+pub fn channels_of(source: Trace) -> List<ChannelTotal> {
+  match source.check {
+    :ready(channels) => channels
+    :checking => fail error.conflict("the trace is still being checked", code: "trace_not_ready")
+    :invalid(_) => fail error.conflict("the trace is invalid", code: "trace_invalid")
+  }
+}
+
 data Label is http.Query { name: Name }
 
 // A file that's uploaded again is the same trace, with the same reports.
