@@ -2,7 +2,7 @@
 // exists. Handlers look inside rows only through these functions.
 import error
 import server/private_rows { Private, Reader }
-import ./state { Replay, ReplayKey, State, Team, Trace }
+import ./state { Replay, ReplayKey, Sizing, SizingKey, State, Team, Trace }
 
 // A member at work in one of their teams, or a job at work for one.
 pub check Viewer { reader: Reader }
@@ -47,6 +47,18 @@ pub fn Viewer.find_replay(self, state: State, key: ReplayKey) -> Replay? {
 
 pub fn Viewer.get_replay(self, state: State, trace_id: Str, replay_id: Str) -> Replay {
   error.found(@find_replay(state, @replay_key(trace_id, replay_id)))
+}
+
+pub fn Viewer.sizing_key(self, trace_id: Str, sizing_id: Str) -> SizingKey {
+  (@team_id(), trace_id, sizing_id)
+}
+
+pub fn Viewer.find_sizing(self, state: State, key: SizingKey) -> Sizing? {
+  @open(try state.sizings.get(key))
+}
+
+pub fn Viewer.get_sizing(self, state: State, trace_id: Str, sizing_id: Str) -> Sizing {
+  error.found(@find_sizing(state, @sizing_key(trace_id, sizing_id)))
 }
 
 // The team that someone is about to join. They get no Viewer until they have.

@@ -17,6 +17,8 @@ import ./checking
 import ./privacy
 import ./replaying
 import ./replays
+import ./sizing
+import ./sizings
 import ./state { database }
 import ./teams
 import ./trace_files
@@ -32,10 +34,12 @@ claim never uses private_rows.read_as except [
 ]
 
 claim never uses replaying.request except [replays.find_or_start]
+claim never uses sizing.request except [sizings.find_or_start]
 
 claim never uses jobs.Queue.add except [
   checking.request,
   replaying.request,
+  sizing.request,
   trace_files.remove_later,
 ]
 
@@ -44,8 +48,10 @@ fn add_routes(edit router: http.Router<Text>) {
   teams.add_routes(edit router)
   traces.add_routes(edit router)
   replays.add_routes(edit router)
+  sizings.add_routes(edit router)
   router.background(checking.run)
   router.background(replaying.run)
+  router.background(sizing.run)
   router.background(trace_files.run_removals)
   router.health("/healthz", () => true)
 }
@@ -64,7 +70,7 @@ fn main() {
   files = attachments.Options { max_bytes_per_owner: team_bytes }
   http_config = http.Config {
     max_body: 65_536,
-    logged_params: ["team_id", "trace_id", "replay_id"],
+    logged_params: ["team_id", "trace_id", "replay_id", "sizing_id"],
   }
 
   // Check the settings first, since opening the data may upgrade it, and that can't be undone.

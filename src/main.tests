@@ -87,7 +87,7 @@ fn upload(client: TestClient, team: Str, text: Str) -> Reply {
   client.post("{team}/traces?name={client.name}+hot+fire", text, :text)
 }
 
-// Waits for the background work on a trace or a replay, and returns it as it then is.
+// Waits for the background work on a trace, a replay or a sizing, and returns it as it then is.
 fn settled(client: TestClient, path: Str) -> Reply {
   expect becomes_true(15m, () => client.get(path).text_at("status") is not "checking" | "pending")
   client.get(path)
@@ -495,6 +495,140 @@ test "whatever fails, an accepted trace is checked and an accepted replay is fin
   })
 }
 
+const flight = """
+  time_us,channel,bytes
+  0,imu,100
+  0,imu,10
+  0,imu,20
+  0,gps,50
+  300000,gps,50
+  600000,gps,50
+  1000000,imu,100
+  """
+
+// One member of a request's `goals`.
+fn goal(channel: Str, rate: Int? = none, bucket: Int? = none, queue: Int, delay: Int?) -> Text {
+  var members: List<Text> = ["\"queue_packets\":{queue}"]
+  for (name, value) in [
+    ("bytes_per_second", rate),
+    ("bucket_bytes", bucket),
+    ("max_delay_us", delay),
+  ] {
+    if value is some(number) { members.push("\"{name}\":{number}") }
+  }
+
+  "\"{channel}\":\{{members.join(",")}}"
+}
+
+const imu_goal = goal("imu", bucket: 100, queue: 2, delay: 10_000)
+const gps_goal = goal("gps", bucket: 50, queue: 0, delay: 0)
+
+fn ask_to_size(client: TestClient, trace_path: Str, goals: [Text] = [imu_goal, gps_goal]) -> Reply {
+  client.post("{trace_path}/sizings", "\{\"goals\":\{{goals.join(",")}}}")
+}
+
+fn sizing_path(trace_path: Str, asked: Reply) -> Text {
+  "{trace_path}/sizings/{asked.text_at("id")}"
+}
+
+// Returns the sizing, once it's done.
+fn sized(client: TestClient, trace_path: Str, goals: [Text] = [imu_goal, gps_goal]) -> Reply {
+  settled(client, sizing_path(trace_path, ask_to_size(client, trace_path, goals)))
+}
+
+// The result of the usual goals on `flight`.
+const flight_result =
+  "\{\"settings\":\{{setting("gps", 167, 50, 0)},{setting("imu", 3000, 100, 2)}},"
+    + `"unmet":{},"total_bytes_per_second":3167}`
+
+test "a sizing finds the least rates, and a replay agrees" with scenarios {
+  with_server(() => {
+    ann = sign_up("ann")
+    trace_path = add_trace(ann, start_team(ann), flight)
+    asked = ask_to_size(ann, trace_path)
+    expect asked.status() == 202 and asked.text_at("status") == "pending"
+    expect not asked.contains("result")
+
+    done = settled(ann, sizing_path(trace_path, asked))
+    expect done.text_at("status") == "done" and done.json_at("result") == flight_result
+    expect done.text_at("requested_at") == asked.text_at("requested_at")
+    expect done.json_at("goals.gps") == `{"bucket_bytes":50,"queue_packets":0,"max_delay_us":0}`
+    expect ann.get("{trace_path}/replays").int_at("replays.size") == 0
+
+    as_found = ann.post("{trace_path}/replays", "\{\"settings\":{done.json_at("result.settings")}}")
+    enough = ann.get(finish(ann, trace_path, as_found))
+    expect [0, 1].all(row => enough.int_at("report.{row}.dropped.packets") == 0)
+    expect enough.int_at("report.1.max_delay_us") == 10_000
+
+    slower = ask(ann, trace_path, [setting("gps", 166, 50, 0), setting("imu", 2999, 100, 2)])
+    too_little = ann.get(finish(ann, trace_path, slower))
+    expect too_little.int_at("report.0.dropped.packets") == 1
+    expect too_little.int_at("report.1.max_delay_us") == 10_004
+  })
+}
+
+test "a sizing needs a valid trace, and one sound goal for each of its channels" with scenarios {
+  with_server(() => {
+    ann = sign_up("ann")
+    team = start_team(ann)
+    trace_path = add_trace(ann, team, flight)
+    for bad in [
+      goal("imu", rate: 1000, bucket: 100, queue: 2, delay: 10_000),
+      goal("imu", queue: 2, delay: 10_000),
+      goal("imu", bucket: 100, queue: 2, delay: none),
+      goal("imu", bucket: 100, queue: 2, delay: -1),
+      goal("imu", bucket: 100, queue: 2, delay: 1_000_000_000_000_001),
+      goal("imu", bucket: 100, queue: -1, delay: 0),
+      goal("imu", bucket: 100, queue: 1_000_001, delay: 0),
+      goal("imu", bucket: 0, queue: 2, delay: 0),
+      goal("imu", bucket: 10_000_000_001, queue: 2, delay: 0),
+      goal("imu", rate: 0, queue: 2, delay: 0),
+      goal("imu", rate: 1_000_000_000_001, queue: 2, delay: 0),
+      `"imu":null`,
+      "{imu_goal},{imu_goal}",
+    ] {
+      refused = ask_to_size(ann, trace_path, [gps_goal, bad])
+      expect refused.status() == 400 and refused.text_at("field").starts_with("goals.imu")
+    }
+
+    missing = ask_to_size(ann, trace_path, [imu_goal])
+    expect missing.status() == 400 and missing.text_at("field") == "goals.gps"
+
+    longest = goal("imu", bucket: 100, queue: 1_000_000, delay: 1_000_000_000_000_000)
+    too_long = ask_to_size(ann, trace_path, [longest, goal("gps", bucket: 50, queue: 1, delay: 0)])
+    expect too_long.status() == 400 and too_long.text_at("error") == "queues_too_long"
+
+    invalid = ask_to_size(ann, add_trace(ann, team, "nonsense"))
+    expect invalid.status() == 409 and invalid.text_at("error") == "trace_invalid"
+
+    start(["STET_PAUSE_JOBS=1"])
+    early = ask_to_size(ann, "{team}/traces/{upload(ann, team, burst).text_at("id")}")
+    expect early.status() == 409 and early.text_at("error") == "trace_not_ready"
+    expect scenarios.stored_rows("sizings").is_empty()
+
+    ignored = goal("video", bucket: 1, queue: 1, delay: 0)
+    expect ask_to_size(ann, trace_path, [longest, gps_goal, ignored]).status() == 202
+  })
+}
+
+test "a refusal names the channel whole, whatever its name" with scenarios {
+  with_server(() => {
+    ann = sign_up("ann")
+    team = start_team(ann)
+    for name in ["can0/engine-1.rpm", "7", "{long_name}_01"] {
+      trace_path = add_trace(ann, team, "time_us,channel,bytes\n0,{name},1")
+      for bad in [
+        imu_goal,
+        goal(name, queue: 0, delay: 0),
+        goal(name, rate: 1, queue: 0, delay: -1),
+      ] {
+        refused = ask_to_size(ann, trace_path, [bad])
+        expect refused.status() == 400 and refused.text_at("field").starts_with("goals.{name}")
+      }
+    }
+  })
+}
+
 test "nobody outside a team can tell what it has uploaded or replayed" with scenarios {
   with_server(() => {
     (ann, bo) = (sign_up("ann"), sign_up("bo"))
@@ -689,6 +823,10 @@ fn set_up_customer(name: Str) -> Customer {
     setting("imu"),
     setting(name),
   ]))
+  for imu in [imu_goal, goal("imu", rate: 1000, queue: 2, delay: 0)] {
+    _ = sized(owner, trace_path, [imu, gps_goal, goal(name, rate: 1, queue: 0, delay: 0)])
+  }
+
   Customer {
     people: [owner],
     leavers: [

@@ -1,9 +1,10 @@
-// Limits the replays that have started, since each keeps its queues in memory and its ledger's file
-// open until it ends.
+// Limits the replays and sizings that have started, since each keeps its queues in memory until it
+// ends, and a replay keeps its ledger's file open too.
 //
 // Replays of about the same length share a pool of places. So however many long ones there are, a
 // much shorter one never waits for one of them to end. Those that need much memory have pools of
-// their own, so that a few can't crowd out the rest.
+// their own, so that a few can't crowd out the rest. Sizings have the same pools again, so that no
+// replay waits for one.
 import error
 import net
 import runtime
@@ -16,6 +17,8 @@ const pool_count = 8
 const max_per_pool = 512
 
 pub const max_started = pool_count * max_per_pool
+
+pub type Kind = replays | sizings
 
 pub data Need { trace_bytes: Size, memory_bytes: Size }
 
@@ -32,22 +35,22 @@ pub fn need_for(source: Trace, queues: [QueueLimit]) -> Need {
   Need { trace_bytes: source.file.size, memory_bytes }
 }
 
-// Waits for a place, and runs `replay` in it. Teams take turns at the places that come free.
-pub fn run<R>(need: Need, replay: fn() -> R fails error.Error) -> R {
-  // Between them, the pools get a third of the process's memory and half of its files.
+// Waits for a place, and runs `work` in it. Teams take turns at the places that come free.
+pub fn run<R>(kind: Kind, need: Need, work: fn() -> R fails error.Error) -> R {
+  // Between them, one kind's pools get a third of the process's memory and half of its files.
   pool_bytes = limit_on(:memory_limit) / (3 * pool_count)
   places = min(max_per_pool, limit_on(:handles) / (2 * pool_count))
 
   // None counts for less than one place's share, which limits their number too.
   bytes = max(need.memory_bytes, pool_bytes.ceil_div(places))
   slots.run_when_free_by_size(
-    "replays {pool_of(need)}",
+    "{kind.name} {pool_of(need)}",
     bytes,
     pool_bytes,
     forever,
     max_per_tenant: pool_bytes / 4,
-    replay,
-  ) else fail error.unavailable("the replay was interrupted")
+    work,
+  ) else fail error.unavailable("the wait for a place was interrupted")
 }
 
 fn limit_on(resource: net.Metric) -> Size { runtime.read(resource) else system.no_limit }
@@ -59,7 +62,7 @@ fn pool_of(need: Need) -> Int {
   2 * length + if need.memory_bytes > 2 << 20 { 1 } else { 0 }
 }
 
-// A replay shares its places only with traces of up to 2 MiB, or up to eight times its own length.
+// A job shares its places only with traces of up to 2 MiB, or up to eight times its own length.
 claim every mine: Need, theirs: Need {
   if theirs.trace_bytes <= 1 << 30 and pool_of(theirs) == pool_of(mine) {
     theirs.trace_bytes <= max(2 << 20, 8 * mine.trace_bytes)

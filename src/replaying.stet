@@ -84,7 +84,7 @@ fn replay(job: jobs.Job<Order>) {
   need = need_of(database.state(), order) else return
   runtime.set_tenant(ids.tenant_number(order.team_id))  // This is whose turns they are.
   ran = slots.try_run(one_run, order.replay_id, () => {
-    ending = places.run(need, () => replay_now(order))
+    ending = places.run(:replays, need, () => replay_now(order))
 
     // This is saved before the slot is freed, or another job could begin the replay again.
     database.change(rules.no_caller(), (state, _) => save(edit state, order, ending))

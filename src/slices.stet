@@ -9,7 +9,11 @@ import ./trace_format
 // A slice takes some tens of milliseconds to replay, which is how long a worker's turn lasts.
 const window_bytes = 1 << 20
 
-pub type Slices { file: TraceFile, at: Int = 0, pub readonly is_finished: Bool = false }
+pub type Slices {
+  pub readonly file: TraceFile,
+  at: Int = 0,
+  pub readonly is_finished: Bool = false,
+}
   claim 0 <= @at <= @file.size and (not @is_finished or @at == @file.size)
 
 pub fn Slices.new(file: TraceFile) -> Slices {

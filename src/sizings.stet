@@ -1,0 +1,155 @@
+// The routes for a trace's sizings.
+import error
+import json { Json }
+import server/http { Request, Response, SignedIn }
+import server/private_rows { Private }
+import server/saved_state { Tx }
+import server/verbs { Verbs }
+import ./access { Viewer }
+import ./ids
+import ./replays
+import ./search { Goal, Unmet }
+import ./shaper { Setting }
+import ./sizer { ChannelFinding, ChannelGoal }
+import ./sizing
+import ./state { database, Sizing, SizingKey, State, Trace }
+import ./traces
+
+pub fn add_routes(edit router: http.Router<Text>) {
+  router.with(http.Options { max_body: 1 << 20 }, group => {
+    group.write("POST /teams/:team_id/traces/:trace_id/sizings", create)
+  })
+
+  router.read("GET /teams/:team_id/traces/:trace_id/sizings/:sizing_id", show)
+}
+
+// It has a total only if every channel's goal can be met.
+pub data ResultView is Json {
+  settings: Map<Text, Setting> = Map(),
+  unmet: Map<Text, Unmet> = Map(),
+  total_bytes_per_second: Int? = none,
+}
+
+fn result_of(findings: [ChannelFinding]) -> ResultView {
+  var view = ResultView {}, total = 0
+  for each in findings {
+    match each.finding {
+      :met(setting) => {
+        view.settings[each.channel] = setting
+        total += setting.bytes_per_second
+      }
+      :unmet(why) => view.unmet[each.channel] = why
+    }
+  }
+
+  if view.unmet.is_empty() { view.total_bytes_per_second = total }
+  view
+}
+
+// It has a `result` once it's done.
+pub data SizingView is Json {
+  id: Text,
+  requested_at: Moment,
+  status: Text,
+  goals: Map<Text, Goal>,
+  result: ResultView? = none,
+}
+
+fn in_full(id: Str, found: Sizing) -> SizingView {
+  SizingView {
+    id,
+    requested_at: found.requested_at,
+    status: if found.findings is none { "pending" } else { "done" },
+    goals: Map.of(found.goals, each => (each.channel, each.goal)),
+    result: found.findings.map(findings => result_of(findings)),
+  }
+}
+
+data NewSizing is Json { goals: Map<Text, Goal> }
+
+// The list has just the trace's channels, in the trace's order, so two requests that mean the same
+// get the same list.
+fn goals_for(source: Trace, wanted: Map<Text, Goal>) -> List<ChannelGoal> {
+  claim if succeeds {
+    every each in result { wanted.get(each.channel) == each.goal }
+  }
+
+  goals = traces.channels_of(source).map(total => ChannelGoal {
+    channel: total.channel,
+    goal: error.check_field("goals.{total.channel}", wanted.get(total.channel), "is needed"),
+  })
+
+  replays.check_queues(goals.sum(each => each.goal.queue_packets))
+  goals
+}
+
+// If this trace and goals were asked for before, that sizing is the answer, and no other is
+// started.
+fn create(
+  caller: SignedIn<Text>,
+  request: Request,
+  team_id: Str,
+  trace_id: Str,
+  new: NewSizing,
+) -> Response {
+  database.write(request, caller, (state, tx) => {
+    viewer = access.viewer_for(state, tx.user_id, team_id)
+    goals = goals_for(viewer.get_trace(state, trace_id), new.goals)
+    id = id_of(trace_id, goals)
+    found = find_or_start(edit state, edit tx, viewer, viewer.sizing_key(trace_id, id), goals)
+    http.json_of(if found.findings is none { 202 } else { 200 }, in_full(id, found))
+  })
+}
+
+// Kept sizings are found by this, so it mustn't change from one release to the next.
+fn id_of(trace_id: Str, goals: List<ChannelGoal>) -> Text {
+  ids.of_contents(trace_id, json.encode(goals))
+}
+
+// Nothing else starts a sizing, as main.stet says.
+pub fn find_or_start(
+  edit state: State,
+  edit tx: Tx,
+  viewer: Viewer,
+  key: SizingKey,
+  goals: List<ChannelGoal>,
+) -> Sizing {
+  claim if viewer.find_sizing(old state, key) is some(known) {
+    result == known and identical(state, old state) and sizing.request never called
+  } else {
+    result.goals == goals
+      and result.findings is none
+      and viewer.find_sizing(state, key) == result
+      and sizing.request.calls.size == 1
+  }
+
+  claim before sizing.request(_, wanted) { wanted == key }
+
+  if viewer.find_sizing(state, key) is some(known) { return known }
+
+  new = Sizing { goals, requested_at: tx.now, findings: none }
+  state.sizings.put(key, Private(viewer.team_id(), new))
+  sizing.request(edit tx, key)
+  new
+}
+
+fn show(
+  caller: SignedIn<Text>,
+  request: Request,
+  team_id: Str,
+  trace_id: Str,
+  sizing_id: Str,
+) -> SizingView {
+  database.read(request, state => view_for(state, caller.id, team_id, trace_id, sizing_id))
+}
+
+pub fn view_for(
+  state: State,
+  user_id: Str,
+  team_id: Str,
+  trace_id: Str,
+  sizing_id: Str,
+) -> SizingView {
+  viewer = access.viewer_for(state, user_id, team_id)
+  in_full(sizing_id, viewer.get_sizing(state, trace_id, sizing_id))
+}
