@@ -629,6 +629,123 @@ test "a refusal names the channel whole, whatever its name" with scenarios {
   })
 }
 
+test "sizings are kept, compared in a list, and deleted singly or with their trace" with scenarios {
+  with_server(() => {
+    (ann, bo) = (sign_up("ann"), sign_up("bo"))
+    trace_path = add_trace(ann, start_team(ann), flight)
+    first = sized(ann, trace_path)
+
+    mixed_goals = [
+      goal("imu", rate: 1000, queue: 2, delay: 10_000),
+      goal("gps", bucket: 50, queue: 1, delay: 10_000_000),
+    ]
+    mixed = sized(ann, trace_path, mixed_goals)
+    expect mixed.json_at("result.settings")
+      == "\{{setting("gps", 84, 50, 1)},{setting("imu", 1000, 120, 2)}}"
+    expect mixed.int_at("result.total_bytes_per_second") == 1084
+
+    extreme = sized(ann, trace_path, [
+      goal("imu", bucket: 100, queue: 2, delay: 7),
+      goal("gps", bucket: 150, queue: 0, delay: 0),
+    ])
+    expect extreme.json_at("result.settings")
+      == "\{{setting("gps", 1, 150, 0)},{setting("imu", 4_285_715, 100, 2)}}"
+    expect extreme.int_at("result.total_bytes_per_second") == 4_285_716
+
+    for (bucket, reason) in [(100, "out_of_range"), (99, "packet_too_large")] {
+      partial = sized(ann, trace_path, [
+        goal("imu", bucket: bucket, queue: 1, delay: 10_000),
+        goal("gps", rate: 100, queue: 1, delay: 10_000_000),
+      ])
+      expect partial.json_at("result.settings") == "\{{setting("gps", 100, 50, 1)}}"
+      expect partial.json_at("result.unmet")
+        == "\{\"imu\":\{\"reason\":\"{reason}\",\"largest_packet_bytes\":100}}"
+      expect not partial.contains("total_bytes_per_second")
+    }
+
+    start([])
+    ignored = goal("video", bucket: 50, queue: 0, delay: 0)
+    again = ask_to_size(ann, trace_path, [gps_goal, imu_goal, ignored])
+    expect again.status() == 200 and again.body == first.body
+
+    listed = ann.get("{trace_path}/sizings")
+    expect listed.int_at("sizings.size") == 5 and not listed.contains("result")
+    expect [0, 1].all(at => not listed.json_at("sizings.{at}").contains("total_bytes_per_second"))
+    expect [2, 3, 4].map(at => listed.int_at("sizings.{at}.total_bytes_per_second"))
+      == [4_285_716, 1084, 3167]
+    expect listed.json_at("sizings.3.goals") == mixed.json_at("goals")
+
+    page = ann.get("{trace_path}/sizings?limit=3")
+    rest = ann.get("{trace_path}/sizings?limit=3&from={page.text_at("next")}")
+    expect page.int_at("sizings.size") == 3 and rest.int_at("sizings.size") == 2
+    expect rest.json_at("sizings.0") == listed.json_at("sizings.3")
+
+    path = sizing_path(trace_path, mixed)
+    for refused in [
+      ask_to_size(bo, trace_path),
+      bo.get("{trace_path}/sizings"),
+      bo.get(path),
+      bo.delete(path),
+    ] {
+      expect refused.status() == 404 and refused.body == bo.get("/teams/none/traces").body
+    }
+
+    expect ann.delete(path).status() == 204 and ann.get(path).status() == 404
+    expect ann.delete(path).status() == 404
+    expect ask_to_size(ann, trace_path, mixed_goals).status() == 202
+    expect settled(ann, path).json_at("result") == mixed.json_at("result")
+
+    expect ann.delete(trace_path).status() == 204 and scenarios.stored_rows("sizings").is_empty()
+    for at in 0..5 {
+      expect ann.get("{trace_path}/sizings/{listed.text_at("sizings.{at}.id")}").status() == 404
+    }
+  })
+}
+
+test "the largest bucket is found, and a trace with no packets needs nothing" with scenarios {
+  with_server(() => {
+    ann = sign_up("ann")
+    team = start_team(ann)
+    header = "time_us,channel,bytes\n"
+    text = header + "0,a,1000000\n".repeat(10_000) + "0,b,1000000\n".repeat(10_001)
+    goals = ["a", "b"].map(channel => goal(channel, rate: 1, queue: 0, delay: 0))
+    full = sized(ann, add_trace(ann, team, text), goals)
+    expect full.json_at("result.settings") == "\{{setting("a", 1, 10_000_000_000, 0)}}"
+    expect full.json_at("result.unmet")
+      == `{"b":{"reason":"out_of_range","largest_packet_bytes":1000000}}`
+
+    expect sized(ann, add_trace(ann, team, header), []).json_at("result")
+      == `{"settings":{},"unmet":{},"total_bytes_per_second":0}`
+  })
+}
+
+test "a team keeps 1,000 sizings, which take no other quota, and go with their trace"
+    with scenarios {
+  set_time_limit(5m)
+  scenarios.run(main, settings: ["TEAM_BYTES={flight.size + burst.size}"], () => {
+    ann = sign_up("ann")
+    team = start_team(ann)
+    (doomed, kept) = (add_trace(ann, team, flight), add_trace(ann, team, burst))
+    other = sizing_path(kept, sized(ann, kept))
+    start(["STET_PAUSE_JOBS=1"])
+    for delay in 1..1000 {
+      goals = [gps_goal, goal("imu", rate: 1, queue: 0, delay: delay)]
+      expect ask_to_size(ann, doomed, goals).status() == 202
+    }
+
+    expect ask_to_size(ann, doomed).status() == 409 and ask_to_size(ann, kept).status() == 200
+    for rate in 1..=150 {
+      expect ask(ann, doomed, [setting("gps"), setting("imu", rate: rate)]).status() == 202
+    }
+
+    expect ann.delete(doomed).status() == 204 and ann.get(other).status() == 200
+    expect scenarios.stored_rows("sizings").size == 1
+      and scenarios.stored_rows("replays").is_empty()
+    expect ask_to_size(ann, kept, [gps_goal, goal("imu", rate: 1, queue: 0, delay: 0)]).status()
+      == 202
+  })
+}
+
 test "nobody outside a team can tell what it has uploaded or replayed" with scenarios {
   with_server(() => {
     (ann, bo) = (sign_up("ann"), sign_up("bo"))

@@ -7,7 +7,7 @@ import server/saved_state { Tx }
 import server/verbs { Verbs }
 import ./access { Viewer }
 import ./ids
-import ./replays
+import ./replays { WantedPage }
 import ./search { Goal, Unmet }
 import ./shaper { Setting }
 import ./sizer { ChannelFinding, ChannelGoal }
@@ -20,7 +20,9 @@ pub fn add_routes(edit router: http.Router<Text>) {
     group.write("POST /teams/:team_id/traces/:trace_id/sizings", create)
   })
 
+  router.read("GET /teams/:team_id/traces/:trace_id/sizings", list)
   router.read("GET /teams/:team_id/traces/:trace_id/sizings/:sizing_id", show)
+  router.write("DELETE /teams/:team_id/traces/:trace_id/sizings/:sizing_id", delete)
 }
 
 // It has a total only if every channel's goal can be met.
@@ -46,13 +48,14 @@ fn result_of(findings: [ChannelFinding]) -> ResultView {
   view
 }
 
-// It has a `result` once it's done.
+// It has a `result` once it's done. In a list, it has just that result's total.
 pub data SizingView is Json {
   id: Text,
   requested_at: Moment,
   status: Text,
   goals: Map<Text, Goal>,
   result: ResultView? = none,
+  total_bytes_per_second: Int? = none,
 }
 
 fn in_full(id: Str, found: Sizing) -> SizingView {
@@ -63,6 +66,11 @@ fn in_full(id: Str, found: Sizing) -> SizingView {
     goals: Map.of(found.goals, each => (each.channel, each.goal)),
     result: found.findings.map(findings => result_of(findings)),
   }
+}
+
+fn summary(id: Str, found: Sizing) -> SizingView {
+  view = in_full(id, found)
+  SizingView { ..view, result: none, total_bytes_per_second: view.result?.total_bytes_per_second }
 }
 
 data NewSizing is Json { goals: Map<Text, Goal> }
@@ -133,6 +141,34 @@ pub fn find_or_start(
   new
 }
 
+pub data SizingList is Json { sizings: List<SizingView>, next: Text? }
+
+fn list(
+  caller: SignedIn<Text>,
+  request: Request,
+  team_id: Str,
+  trace_id: Str,
+  wanted: WantedPage,
+) -> SizingList {
+  database.read(request, state => list_for(state, caller.id, team_id, trace_id, wanted))
+}
+
+// The newest is first.
+pub fn list_for(
+  state: State,
+  user_id: Str,
+  team_id: Str,
+  trace_id: Str,
+  wanted: WantedPage,
+) -> SizingList {
+  viewer = access.viewer_for(state, user_id, team_id)
+  _ = viewer.get_trace(state, trace_id)
+  rows = state.sizings.all_by(it => it.requested).under(viewer.trace_key(trace_id)).reversed()
+  page =
+    rows.page(wanted.from, wanted.limit, ((_, _, id), stored) => summary(id, viewer.open(stored)))
+  SizingList { sizings: page.items, next: page.next }
+}
+
 fn show(
   caller: SignedIn<Text>,
   request: Request,
@@ -152,4 +188,20 @@ pub fn view_for(
 ) -> SizingView {
   viewer = access.viewer_for(state, user_id, team_id)
   in_full(sizing_id, viewer.get_sizing(state, trace_id, sizing_id))
+}
+
+// If it's running, it stops at its next turn, unless it has been asked for again by then.
+fn delete(
+  caller: SignedIn<Text>,
+  request: Request,
+  team_id: Str,
+  trace_id: Str,
+  sizing_id: Str,
+) -> Response {
+  database.write(request, caller, (state, tx) => {
+    viewer = access.viewer_for(state, tx.user_id, team_id)
+    _ = viewer.get_sizing(state, trace_id, sizing_id)
+    state.sizings.remove(viewer.sizing_key(trace_id, sizing_id))
+    http.empty(204)
+  })
 }
