@@ -746,6 +746,108 @@ test "a team keeps 1,000 sizings, which take no other quota, and go with their t
   })
 }
 
+test "a trace of several slices is sized whole" with scenarios {
+  set_time_limit(5m)
+  with_server(() => {
+    ann = sign_up("ann")
+    trace_path = add_trace(ann, start_team(ann), "{steady_trace(15_000)}0,last,7")
+
+    // At half the rate that's offered, the bucket has to make up 50 bytes for each later packet.
+    goals = [long_name, "last"].map(channel => goal(channel, rate: 1000, queue: 0, delay: 0))
+    expect sized(ann, trace_path, goals).json_at("result.settings")
+      == "\{{setting("last", 1000, 7, 0)},{setting(long_name, 1000, 100 + 50 * 14_999, 0)}}"
+  })
+}
+
+fn sizing_runs_since(since: scenarios.Checkpoint) -> Int {
+  since.log_lines().count(line => line.contains("starting the sizing"))
+}
+
+test "whatever is asked for and deleted, each sizing that's left runs once" (steps: List<Step>)
+    with scenarios {
+  with_server(() => {
+    ann = sign_up("ann")
+    trace_path = add_trace(ann, start_team(ann), flight)
+    start(["STET_PAUSE_JOBS=1"])
+    since = scenarios.checkpoint()
+    goals = [1, 2].map(rate => [goal("gps", rate: rate, queue: 0, delay: 0), imu_goal])
+    var wanted = Map<Int, Text>()
+    for step in steps {
+      match step {
+        :asks(rate) => {
+          wanted[Int(rate)] =
+            sizing_path(trace_path, ask_to_size(ann, trace_path, goals[Int(rate)]))
+        }
+        :deletes(rate) => {
+          expect ann.delete(wanted.swap_remove(Int(rate)) else continue).status() == 204
+        }
+      }
+    }
+
+    start(["STET_PAUSE_JOBS="])
+    for at, path in wanted {
+      expect settled(ann, path).int_at("result.total_bytes_per_second") == 3001 + at
+    }
+
+    scenarios.power_loss()
+    start([])
+    for at, _ in wanted {
+      expect ask_to_size(ann, trace_path, goals[at]).status() == 200
+    }
+
+    expect becomes_true(1m, () => scenarios.stored_rows("kit_jobs").is_empty())
+    expect sizing_runs_since(since) == wanted.size
+  })
+}
+
+test "colleagues who ask at the same time share one sizing" with scenarios {
+  with_server(() => {
+    people = [sign_up("ann"), sign_up("bo")]
+    team = start_team(people[0])
+    bring_in(people[0], team, people[1])
+    trace_path = add_trace(people[0], team, flight)
+    since = scenarios.checkpoint()
+    done = simulate(only: [], () => tasks.map(people, client => sized(client, trace_path)))
+
+    expect done[0].body == done[1].body and done[0].json_at("result") == flight_result
+    expect sizing_runs_since(since) == 1 and scenarios.stored_rows("sizings").size == 1
+  })
+}
+
+test "a sizing that's deleted as it runs, and asked for again, is finished whole" with scenarios {
+  with_server(() => {
+    ann = sign_up("ann")
+    team = start_team(ann)
+    trace_path = add_trace(ann, team, flight)
+    deletes_trace = each(false, true)
+    path = simulate(only: [], () => {
+      first = sizing_path(trace_path, ask_to_size(ann, trace_path))
+      expect ann.delete(if deletes_trace { trace_path } else { first }).status() == 204
+      expect ask_to_size(ann, add_trace(ann, team, flight)).status() == 202
+      first
+    })
+
+    expect settled(ann, path).json_at("result") == flight_result
+    expect becomes_true(1m, () => scenarios.stored_rows("kit_jobs").is_empty())
+  })
+}
+
+test "whatever fails, an accepted sizing is finished" with scenarios {
+  set_time_limit(5m)
+  with_server(() => {
+    ann = sign_up("ann")
+    trace_path = add_trace(ann, start_team(ann), flight)
+    asked = simulate(() => {
+      reply = ask_to_size(ann, trace_path)
+      scenarios.wait(1s)
+      reply
+    })
+
+    accepted = if asked.end is :status(202) { asked } else { ask_to_size(ann, trace_path) }
+    expect settled(ann, sizing_path(trace_path, accepted)).json_at("result") == flight_result
+  })
+}
+
 test "nobody outside a team can tell what it has uploaded or replayed" with scenarios {
   with_server(() => {
     (ann, bo) = (sign_up("ann"), sign_up("bo"))
