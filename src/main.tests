@@ -880,13 +880,14 @@ test "nobody outside a team can tell what it has uploaded or replayed" with scen
   })
 }
 
-data Ids { team: Text, trace_id: Text, replay_id: Text }
+data Ids { team: Text, trace_id: Text, replay_id: Text, sizing_id: Text }
 
-// Gives the team the usual trace and replay, if it lacks them.
+// Gives the team the usual trace, replay and sizing, if it lacks them.
 fn replay_burst(client: TestClient, team: Str) -> Ids {
   trace_path = add_trace(client, team, burst)
   replay_path = finish(client, trace_path, ask(client, trace_path))
-  Ids { team, trace_id: last_id(trace_path), replay_id: last_id(replay_path) }
+  sizing_id = sized(client, trace_path).text_at("id")
+  Ids { team, trace_id: last_id(trace_path), replay_id: last_id(replay_path), sizing_id }
 }
 
 fn last_id(path: Str) -> Text { path.cut_last('/').1 else "" }
@@ -899,8 +900,8 @@ fn as_seen(reply: Reply) -> Text {
 }
 
 // Calls every route with each mix of the hidden ids and the outsider's own, apart from the writes
-// that name only their own. Then the outsider uploads, replays and deletes the same file as Ann
-// has.
+// that name only their own. Then the outsider uploads, replays, sizes and deletes the same file as
+// Ann has.
 fn probe(outsider: TestClient, own: Ids, hidden: Ids) -> List<Text> {
   var seen = List<Text>()
   for (method, pattern) in scenarios.served_routes() {
@@ -911,12 +912,16 @@ fn probe(outsider: TestClient, own: Ids, hidden: Ids) -> List<Text> {
         .replace("/teams/:team_id", (if mix % 2 == 1 { hidden } else { own }).team)
         .replace(":trace_id", (if mix / 2 % 2 == 1 { hidden } else { own }).trace_id)
         .replace(":replay_id", (if mix / 4 == 1 { hidden } else { own }).replay_id)
+        .replace(":sizing_id", (if mix / 4 == 1 { hidden } else { own }).sizing_id)
         .replace(":name", "ann")
-      names_hidden = [hidden.team, hidden.trace_id, hidden.replay_id].any(id => path.contains(id))
+      hidden_ids = [hidden.team, hidden.trace_id, hidden.replay_id, hidden.sizing_id]
+      names_hidden = hidden_ids.any(id => path.contains(id))
       if method == "GET" or names_hidden { paths.add(path) }
     }
 
-    body = if method == "POST" {
+    body = if method == "POST" and pattern.ends_with("/sizings") {
+      "\{\"goals\":\{{gps_goal},{imu_goal}}}"
+    } else if method == "POST" {
       "\{\"settings\":\{{setting("gps")},{setting("imu")}}}"
     } else {
       ""
@@ -933,7 +938,10 @@ fn probe(outsider: TestClient, own: Ids, hidden: Ids) -> List<Text> {
   asked = ask(outsider, trace_path)
   done = outsider.get(finish(outsider, trace_path, asked))
   expect done.text_at("status") == "done"
-  seen + [uploaded, checked, asked, done, outsider.delete(trace_path)].map(as_seen)
+  asked_to_size = ask_to_size(outsider, trace_path)
+  found = settled(outsider, sizing_path(trace_path, asked_to_size))
+  replies = [uploaded, checked, asked, done, asked_to_size, found, outsider.delete(trace_path)]
+  seen + replies.map(as_seen)
 }
 
 const longer_burst = "{burst}9,imu,1"
@@ -953,9 +961,11 @@ test "an outsider's replies are the same whatever another team holds" with scena
     bring_in(ann, team, cy)
     second = add_trace(ann, team, longer_burst)
     expect ann.get(finish(ann, second, ask(ann, second))).text_at("status") == "done"
+    _ = sized(ann, second)
     expect probe(bo, own, hidden) == at_first
 
     expect ann.delete("{trace_path}/replays/{hidden.replay_id}").status() == 204
+    expect ann.delete("{trace_path}/sizings/{hidden.sizing_id}").status() == 204
     _ = finish(ann, second, ask(ann, second, [setting("gps"), setting("imu", queue: 1)]))
     expect ann.get(finish(ann, trace_path, ask(ann, trace_path))).text_at("status") == "over_quota"
     _ = add_trace(ann, team, "nonsense")

@@ -1,18 +1,20 @@
-// Proves that reading traces and replays tells nobody about those of a team that they aren't in.
-// Nothing calls this code. Each GET under a team's /traces has a function here.
+// Proves that reading traces, replays and sizings tells nobody about those of a team that they
+// aren't in. Nothing calls this code. Each GET under a team's /traces has a function here.
 //
-// The two lists are covered only when the user asks for another team's, since a proof can't tell
+// The lists are covered only when the user asks for another team's, since a proof can't tell
 // that a walk finds the same rows in a table that has changed. main.tests has the rest.
 import error
 import server/private_rows { Private }
 import ./replays { ReplayList, ReplayView, WantedPage }
-import ./state { Replay, ReplayKey, State, Trace, TraceFile }
+import ./sizings { SizingList, SizingView }
+import ./state { Replay, ReplayKey, Sizing, State, Trace, TraceFile }
 import ./traces { TraceList, TraceView }
 
 // A row is added, replaced or, if it's none, removed.
 pub type Row =
   | of_trace(trace_id: Text, row: Private<Trace>?)
   | of_replay(trace_id: Text, replay_id: Text, row: Private<Replay>?)
+  | of_sizing(trace_id: Text, sizing_id: Text, row: Private<Sizing>?)
 
 pub data Change { team_id: Text, row: Row }
 
@@ -107,6 +109,43 @@ pub fn ledger_hides(
   )
 }
 
+pub fn sizing_list_hides(
+  edit state: State,
+  user_id: Str,
+  hidden: Change,
+  team_id: Str,
+  trace_id: Str,
+  wanted: WantedPage,
+) -> ProofOnly<Bool> fails nothing {
+  claim result
+
+  if state.is_member(user_id, team_id) { return proof_only(true) }
+  is_unaffected(
+    edit state,
+    user_id,
+    hidden,
+    it => sizings.list_for(it, user_id, team_id, trace_id, wanted),
+  )
+}
+
+pub fn sizing_hides(
+  edit state: State,
+  user_id: Str,
+  hidden: Change,
+  team_id: Str,
+  trace_id: Str,
+  sizing_id: Str,
+) -> ProofOnly<Bool> fails nothing {
+  claim result
+
+  is_unaffected(
+    edit state,
+    user_id,
+    hidden,
+    it => sizings.view_for(it, user_id, team_id, trace_id, sizing_id),
+  )
+}
+
 // Whether `read_it` gives the same reply or refusal after the change, if the user isn't in its
 // team.
 inline fn is_unaffected<T: Copy + Owned>(
@@ -135,5 +174,7 @@ fn apply(edit state: State, team_id: Text, row: Row) {
     :of_trace(id, none) => state.traces.remove((team_id, id))
     :of_replay(id, replay_id, some(new)) => state.replays.put((team_id, id, replay_id), new)
     :of_replay(id, replay_id, none) => state.replays.remove((team_id, id, replay_id))
+    :of_sizing(id, sizing_id, some(new)) => state.sizings.put((team_id, id, sizing_id), new)
+    :of_sizing(id, sizing_id, none) => state.sizings.remove((team_id, id, sizing_id))
   }
 }
