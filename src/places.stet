@@ -4,7 +4,8 @@
 // Replays of about the same length share a pool of places. So however many long ones there are, a
 // much shorter one never waits for one of them to end. Those that need much memory have pools of
 // their own, so that a few can't crowd out the rest. Sizings have the same pools again, so that no
-// replay waits for one.
+// replay waits for one. A sizing counts as a replay with its queues would, though they take half as
+// much.
 import error
 import net
 import runtime

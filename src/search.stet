@@ -1,13 +1,12 @@
 // Finds the least rate or bucket that meets one channel's goal.
 //
 // More of either never makes a packet leave later. So each pass over the channel's packets tries
-// one value, in the Shaper that a replay would use, and rules out half of those that are left. A
-// rate takes at most 40 passes, and a bucket 34.
+// one value, and rules out half of those that are left. A rate takes at most 40 passes, and a
+// bucket 34.
 import json { Json }
 import ./packets { Micros, PacketBytes }
-import ./shaper { BucketBytes, max_bucket_bytes, max_rate, QueueLimit, Rate, Setting, Shaper }
-
-pub type DelayLimit = Int where 0 <= it <= 1_000_000_000_000_000
+import ./shaper { BucketBytes, max_bucket_bytes, max_rate, QueueLimit, Rate, Setting }
+import ./trial { DelayLimit, Trial }
 
 // The one that's left out is to be found.
 pub data Goal {
@@ -43,7 +42,7 @@ pub type Finding = met(Setting) | unmet(Unmet)
 
 // Values below `low` miss the goal, and `high` meets it or is past the most that's allowed. This
 // pass's `trial` is dropped, with its queue, as soon as it misses.
-pub type Search { goal: Goal, low: Int, high: Int, trial: Shaper?, largest_packet_bytes: Int }
+pub type Search { goal: Goal, low: Int, high: Int, trial: Trial?, largest_packet_bytes: Int }
 
 pub fn Search.new(goal: Goal) -> Search {
   high = goal.max_value() + 1
@@ -52,22 +51,20 @@ pub fn Search.new(goal: Goal) -> Search {
 
 fn middle(low: Int, high: Int) -> Int { (low + high) / 2 }
 
-fn trial_between(goal: Goal, low: Int, high: Int) -> Shaper? {
-  if low < high { Shaper(goal.setting_with(middle(low, high))) } else { none }
+fn trial_between(goal: Goal, low: Int, high: Int) -> Trial? {
+  if low < high {
+    Trial(goal.setting_with(middle(low, high)), goal.max_delay_us)
+  } else {
+    none
+  }
 }
 
 pub fn Search.is_finished(self) -> Bool { @low == @high }
 
 pub fn Search.offer(edit self, time_us: Micros, bytes: PacketBytes) {
   @largest_packet_bytes = max(@largest_packet_bytes, bytes)
-  edit shaper = @trial else return
-  is_met = match shaper.offer(time_us, bytes) {
-    :passed => true
-    :delayed(delay_us) => delay_us <= @goal.max_delay_us
-    :too_large | :queue_full => false
-  }
-
-  if not is_met { @trial = none }
+  edit running = @trial else return
+  if not running.offer(time_us, bytes) { @trial = none }
 }
 
 // Call this after the channel's last packet, and then offer them all again, until it's finished.

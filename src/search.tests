@@ -64,7 +64,7 @@ test "the longest delay is met exactly, at the latest time" {
   expect find(with_bucket(1_000_000, 1000, 999_999_999_999_999), late) == met(2, 1_000_000, 1000)
 }
 
-// The model has no search and no Shaper. A packet is due once it has waited for the goal's delay,
+// The model has no search and no tokens. A packet is due once it has waited for the goal's delay,
 // or when the one that would find the queue full arrives. From any packet's arrival until a later
 // one is due, the bucket and the rate have to cover both, and all those between.
 fn model(goal: Goal, offered: [(Micros, PacketBytes)]) -> Finding {

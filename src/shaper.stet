@@ -10,7 +10,7 @@ import ./bucket { Bucket, Tick }
 import ./packets { Micros, PacketBytes }
 import ./tally { Fate, Outcome, Tally }
 
-const tokens_per_byte = 1_000_000
+pub const tokens_per_byte = 1_000_000
 
 pub const max_rate = 1_000_000_000_000
 pub const max_bucket_bytes = 10_000_000_000
