@@ -750,12 +750,12 @@ test "a trace of several slices is sized whole" with scenarios {
   set_time_limit(5m)
   with_server(() => {
     ann = sign_up("ann")
-    trace_path = add_trace(ann, start_team(ann), "{steady_trace(15_000)}0,last,7")
+    trace_path = add_trace(ann, start_team(ann), "{steady_trace(56_000)}0,last,7")
 
     // At half the rate that's offered, the bucket has to make up 50 bytes for each later packet.
     goals = [long_name, "last"].map(channel => goal(channel, rate: 1000, queue: 0, delay: 0))
     expect sized(ann, trace_path, goals).json_at("result.settings")
-      == "\{{setting("last", 1000, 7, 0)},{setting(long_name, 1000, 100 + 50 * 14_999, 0)}}"
+      == "\{{setting("last", 1000, 7, 0)},{setting(long_name, 1000, 100 + 50 * 55_999, 0)}}"
   })
 }
 

@@ -23,6 +23,10 @@ import ./state { database, Sizing, SizingKey, State, Trace }
 
 const worker_count = 4
 
+// The queues are copied for each slice. With a replay's shorter slices, long queues would take as
+// long to copy as the trace does to read.
+const window_bytes = 4 << 20
+
 data Order { team_id: Text, trace_id: Text, sizing_id: Text }
 Order is Json { is_saved = true }
 
@@ -76,7 +80,7 @@ fn size(job: jobs.Job<Order>) {
 fn size_now(order: Order) -> List<ChannelFinding>? {
   (source, goals) = try inputs(database.state(), order)
   Log.line("starting the sizing {order.sizing_id} of the trace {order.trace_id}")
-  var sizer = Frozen.of(Sizer(goals)), slices = Slices(source.file)
+  var sizer = Frozen.of(Sizer(goals)), slices = Slices(source.file, window_bytes)
   while not sizer.is_finished() {
     ran = slots.run_when_free("sizings", () => worker_count, forever, () => {
       is_wanted = is_pending(database.state(), order)
@@ -92,7 +96,7 @@ fn size_now(order: Order) -> List<ChannelFinding>? {
 
 // This is less than a full slice. So a long trace has one slice in a turn, and a short one has
 // several passes, and doesn't wait behind every other team for each of its 40.
-const min_turn_bytes = 512 << 10
+const min_turn_bytes = window_bytes / 2
 
 // The sizer is frozen, so that it isn't copied again on its way back from the helper thread.
 fn take_turn(edit sizer: Frozen<Sizer>, edit slices: Slices) {
@@ -101,7 +105,7 @@ fn take_turn(edit sizer: Frozen<Sizer>, edit slices: Slices) {
     slice = slices.next()
     ends_pass = slices.is_finished
     sizer = cores.compute(() => advanced(sizer, slice, ends_pass)) else fail interrupted()
-    if ends_pass { slices = Slices(slices.file) }
+    if ends_pass { slices.rewind() }
     turn_bytes += slice.size
   }
 }
