@@ -10,7 +10,7 @@ from concurrent.futures import ThreadPoolExecutor
 from pathlib import Path
 
 sys.path.append(str(Path(__file__).resolve().parent.parent / "test"))
-from service import HEADER, Team, call, setting, start_server
+from service import HEADER, Team, call, goal, setting, start_server
 
 NAMES = [f"c{number:063}" for number in range(1000)]
 WIDEST_TRACE = HEADER + "".join(f"0,{name},1\n" for name in NAMES)
@@ -37,29 +37,48 @@ def fill_with_replays(team, trace):
     return replays
 
 
-def listed_replays(team, trace):
+def fill_with_sizings(team, trace):
+    """Returns the paths of 1,000 sizings of 1,000 channels, whose delays are 0 and up."""
+    def size(delay):
+        return team.size(trace, {name: goal(1, delay, bucket_bytes=1) for name in NAMES})
+
+    with ThreadPoolExecutor(4) as pool:
+        sizings = list(pool.map(size, range(1000)))
+    assert all(team.settled(sizing)["status"] == "done" for sizing in sizings[-8:])
+    return sizings
+
+
+def listed(team, trace, kind):
     """A page of large rows has fewer than its limit."""
     page = {"next": ""}
     while "next" in page:
-        page = team.call("GET", f"{trace}/replays?limit=50&from={page['next']}")
-        yield from (replay["id"] for replay in page["replays"])
+        page = team.call("GET", f"{trace}/{kind}?limit=50&from={page['next']}")
+        yield from (row["id"] for row in page[kind])
 
 
-def check_reads(team, trace, replay):
+def check_reads(team, trace, replay, sizing):
     assert len(team.call("GET", f"{team.path}/traces")["traces"]) == 1000
     assert len(team.call("GET", trace)["channels"]) == 1000
     assert team.call("GET", f"{trace}/file").decode() == WIDEST_TRACE
-    assert len(set(listed_replays(team, trace))) == 5000
+    assert len(set(listed(team, trace, "replays"))) == 5000
+    assert len(set(listed(team, trace, "sizings"))) == 1000
+    assert len(team.call("GET", sizing)["result"]["settings"]) == 1000
     assert len(team.call("GET", replay)["report"]) == 1000
     assert len(gzip.decompress(team.call("GET", f"{replay}/ledger")).splitlines()) == 1001
 
 
-def check_writes(team, trace, replay):
+def check_writes(team, trace, replay, sizing):
     """What's kept is reused, and deleting makes room for more."""
     settings = {name: setting(1, 1, 1) for name in NAMES}
     assert team.send(WIDEST_TRACE) == trace and team.ask(trace, settings) == replay
     team.call("DELETE", replay)
     assert team.settled(team.ask(trace, settings))["status"] == "done"
+
+    goals = {name: goal(1, 0, bucket_bytes=1) for name in NAMES}
+    assert team.size(trace, goals) == sizing
+    team.call("DELETE", sizing)
+    assert team.settled(team.size(trace, goals))["status"] == "done"
+
     team.call("DELETE", trace)
     assert len(team.call("GET", f"{team.path}/traces")["traces"]) == 999
     assert team.settled(team.ask(team.upload(HEADER), {}))["status"] == "done"
@@ -71,11 +90,12 @@ def main():
         team = Team("red")
         trace = fill_with_traces(team)[0]
         replay = fill_with_replays(team, trace)[0]
+        sizing = fill_with_sizings(team, trace)[0]
         server.kill()
         server.wait()
         server = start_server()
-        check_reads(team, trace, replay)
-        check_writes(team, trace, replay)
+        check_reads(team, trace, replay, sizing)
+        check_writes(team, trace, replay, sizing)
     finally:
         server.kill()
 

@@ -3,7 +3,7 @@
 import threading
 from concurrent.futures import ThreadPoolExecutor
 
-from service import HEADER, Team, setting, single_burst, start_server
+from service import HEADER, Team, goal, setting, single_burst, start_server
 
 
 def start_teams(count):
@@ -50,6 +50,11 @@ def check_newcomers():
         settings = {total["channel"]: setting(1, 1, queue) for total in channels}
         assert team.settled(team.ask(trace, settings))["status"] == "done"
 
+    def size(team, trace, queue):
+        channels = team.call("GET", trace)["channels"]
+        goals = {total["channel"]: goal(queue, 10**15, bucket_bytes=1) for total in channels}
+        assert team.settled(team.size(trace, goals))["status"] == "done"
+
     newcomers = [
         (Team("empty"), [], 0),
         (Team("short"), ["0,a,1\n"], 0),
@@ -60,6 +65,15 @@ def check_newcomers():
     newcomers = goes_ahead_of(traces, newcomers, check)
 
     assert all(team.settled(trace)["status"] == "ready" for team, trace in traces)
+    sizings = [(team, team.size(trace, {"a": goal(10, delay, bucket_bytes=1)}))
+               for team, trace in traces for delay in range(4)]
+    goes_ahead_of(sizings, newcomers, size)
+
+    # The sizings have taken every place for a trace of this length, and all of this team's four.
+    goes_ahead_of(sizings, [(*traces[-1], 0)], replay)
+    for team, path in sizings:
+        team.call("DELETE", path)
+
     replays = [(team, team.ask(trace, {"a": setting(rate, 1, 10)}))
                for team, trace in traces for rate in range(1, 5)]
     goes_ahead_of(replays, newcomers, replay)

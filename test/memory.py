@@ -1,8 +1,8 @@
 #!/usr/bin/env python3
-"""Asks for more replays at once than the server has memory for."""
+"""Asks for more replays and sizings at once than the server has memory for."""
 import time
 
-from service import HEADER, Team, setting, single_burst, start_server
+from service import HEADER, Team, goal, setting, single_burst, start_server
 
 MEMORY_MIB = 512
 
@@ -25,15 +25,21 @@ def peak_mib(server):
 def check_long_queues(busy, quiet):
     """They're all finished, and another team is served meanwhile."""
     short_trace = quiet.upload(HEADER + "0,a,1\n")
-    wanted = []
+    wanted, to_size = [], []
     for channels, queue in SHAPES:
-        for _ in range(10):
+        for count in range(10):
             trace = busy.another().upload(filling_trace(channels, queue))
             for rate in range(1, 5):
                 settings = {str(number): setting(rate, 1, queue) for number in range(channels)}
                 wanted.append((trace, settings))
 
-    pending = [busy.ask(trace, settings) for trace, settings in wanted]
+            # Most of the rates that are tried for this goal fill the queues.
+            filling = goal(queue, 10**15, bucket_bytes=queue // 8)
+            if count < 5:
+                to_size.append((trace, {str(number): filling for number in range(channels)}))
+
+    pending = [busy.size(trace, goals) for trace, goals in to_size]
+    pending += [busy.ask(trace, settings) for trace, settings in wanted]
     for rate in range(1, 3000):
         assert quiet.settled(quiet.ask(short_trace, {"a": setting(rate, 1, 0)}))["status"] == "done"
         while pending and busy.call("GET", pending[-1])["status"] == "done":
@@ -41,7 +47,7 @@ def check_long_queues(busy, quiet):
         if not pending:
             return
         time.sleep(0.1)
-    raise AssertionError(f"{len(pending)} replays weren't finished")
+    raise AssertionError(f"{len(pending)} replays and sizings weren't finished")
 
 
 def main():

@@ -63,6 +63,14 @@ class Team:
         asked = self.call("POST", f"{trace}/replays", {"settings": settings})
         return f"{trace}/replays/{asked['id']}"
 
+    def size(self, trace, goals):
+        asked = self.call("POST", f"{trace}/sizings", {"goals": goals})
+        return f"{trace}/sizings/{asked['id']}"
+
+
+def goal(queue, delay, **given):
+    return {"queue_packets": queue, "max_delay_us": delay, **given}
+
 
 def setting(rate, bucket, queue):
     return {"bytes_per_second": rate, "bucket_bytes": bucket, "queue_packets": queue}
