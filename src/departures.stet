@@ -58,3 +58,115 @@ proof fn queue_is_what_waits(queue: [Tick], sent: [Sent], now: Int, last_departu
   gone = sent.size - queue.size
   prove still_waiting(sent[..gone], now) == 0
 }
+
+pub spec fn arrivals_of(fates: [Fate]) -> [Arrival] {
+  fates.map(fate => Arrival { time_us: fate.time_us, bytes: fate.bytes })
+}
+
+// Whether its tally meets just the goals that `meets` says, which is what a sizing goes by.
+pub spec fn Shaper.agrees_with_meets(self) -> Bool {
+  offered = arrivals_of(@fates)
+  has_no_drops = @tally.too_large.packets == 0 and @tally.queue_full.packets == 0
+  every limit_us: Size {
+    (has_no_drops and @tally.max_delay_us <= limit_us) == meets(offered, @setting, limit_us)
+  }
+    and if has_no_drops {
+      is_schedule_of(@sent, offered, @setting)
+        and @bucket.paid_at + @bucket.capacity - @bucket.tokens
+          == refilled_at(offered, @setting.bytes_per_second)
+        and have_come_by(offered, @last_arrival_us)
+    }
+}
+
+// Whether each packet leaves as soon as it has come and the bucket has had its tokens.
+spec fn is_schedule_of(sent: [Sent], offered: [Arrival], setting: Setting) -> Bool {
+  sent.size == offered.size and every at, arrival in offered {
+    sent[at].leaves_at
+      == max(arrival.time_us * setting.bytes_per_second, covered_at(offered[..at + 1], setting))
+  }
+}
+
+// `after` is `before` once it has been offered one more packet.
+proof fn agreement_lasts(before: Shaper, after: Shaper, fate: Fate) {
+  require after.setting == before.setting, after.fates == before.fates + [fate]
+  require before.last_arrival_us <= after.last_arrival_us, after.last_arrival_us == fate.time_us
+  require tally.counts_once(before.tally, after.tally, fate.bytes, fate.outcome), fate.bytes > 0
+  require (fate.outcome is :too_large) == (fate.bytes > before.setting.bucket_bytes)
+  require fate.outcome is :too_large or is_admission(before, after, fate)
+  claim if before.agrees_with_meets() { after.agrees_with_meets() }
+
+  earlier = arrivals_of(before.fates)
+  next = Arrival { time_us: fate.time_us, bytes: fate.bytes }
+  setting = before.setting
+  prove arrivals_of(after.fates) == earlier + [next]
+  arrivals.one_more(earlier, next, setting)
+  if before.agrees_with_meets()
+      and before.tally.too_large.packets == 0
+      and before.tally.queue_full.packets == 0
+      and fate.outcome is not :too_large {
+    now = fate.time_us * setting.bytes_per_second
+    departure = max(now, covered_at(earlier + [next], setting))
+    prove before.last_arrival_us * setting.bytes_per_second <= now
+    prove before.bucket.paid_at <= now or before.bucket.tokens == 0
+    prove departure == max(
+      now,
+      before.bucket.paid_at + max(fate.bytes * tokens_per_byte - before.bucket.tokens, 0),
+    )
+    room_is_what_waits(before.sent, earlier, next, setting, before.bucket.paid_at)
+    prove (fate.outcome is :queue_full) == not finds_room(earlier, next, setting)
+    if fate.outcome is not :queue_full {
+      prove after.bucket.paid_at == departure
+      prove is_schedule_of(after.sent, earlier + [next], setting)
+      prove every limit_us: Size {
+        (after.tally.max_delay_us <= limit_us)
+          == (before.tally.max_delay_us <= limit_us
+            and have_left_by(earlier + [next], setting, fate.time_us + limit_us))
+      }
+    }
+  }
+}
+
+// Whether a packet that fits the bucket met the fate that its tokens and the queue give it.
+spec fn is_admission(before: Shaper, after: Shaper, fate: Fate) -> Bool {
+  rate = before.setting.bytes_per_second
+  (now, cost) = (fate.time_us * rate, fate.bytes * tokens_per_byte)
+  departure = max(now, before.bucket.paid_at + max(cost - before.bucket.tokens, 0))
+  if departure > now and before.waiting_at(fate.time_us) >= before.setting.queue_packets {
+    return fate.outcome is :queue_full
+  }
+
+  after.sent == before.sent + [Sent { leaves_at: departure, bytes: fate.bytes }]
+    and after.bucket.paid_at == departure
+    and after.bucket.tokens == before.tokens_at(departure) - cost
+    and if fate.outcome is :delayed(delay_us) {
+      (delay_us - 1) * rate < departure - now <= delay_us * rate
+    } else {
+      fate.outcome is :passed and departure == now
+    }
+}
+
+proof fn room_is_what_waits(
+  sent: [Sent],
+  earlier: [Arrival],
+  next: Arrival,
+  setting: Setting,
+  last_departure: Int,
+) {
+  require leave_in_order(sent, last_departure), is_schedule_of(sent, earlier, setting)
+  require have_come_by(earlier, next.time_us), next.time_us >= 0
+  claim if setting.queue_packets > 0 {
+    finds_room(earlier, next, setting)
+      == (still_waiting(sent, next.time_us * setting.bytes_per_second) < setting.queue_packets)
+  }
+
+  now = next.time_us * setting.bytes_per_second
+  at = sent.size - setting.queue_packets
+  if 0 <= at < sent.size {
+    prove earlier[at].time_us * setting.bytes_per_second <= now
+    if sent[at].leaves_at <= now {
+      prove still_waiting(sent[..at + 1], now) == 0
+    } else {
+      prove still_waiting(sent[at..], now) == sent.size - at
+    }
+  }
+}

@@ -28,6 +28,12 @@ spec fn fates_on(channel: [u8], entries: [Entry]) -> [Fate] {
 
 spec fn packets_of(entries: [Entry]) -> [Recorded] { entries.map(entry => entry.packet) }
 
+proof fn same_arrivals(channel: [u8], entries: [Entry]) {
+  claim arrivals_of(fates_on(channel, entries)) == arrivals_on(channel, packets_of(entries))
+
+  if entries.size > 0 { same_arrivals(channel, entries[..entries.size - 1]) }
+}
+
 spec fn heading(lines_read: Int) -> [u8] {
   if lines_read == 0 { "time_us,channel,bytes,outcome,delay_us\n" } else { [] }
 }

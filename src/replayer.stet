@@ -3,8 +3,9 @@
 part entries
 
 import json { Json }
+import ./arrivals { arrivals_on, meets }
 import ./packets { Count }
-import ./shaper { Setting, Shaper }
+import ./shaper { arrivals_of, Setting, Shaper }
 import ./tally { Fate, is_count_of, is_longest_delay, is_mean, Outcome, total_delay }
 import ./trace_format { Packet, packets_in, Reader, Recorded }
 
@@ -52,6 +53,7 @@ pub type Replayer {
 }
   claim follows(@shapers, @plan)
   claim is_shared_out(@entries, @shapers)
+  claim every _, shaper in @shapers { shaper.agrees_with_meets() }
 
 // `plan` has to have every channel of the trace, once.
 pub fn Replayer.new(plan: [ChannelSetting]) -> Replayer {
@@ -73,6 +75,7 @@ pub fn Replayer.add_slice(edit self, slice: [u8]) -> Text {
   var reader = Reader(slice, @lines_read)
   loop {
     invariant follows(@shapers, @plan) and is_shared_out(@entries, @shapers)
+    invariant every _, shaper in @shapers { shaper.agrees_with_meets() }
     invariant (old @entries).is_prefix_of(@entries)
     invariant ledger.bytes == heading(old @lines_read) + lines_of(@entries[(old @entries).size..])
     invariant packets_of(@entries) + reader.unread() == packets_of(old @entries) + packets_in(slice)
@@ -106,6 +109,21 @@ pub fn Replayer.report(self) -> Report {
   claim result.rows.size == @plan.size
   claim every at, row in result.rows {
     row.channel == @plan[at].channel and row.is_of(fates_on(row.channel.bytes, @entries))
+  }
+
+  // A row meets just the goals that a sizing takes its setting to meet.
+  claim every at, row in result.rows {
+    offered = arrivals_on(row.channel.bytes, packets_of(@entries))
+    every limit_us: Size {
+      (row.dropped.packets == 0 and row.max_delay_us <= limit_us)
+        == meets(offered, @plan[at].setting, limit_us)
+    }
+  }
+
+  prove every channel, shaper in @shapers {
+    arrivals_of(shaper.fates) == arrivals_on(channel.bytes, packets_of(@entries))
+  } by {
+    same_arrivals(channel.bytes, @entries)
   }
 
   Report { rows: @shapers.map(report_on) }

@@ -6,6 +6,9 @@
 part departures
 
 import json { Json }
+import ./arrivals {
+  Arrival, covered_at, finds_room, have_come_by, have_left_by, meets, refilled_at,
+}
 import ./bucket { Bucket, Tick }
 import ./packets { Micros, PacketBytes }
 import ./tally { Fate, Outcome, Tally }
@@ -46,7 +49,7 @@ pub type Shaper {
   claim never_overruns(@sent, @setting)
 
 pub fn Shaper.new(setting: Setting) -> Shaper {
-  claim result.is_new(setting)
+  claim result.is_new(setting) and result.agrees_with_meets()
 
   Shaper {
     setting,
@@ -137,10 +140,14 @@ pub fn Shaper.offer(edit self, time_us: Micros, bytes: PacketBytes) -> Outcome {
       <= old @bucket.tokens + (@bucket.paid_at - old @bucket.paid_at)
   }
 
+  claim if (old self).agrees_with_meets() { @agrees_with_meets() }
+
+  spec before = self
   @last_arrival_us = time_us
   outcome = if bytes > @setting.bucket_bytes { Outcome.too_large } else { @admit(time_us, bytes) }
   @tally.record(bytes, outcome)
   @fates = proof_only(@fates + [Fate { time_us, bytes, outcome }])
+  proof agreement_lasts(before, self, Fate { time_us, bytes, outcome })
   outcome
 }
 
