@@ -71,6 +71,13 @@ pub proof fn one_more(earlier: [Arrival], next: Arrival, setting: Setting) {
   }
 }
 
+pub proof fn leave_in_order(arrivals: [Arrival], setting: Setting, fewer: Int, more: Int) {
+  require 0 <= fewer <= more <= arrivals.size, every arrival in arrivals { arrival.bytes >= 0 }
+  claim covered_at(arrivals[..fewer], setting) <= covered_at(arrivals[..more], setting)
+
+  if fewer < more { leave_in_order(arrivals, setting, fewer, more - 1) }
+}
+
 // This is why a search may rule out every value below one that misses.
 pub proof fn more_never_hurts(
   arrivals: [Arrival],
