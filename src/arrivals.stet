@@ -57,6 +57,7 @@ pub spec fn meets(arrivals: [Arrival], setting: Setting, max_delay_us: Int) -> B
     and have_left_by(arrivals, setting, last.time_us + max_delay_us)
 }
 
+// What one more packet adds to the definitions above.
 pub proof fn one_more(earlier: [Arrival], next: Arrival, setting: Setting) {
   claim refilled_at(earlier + [next], setting.bytes_per_second)
     == max(refilled_at(earlier, setting.bytes_per_second), next.time_us * setting.bytes_per_second)

@@ -54,9 +54,6 @@ proof fn queue_is_what_waits(queue: [Tick], sent: [Sent], now: Int, last_departu
   require leave_in_order(sent, last_departure), is_queue_of(queue, sent, now)
   require queue.size == 0 or queue[0] > now
   claim still_waiting(sent, now) == queue.size
-
-  gone = sent.size - queue.size
-  prove still_waiting(sent[..gone], now) == 0
 }
 
 pub spec fn arrivals_of(fates: [Fate]) -> [Arrival] {
@@ -99,14 +96,14 @@ proof fn agreement_lasts(before: Shaper, after: Shaper, fate: Fate) {
   next = Arrival { time_us: fate.time_us, bytes: fate.bytes }
   setting = before.setting
   prove arrivals_of(after.fates) == earlier + [next]
-  arrivals.one_more(earlier, next, setting)
   if before.agrees_with_meets()
       and before.tally.too_large.packets == 0
       and before.tally.queue_full.packets == 0
       and fate.outcome is not :too_large {
     now = fate.time_us * setting.bytes_per_second
     departure = max(now, covered_at(earlier + [next], setting))
-    prove before.last_arrival_us * setting.bytes_per_second <= now
+
+    // A packet that had to wait took every token, so none is left over for this one.
     prove before.bucket.paid_at <= now or before.bucket.tokens == 0
     prove departure == max(
       now,
@@ -115,8 +112,6 @@ proof fn agreement_lasts(before: Shaper, after: Shaper, fate: Fate) {
     room_is_what_waits(before.sent, earlier, next, setting, before.bucket.paid_at)
     prove (fate.outcome is :queue_full) == not finds_room(earlier, next, setting)
     if fate.outcome is not :queue_full {
-      prove after.bucket.paid_at == departure
-      prove is_schedule_of(after.sent, earlier + [next], setting)
       prove every limit_us: Size {
         (after.tally.max_delay_us <= limit_us)
           == (before.tally.max_delay_us <= limit_us
@@ -162,7 +157,6 @@ proof fn room_is_what_waits(
   now = next.time_us * setting.bytes_per_second
   at = sent.size - setting.queue_packets
   if 0 <= at < sent.size {
-    prove earlier[at].time_us * setting.bytes_per_second <= now
     if sent[at].leaves_at <= now {
       prove still_waiting(sent[..at + 1], now) == 0
     } else {

@@ -95,16 +95,10 @@ pub fn Search.offer(edit self, time_us: Micros, bytes: PacketBytes) {
   claim @offered() == (old self).offered() + [Arrival { time_us, bytes }]
   claim @knows_as_much_as(old self)
 
-  spec earlier = @pass.offered
-  proof arrivals.one_more(
-    earlier,
-    Arrival { time_us, bytes },
-    @goal.setting_with(min(middle(@low, @high), @goal.max_value())),
-  )
   @pass = Pass {
     last_arrival_us: time_us,
     largest_packet_bytes: max(@pass.largest_packet_bytes, bytes),
-    offered: proof_only(earlier + [Arrival { time_us, bytes }]),
+    offered: proof_only(@pass.offered + [Arrival { time_us, bytes }]),
   }
 
   edit running = @trial else return

@@ -66,11 +66,7 @@ pub fn Trial.offer(edit self, time_us: Micros, bytes: PacketBytes) -> Bool {
   @offered = proof_only(@offered + [next])
   if bytes > @setting.bucket_bytes { return false }
 
-  while @queue.first() is some(first_us) and first_us <= time_us {
-    invariant is_queue_of(@queue.items(), earlier, @setting, time_us)
-
-    @queue.pop_front()
-  }
+  while @queue.first() is some(first_us) and first_us <= time_us { @queue.pop_front() }
 
   rate = i128(@setting.bytes_per_second)
   now = rate * time_us
@@ -82,7 +78,6 @@ pub fn Trial.offer(edit self, time_us: Micros, bytes: PacketBytes) -> Bool {
   if ready_at <= now { return true }
 
   departure_us = (ready_at + rate - 1) / rate
-  prove rounds_up_to(ready_at, @setting, departure_us)
   if departure_us > time_us + @max_delay_us or @queue.size >= @setting.queue_packets {
     return false
   }
@@ -99,11 +94,9 @@ proof fn room_is_in_queue(queue: [Int], earlier: [Arrival], next: Arrival, setti
   claim finds_room(earlier, next, setting)
     == (queue.size < setting.queue_packets or have_left_by(earlier + [next], setting, next.time_us))
 
-  arrivals.one_more(earlier, next, setting)
   gone = earlier.size - queue.size
   needed = max(earlier.size + 1 - setting.queue_packets, 0)
   if queue.size > 0 {
-    prove not have_left_by(earlier[..gone + 1], setting, next.time_us)
     arrivals.leave_in_order(earlier, setting, gone + 1, earlier.size)
   }
 
