@@ -1,14 +1,13 @@
 # Notes
 
 ## Open questions about the spec
-- **Is a bad goal for a channel that isn't in the trace ignored, or refused?** Here it gets 400, as a
-  bad setting does in a replay. A sound one is ignored, and its queue doesn't count.
+None.
 
 ## Rules that must always hold
 1. On every channel, the bytes passed, delayed and dropped add up exactly to the bytes that I
    offered, and no packet is counted twice.
 2. A bucket never has fewer than zero tokens, or more than its size.
-3. A packet that's larger than its bucket is dropped at once, and holds up no other.
+3. A packet that's larger than its bucket, with its overhead, is dropped at once, and holds up no other.
 4. Delayed packets leave their channel in the order that they arrived.
 5. A trace and setting that we've already replayed aren't replayed again, even after a restart.
 6. A replay that was accepted gets finished, and another team's long replays don't block it.
@@ -17,6 +16,8 @@
    unmet only if no allowed value meets its goal.
 9. A trace and goals that we've already sized aren't sized again, even after a restart.
 10. A sizing that was accepted gets finished, and another team's long work doesn't block it.
+11. Every packet that's sent pays for its overhead exactly once.
+12. If I give no overhead, I get the same answers as I did before there were overheads.
 
 ## Other rules
 - A bucket starts full and refills continuously. A packet leaves whole, once it has all its tokens.
@@ -31,8 +32,9 @@
 - An invalid trace is kept until it's deleted. Replaying or sizing it, or one that's being checked,
   gets 409.
 - A file that's uploaded again keeps its first name.
-- A setting or a goal for a channel that isn't in the trace is ignored. It isn't kept or shown, and
-  doesn't make a new replay or sizing.
+- A sound setting or goal for a channel that isn't in the trace is ignored. It isn't kept or shown,
+  its queue doesn't count, and it doesn't make a new replay or sizing. A bad one gets 400.
+- An overhead of 0 is the same as none, so both get the same replay or sizing. A null one gets 400.
 - A report or a sizing is kept until it or its trace is deleted, and is reused only within its team.
 - A trace's replays and sizings are deleted 100 at a time, so a `DELETE` that fails may have removed
   some.
