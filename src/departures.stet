@@ -1,7 +1,7 @@
 // What a Shaper's claims say about the packets that it has sent. None of this is built.
 part of shaper
 
-// A packet that wasn't dropped, and the tick at which it leaves.
+// A packet that wasn't dropped: the tick at which it leaves, and its bytes with its overhead.
 spec data Sent { leaves_at: Int, bytes: Int }
 
 // What a downlink is sized by: from any packet's departure to a later one's, the bytes that leave,
@@ -69,8 +69,7 @@ pub spec fn Shaper.agrees_with_meets(self) -> Bool {
   }
     and if has_no_drops {
       is_schedule_of(@sent, offered, @setting)
-        and @bucket.paid_at + @bucket.capacity - @bucket.tokens
-          == refilled_at(offered, @setting.bytes_per_second)
+        and @bucket.paid_at + @bucket.capacity - @bucket.tokens == refilled_at(offered, @setting)
         and have_come_by(offered, @last_arrival_us)
     }
 }
@@ -88,7 +87,8 @@ proof fn agreement_lasts(before: Shaper, after: Shaper, fate: Fate) {
   require after.setting == before.setting, after.fates == before.fates + [fate]
   require before.last_arrival_us <= after.last_arrival_us, after.last_arrival_us == fate.time_us
   require tally.counts_once(before.tally, after.tally, fate.bytes, fate.outcome), fate.bytes > 0
-  require (fate.outcome is :too_large) == (fate.bytes > before.setting.bucket_bytes)
+  require (fate.outcome is :too_large)
+    == (fate.bytes + before.setting.overhead_bytes > before.setting.bucket_bytes)
   require fate.outcome is :too_large or is_admission(before, after, fate)
   claim if before.agrees_with_meets() { after.agrees_with_meets() }
 
@@ -105,10 +105,8 @@ proof fn agreement_lasts(before: Shaper, after: Shaper, fate: Fate) {
 
     // A packet that had to wait took every token, so none is left over for this one.
     prove before.bucket.paid_at <= now or before.bucket.tokens == 0
-    prove departure == max(
-      now,
-      before.bucket.paid_at + max(fate.bytes * tokens_per_byte - before.bucket.tokens, 0),
-    )
+    cost = (fate.bytes + setting.overhead_bytes) * tokens_per_byte
+    prove departure == max(now, before.bucket.paid_at + max(cost - before.bucket.tokens, 0))
     room_is_what_waits(before.sent, earlier, next, setting, before.bucket.paid_at)
     prove (fate.outcome is :queue_full) == not finds_room(earlier, next, setting)
     if fate.outcome is not :queue_full {
@@ -124,13 +122,14 @@ proof fn agreement_lasts(before: Shaper, after: Shaper, fate: Fate) {
 // Whether a packet that fits the bucket met the fate that its tokens and the queue give it.
 spec fn is_admission(before: Shaper, after: Shaper, fate: Fate) -> Bool {
   rate = before.setting.bytes_per_second
-  (now, cost) = (fate.time_us * rate, fate.bytes * tokens_per_byte)
+  framed = fate.bytes + before.setting.overhead_bytes
+  (now, cost) = (fate.time_us * rate, framed * tokens_per_byte)
   departure = max(now, before.bucket.paid_at + max(cost - before.bucket.tokens, 0))
   if departure > now and before.waiting_at(fate.time_us) >= before.setting.queue_packets {
     return fate.outcome is :queue_full
   }
 
-  after.sent == before.sent + [Sent { leaves_at: departure, bytes: fate.bytes }]
+  after.sent == before.sent + [Sent { leaves_at: departure, bytes: framed }]
     and after.bucket.paid_at == departure
     and after.bucket.tokens == before.tokens_at(departure) - cost
     and if fate.outcome is :delayed(delay_us) {

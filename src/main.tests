@@ -848,6 +848,84 @@ test "whatever fails, an accepted sizing is finished" with scenarios {
   })
 }
 
+// Adds an overhead, which may be any JSON, to a member of `settings` or `goals`.
+fn framed(member: Str, overhead: Str) -> Text {
+  "{member.trim_suffix("}")},\"overhead_bytes\":{overhead}}"
+}
+
+const framed_imu = framed(setting("imu", 1000, 120, 2), "8")
+const plain_gps = setting("gps", 167, 70, 0)
+
+test "a replay charges each channel's overhead, and reports the bytes that were recorded"
+    with scenarios {
+  with_server(() => {
+    ann = sign_up("ann")
+    trace_path = add_trace(ann, start_team(ann), flight)
+    first = finish(ann, trace_path, ask(ann, trace_path, [framed_imu, plain_gps]))
+    expect ann.get(first).json_at("settings") == "\{{plain_gps},{framed_imu}}"
+    imu_row = `{"channel":"imu","offered":{"packets":4,"bytes":230},`
+      + `"passed":{"packets":2,"bytes":200},"delayed":{"packets":2,"bytes":30},`
+      + `"dropped":{"packets":0,"bytes":0},"dropped_too_large":{"packets":0,"bytes":0},`
+      + `"dropped_queue_full":{"packets":0,"bytes":0},`
+      + `"max_delay_us":34000,"mean_delay_us":20000,"peak_queue_packets":2}`
+    expect ann.get(first).json_at("report.1") == imu_row
+
+    ledger = ledger_of(ann, first)
+    expect ledger == """
+      time_us,channel,bytes,outcome,delay_us
+      0,imu,100,passed,0
+      0,imu,10,delayed,6000
+      0,imu,20,delayed,34000
+      0,gps,50,passed,0
+      300000,gps,50,passed,0
+      600000,gps,50,passed,0
+      1000000,imu,100,passed,0
+
+      """
+
+    framed_gps = framed(plain_gps, "10")
+    second = finish(ann, trace_path, ask(ann, trace_path, [framed_imu, framed_gps]))
+    done = ann.get(second)
+    expect done.json_at("report.1") == imu_row
+    expect done.json_at("report.0.offered") == `{"packets":3,"bytes":150}`
+    expect done.json_at("report.0.passed") == `{"packets":2,"bytes":100}`
+    expect done.json_at("report.0.dropped") == `{"packets":1,"bytes":50}`
+    expect ledger_of(ann, second)
+      == ledger.replace("600000,gps,50,passed,0", "600000,gps,50,dropped_queue_full,")
+
+    start([])
+    listed = ann.get("{trace_path}/replays")
+    expect listed.json_at("replays.0.settings") == "\{{framed_gps},{framed_imu}}"
+    expect listed.json_at("replays.1.settings") == "\{{plain_gps},{framed_imu}}"
+
+    // An overhead of 0 is the same as none.
+    again = ask(ann, trace_path, [framed_imu, framed(plain_gps, "0")])
+    expect again.status() == 200 and again.body == ann.get(first).body
+  })
+}
+
+const bad_overheads: List<Text> = ["-1", "65536", "1.5", "null", `"8"`, "true", "1e99"]
+
+test "a setting's overhead is a whole number up to 65,535, even for an unused channel"
+    with scenarios {
+  with_server(() => {
+    ann = sign_up("ann")
+    trace_path = add_trace(ann, start_team(ann), flight)
+    for bad in bad_overheads {
+      refused = ask(ann, trace_path, [framed(setting("imu", 1000, 120, 2), bad), plain_gps])
+      expect refused.status() == 400 and refused.text_at("field") == "settings.imu.overhead_bytes"
+
+      unused = ask(ann, trace_path, [framed_imu, plain_gps, framed(setting("video"), bad)])
+      expect unused.status() == 400 and unused.text_at("field") == "settings.video.overhead_bytes"
+    }
+
+    expect scenarios.stored_rows("replays").is_empty()
+    largest =
+      finish(ann, trace_path, ask(ann, trace_path, [framed_imu, framed(plain_gps, "65535")]))
+    expect ann.get(largest).json_at("report.0.dropped_too_large") == `{"packets":3,"bytes":150}`
+  })
+}
+
 test "nobody outside a team can tell what it has uploaded or replayed" with scenarios {
   with_server(() => {
     (ann, bo) = (sign_up("ann"), sign_up("bo"))
@@ -1048,7 +1126,7 @@ fn set_up_customer(name: Str) -> Customer {
   bring_in(owner, team, colleague)
   trace_path = add_trace(owner, team, "{burst}8,{name},1\n")
   _ = finish(owner, trace_path, ask(owner, trace_path, [
-    setting("gps"),
+    framed(setting("gps"), "8"),
     setting("imu"),
     setting(name),
   ]))

@@ -20,4 +20,8 @@ test "a replay's id is the same as in earlier releases" {
   ]))
 
   expect id_of("t", plan) == "0793a811208345e67583a85d34bbf541"
+
+  var framed = plan
+  framed[0].setting.overhead_bytes = 28
+  expect id_of("t", framed) == "fa7f5625ed37c721f7547b99d3f77011"
 }

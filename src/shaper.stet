@@ -22,9 +22,18 @@ pub const max_queued_packets = 1_000_000
 pub type Rate = Int where 1 <= it <= max_rate
 pub type BucketBytes = Int where 1 <= it <= max_bucket_bytes
 pub type QueueLimit = Int where 0 <= it <= max_queued_packets
+pub type OverheadBytes = Int where 0 <= it <= 65_535
 
-pub data Setting { bytes_per_second: Rate, bucket_bytes: BucketBytes, queue_packets: QueueLimit }
-pub Setting is Json
+// `overhead_bytes` is each packet's framing. It takes tokens, but isn't counted in a tally.
+pub data Setting {
+  bytes_per_second: Rate,
+  bucket_bytes: BucketBytes,
+  queue_packets: QueueLimit,
+  overhead_bytes: OverheadBytes = 0,
+}
+
+// An overhead of 0 is left out, so a replay that has none keeps the id that it always had.
+pub Setting is Json { omits_defaults = true }
 
 // A delayed packet's departure is settled as it arrives, since no later packet can change it. So
 // the bucket is as the last packet to leave will leave it, and the queue holds only departures.
@@ -79,7 +88,7 @@ pub fn Shaper.offer(edit self, time_us: Micros, bytes: PacketBytes) -> Outcome {
   require time_us >= @last_arrival_us
   claim @fates == old @fates + [Fate { time_us, bytes, outcome: result }]
   claim tally.counts_once(old @tally, @tally, bytes, result)
-  claim (result is :too_large) == (bytes > @setting.bucket_bytes)
+  claim (result is :too_large) == (bytes + @setting.overhead_bytes > @setting.bucket_bytes)
   claim @setting == old @setting and @last_arrival_us == time_us
 
   // No packet is held back if it could go, or dropped if it could wait.
@@ -111,10 +120,11 @@ pub fn Shaper.offer(edit self, time_us: Micros, bytes: PacketBytes) -> Outcome {
       < @setting.queue_packets * @setting.bucket_bytes * 1_000_000
   }
 
-  // A packet that's sent leaves once, and takes exactly its tokens.
+  // A packet that's sent leaves once, and takes exactly the tokens for its bytes and one overhead.
   claim if result is :passed | :delayed(_) {
-    @sent == old @sent + [Sent { leaves_at: @bucket.paid_at, bytes }]
-      and @bucket.tokens == (old self).tokens_at(@bucket.paid_at) - bytes * tokens_per_byte
+    framed = bytes + @setting.overhead_bytes
+    @sent == old @sent + [Sent { leaves_at: @bucket.paid_at, bytes: framed }]
+      and @bucket.tokens == (old self).tokens_at(@bucket.paid_at) - framed * tokens_per_byte
   } else {
     @sent == old @sent
   }
@@ -136,7 +146,7 @@ pub fn Shaper.offer(edit self, time_us: Micros, bytes: PacketBytes) -> Outcome {
 
   // It pays for every one of its bytes, with tokens that the bucket had or has gained since.
   claim if result is :passed | :delayed(_) {
-    @bucket.tokens + bytes * tokens_per_byte
+    @bucket.tokens + (bytes + @setting.overhead_bytes) * tokens_per_byte
       <= old @bucket.tokens + (@bucket.paid_at - old @bucket.paid_at)
   }
 
@@ -144,7 +154,8 @@ pub fn Shaper.offer(edit self, time_us: Micros, bytes: PacketBytes) -> Outcome {
 
   spec before = self
   @last_arrival_us = time_us
-  outcome = if bytes > @setting.bucket_bytes { Outcome.too_large } else { @admit(time_us, bytes) }
+  framed = bytes + @setting.overhead_bytes
+  outcome = if framed > @setting.bucket_bytes { Outcome.too_large } else { @admit(time_us, framed) }
   @tally.record(bytes, outcome)
   @fates = proof_only(@fates + [Fate { time_us, bytes, outcome }])
   proof agreement_lasts(before, self, Fate { time_us, bytes, outcome })
@@ -153,7 +164,8 @@ pub fn Shaper.offer(edit self, time_us: Micros, bytes: PacketBytes) -> Outcome {
 
 // Whether every earlier packet has left by `tick`, and the bucket has the tokens for this one.
 spec fn Shaper.can_send(self, tick: Int, bytes: Int) -> Bool {
-  tick >= @bucket.paid_at and @tokens_at(tick) >= bytes * tokens_per_byte
+  tick >= @bucket.paid_at
+    and @tokens_at(tick) >= (bytes + @setting.overhead_bytes) * tokens_per_byte
 }
 
 spec fn Shaper.tokens_at(self, tick: Int) -> Int {
@@ -165,8 +177,9 @@ spec fn Shaper.waiting_at(self, time_us: Int) -> Int {
   still_waiting(@sent, time_us * @setting.bytes_per_second)
 }
 
-fn Shaper.admit(edit self, time_us: Micros, bytes: PacketBytes) -> Outcome {
-  proved require bytes <= @setting.bucket_bytes and time_us == @last_arrival_us
+// `bytes` includes the packet's overhead.
+fn Shaper.admit(edit self, time_us: Micros, bytes: Int) -> Outcome {
+  proved require 1 <= bytes <= @setting.bucket_bytes and time_us == @last_arrival_us
 
   now = i128(time_us) * @setting.bytes_per_second
   while @queue.first() is some(departure) and departure <= now {

@@ -2,8 +2,9 @@ fn setting(
   bytes_per_second: Rate,
   bucket_bytes: BucketBytes,
   queue_packets: QueueLimit,
+  overhead_bytes: OverheadBytes = 0,
 ) -> Setting {
-  Setting { bytes_per_second, bucket_bytes, queue_packets }
+  Setting { bytes_per_second, bucket_bytes, queue_packets, overhead_bytes }
 }
 
 // Each packet is a time and a size.
@@ -49,11 +50,30 @@ test "rounding a delay doesn't slow the channel" {
     == [:passed, :delayed(4), :delayed(7), :delayed(10)]
 }
 
-test "the longest possible delay is exact" {
+test "the longest delay without overhead is exact" {
   var shaper = Shaper(setting(1, 1_000_000, 1_000_000))
   for _ in 0..1_000_002 { _ = shaper.offer((1 << 53) - 1, 1_000_000) }
   expect shaper.tally.max_delay_us == 1_000_000_000_000_000_000
   expect shaper.peak_queue_packets == 1_000_000 and shaper.tally.queue_full.packets == 1
+}
+
+test "each packet that's sent pays for its overhead once, and a dropped one pays nothing" {
+  burst: List<(Micros, PacketBytes)> = [(0, 92), (0, 2), (0, 2), (0, 2), (30_000, 2), (30_000, 1)]
+  expect outcomes(setting(1000, 100, 2, overhead_bytes: 8), burst)
+    == [:passed, :delayed(10_000), :delayed(20_000), :queue_full, :passed, :delayed(9000)]
+}
+
+test "a packet that fits the bucket only without its overhead is dropped at once" {
+  expect outcomes(setting(1000, 100, 5, overhead_bytes: 8), [(0, 93), (0, 100), (0, 92)])
+    == [:too_large, :too_large, :passed]
+  expect outcomes(setting(1000, 100, 5, overhead_bytes: 100), [(0, 1)]) == [:too_large]
+}
+
+test "the largest packet can have the largest overhead, which adds to the longest delay" {
+  var shaper = Shaper(setting(1, 1_065_535, 1_000_000, overhead_bytes: 65_535))
+  for _ in 0..1_000_001 { _ = shaper.offer((1 << 53) - 1, 1_000_000) }
+  expect shaper.tally.max_delay_us == 1_065_535_000_000_000_000
+  expect shaper.tally.passed.bytes == 1_000_000 and shaper.tally.delayed.bytes == 1_000_000_000_000
 }
 
 // The model has no tokens. It uses what a bucket is for: from any packet's departure to a later
@@ -62,7 +82,8 @@ test "the longest possible delay is exact" {
 fn model(chosen: Setting, offered: [(Micros, PacketBytes)]) -> (List<Outcome>, Int) {
   rate = i128(chosen.bytes_per_second)
   var sent = List<(i128, Int)>(), found = List<Outcome>(), longest_queue = 0
-  for (time_us, bytes) in offered {
+  for (time_us, payload) in offered {
+    bytes = payload + chosen.overhead_bytes
     arrives = rate * time_us
     var leaves = arrives, bytes_since: Int = bytes
     for (left, size) in sent.reversed() {
@@ -108,6 +129,7 @@ test "a busy channel is shaped as the model says" (
   speed: Few,
   size: Few,
   queue: Few,
+  overhead: Few,
   steps: List<(Few, Few)>,
 ) {
   var offered = List<(Micros, PacketBytes)>(), time_us = 0
@@ -117,4 +139,5 @@ test "a busy channel is shaped as the model says" (
   }
 
   expect_as_model(setting((speed + 1) * 250_000, size + 2, queue), offered)
+  expect_as_model(setting((speed + 1) * 400_000, size + 5, queue, overhead), offered)
 }

@@ -33,7 +33,7 @@ pub fn Trial.new(setting: Setting, max_delay_us: DelayLimit) -> Trial {
 // Whether every packet so far has met the goal, and it's ready for another.
 pub spec fn Trial.is_running(self) -> Bool {
   meets(@offered, @setting, @max_delay_us)
-    and @full_at == refilled_at(@offered, @setting.bytes_per_second)
+    and @full_at == refilled_at(@offered, @setting)
     and every arrival in @offered { arrival.bytes > 0 }
     and is_queue_of(@queue.items(), @offered, @setting, @offered.last()?.time_us else 0)
 }
@@ -64,13 +64,14 @@ pub fn Trial.offer(edit self, time_us: Micros, bytes: PacketBytes) -> Bool {
   spec next = Arrival { time_us, bytes }
   proof arrivals.one_more(earlier, next, @setting)
   @offered = proof_only(@offered + [next])
-  if bytes > @setting.bucket_bytes { return false }
+  framed = bytes + @setting.overhead_bytes
+  if framed > @setting.bucket_bytes { return false }
 
   while @queue.first() is some(first_us) and first_us <= time_us { @queue.pop_front() }
 
   rate = i128(@setting.bytes_per_second)
   now = rate * time_us
-  @full_at = max(@full_at, now) + bytes * tokens_per_byte
+  @full_at = max(@full_at, now) + framed * tokens_per_byte
   proof room_is_in_queue(@queue.items(), earlier, next, @setting)
 
   // A packet can leave once the bucket is no more than its own size short of being full.

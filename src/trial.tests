@@ -31,6 +31,7 @@ test "so it does on a busy channel" (
   size: Few,
   queue_packets: Few,
   delay: Few,
+  overhead: Few,
   steps: List<(Few, Few)>,
 ) {
   var offered = List<(Micros, PacketBytes)>(), time_us = 0
@@ -46,4 +47,6 @@ test "so it does on a busy channel" (
   }
 
   expect_as_shaper(setting, delay * 3, offered)
+  framed = Setting { ..setting, bucket_bytes: size + 8, overhead_bytes: overhead }
+  expect_as_shaper(framed, delay * 6, offered)
 }
