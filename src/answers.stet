@@ -13,13 +13,15 @@ pub spec fn answers(finding: Finding, goal: Goal, packets: [Arrival]) -> Bool {
     :unmet(why) => every other: Setting { not is_enough(other, goal, packets) }
       and is_largest(why.largest_packet_bytes, packets)
       and (why.reason is :packet_too_large)
-        == (goal.bucket_bytes is some(given) and given < why.largest_packet_bytes)
+        == (goal.bucket_bytes is some(given)
+          and given < why.largest_packet_bytes + goal.overhead_bytes)
   }
 }
 
 // Whether the setting has what the goal gives, and meets it.
 spec fn is_enough(setting: Setting, goal: Goal, packets: [Arrival]) -> Bool {
   setting.queue_packets == goal.queue_packets
+    and setting.overhead_bytes == goal.overhead_bytes
     and (goal.bytes_per_second is none or goal.bytes_per_second == setting.bytes_per_second)
     and (goal.bucket_bytes is none or goal.bucket_bytes == setting.bucket_bytes)
     and meets(packets, setting, goal.max_delay_us)

@@ -926,6 +926,84 @@ test "a setting's overhead is a whole number up to 65,535, even for an unused ch
   })
 }
 
+const framed_imu_goal = framed(goal("imu", bucket: 120, queue: 2, delay: 10_000), "8")
+const framed_gps_goal = framed(goal("gps", bucket: 70, queue: 0, delay: 0), "10")
+
+// A request's `settings` for `flight`, with these rates and the rest as in the two goals above.
+fn framed_settings(gps_rate: Int, imu_rate: Int) -> List<Text> {
+  [framed(setting("gps", gps_rate, 70, 0), "10"), framed(setting("imu", imu_rate, 120, 2), "8")]
+}
+
+test "a sizing allows for each channel's overhead, and a replay agrees" with scenarios {
+  with_server(() => {
+    ann = sign_up("ann")
+    trace_path = add_trace(ann, start_team(ann), flight)
+    rates = sized(ann, trace_path, [framed_imu_goal, framed_gps_goal])
+    expect rates.json_at("result")
+      == "\{\"settings\":\{{framed_settings(184, 3400).join(",")}},"
+        + `"unmet":{},"total_bytes_per_second":3584}`
+
+    as_found =
+      ann.post("{trace_path}/replays", "\{\"settings\":{rates.json_at("result.settings")}}")
+    enough = ann.get(finish(ann, trace_path, as_found))
+    expect [0, 1].all(row => enough.int_at("report.{row}.dropped.packets") == 0)
+    expect enough.int_at("report.1.max_delay_us") == 10_000
+
+    too_little = ann.get(finish(ann, trace_path, ask(ann, trace_path, framed_settings(183, 3399))))
+    expect too_little.int_at("report.0.dropped.packets") == 1
+    expect too_little.int_at("report.1.max_delay_us") == 10_003
+
+    buckets = sized(ann, trace_path, [
+      framed(goal("imu", rate: 1000, queue: 2, delay: 10_000), "8"),
+      framed(goal("gps", rate: 100, queue: 0, delay: 0), "65535"),
+    ])
+    expect buckets.int_at("result.settings.imu.bucket_bytes") == 144
+    expect buckets.int_at("result.settings.gps.bucket_bytes") == 196_695
+    expect buckets.int_at("result.total_bytes_per_second") == 1100
+
+    start([])
+    listed = ann.get("{trace_path}/sizings")
+    expect listed.int_at("sizings.0.goals.imu.overhead_bytes") == 8
+    expect listed.int_at("sizings.0.goals.gps.overhead_bytes") == 65_535
+    expect listed.int_at("sizings.1.goals.imu.overhead_bytes") == 8
+    expect listed.int_at("sizings.1.goals.gps.overhead_bytes") == 10
+    expect ann.get(sizing_path(trace_path, rates)).body == rates.body
+  })
+}
+
+test "a goal with another overhead is another sizing, and one of 0 is the same as none"
+    with scenarios {
+  with_server(() => {
+    ann = sign_up("ann")
+    trace_path = add_trace(ann, start_team(ann), flight)
+    done = sized(ann, trace_path, [framed(imu_goal, "0"), framed(gps_goal, "0")])
+    expect done.json_at("result") == flight_result and not done.contains("overhead_bytes")
+    expect ask_to_size(ann, trace_path).body == done.body
+
+    // The bucket holds imu's largest packet, and not a byte more.
+    expect sized(ann, trace_path, [framed(imu_goal, "1"), gps_goal]).json_at("result.unmet")
+      == `{"imu":{"reason":"packet_too_large","largest_packet_bytes":100}}`
+  })
+}
+
+test "a goal's overhead is a whole number up to 65,535, even for an unused channel" with scenarios {
+  with_server(() => {
+    ann = sign_up("ann")
+    trace_path = add_trace(ann, start_team(ann), flight)
+    for bad in bad_overheads {
+      imu = framed(goal("imu", bucket: 120, queue: 2, delay: 10_000), bad)
+      refused = ask_to_size(ann, trace_path, [imu, framed_gps_goal])
+      expect refused.status() == 400 and refused.text_at("field") == "goals.imu.overhead_bytes"
+
+      video = framed(goal("video", bucket: 1, queue: 0, delay: 0), bad)
+      unused = ask_to_size(ann, trace_path, [framed_imu_goal, framed_gps_goal, video])
+      expect unused.status() == 400 and unused.text_at("field") == "goals.video.overhead_bytes"
+    }
+
+    expect scenarios.stored_rows("sizings").is_empty()
+  })
+}
+
 test "nobody outside a team can tell what it has uploaded or replayed" with scenarios {
   with_server(() => {
     (ann, bo) = (sign_up("ann"), sign_up("bo"))
@@ -1131,7 +1209,11 @@ fn set_up_customer(name: Str) -> Customer {
     setting(name),
   ]))
   for imu in [imu_goal, goal("imu", rate: 1000, queue: 2, delay: 0)] {
-    _ = sized(owner, trace_path, [imu, gps_goal, goal(name, rate: 1, queue: 0, delay: 0)])
+    _ = sized(owner, trace_path, [
+      framed(imu, "8"),
+      gps_goal,
+      goal(name, rate: 1, queue: 0, delay: 0),
+    ])
   }
 
   Customer {

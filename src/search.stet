@@ -8,20 +8,24 @@ part answers
 import json { Json }
 import ./arrivals { are_in_order, Arrival, have_come_by, meets }
 import ./packets { Micros, PacketBytes }
-import ./shaper { BucketBytes, max_bucket_bytes, max_rate, QueueLimit, Rate, Setting }
+import ./shaper {
+  BucketBytes, max_bucket_bytes, max_rate, OverheadBytes, QueueLimit, Rate, Setting,
+}
 import ./trial { DelayLimit, Trial }
 
-// The one that's left out is to be found.
+// Of the rate and the bucket, the one that's left out is to be found.
 pub data Goal {
   bytes_per_second: Rate? = none,
   bucket_bytes: BucketBytes? = none,
   queue_packets: QueueLimit,
   max_delay_us: DelayLimit,
+  overhead_bytes: OverheadBytes = 0,
 }
   where (bytes_per_second is none) != (bucket_bytes is none),
     "must have exactly one of bytes_per_second and bucket_bytes"
 
-pub Goal is Json
+// An overhead of 0 is left out, so a sizing that has none keeps the id that it always had.
+pub Goal is Json { omits_defaults = true }
 
 // The most that a replay allows of what's to be found.
 fn Goal.max_value(self) -> Int {
@@ -33,6 +37,7 @@ fn Goal.setting_with(self, value: Int) -> Setting {
     bytes_per_second: @bytes_per_second else value,
     bucket_bytes: @bucket_bytes else value,
     queue_packets: @queue_packets,
+    overhead_bytes: @overhead_bytes,
   }
 }
 
@@ -132,7 +137,8 @@ pub fn Search.finding(self) -> Finding {
 
   if @high <= @goal.max_value() { return :met(@goal.setting_with(@high)) }
 
-  is_too_large = @goal.bucket_bytes is some(given) and given < @largest_packet_bytes
+  largest_framed = @largest_packet_bytes + @goal.overhead_bytes
+  is_too_large = @goal.bucket_bytes is some(given) and given < largest_framed
   :unmet(Unmet {
     reason: if is_too_large { :packet_too_large } else { :out_of_range },
     largest_packet_bytes: @largest_packet_bytes,

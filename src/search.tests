@@ -6,6 +6,8 @@ fn with_rate(bytes_per_second: Rate, queue: QueueLimit, max_delay_us: DelayLimit
   Goal { bytes_per_second, queue_packets: queue, max_delay_us }
 }
 
+fn Goal.framed(self, overhead_bytes: OverheadBytes) -> Goal { Goal { ..self, overhead_bytes } }
+
 // Each packet is a time and a size.
 fn find(goal: Goal, offered: [(Micros, PacketBytes)]) -> Finding {
   var search = Search(goal)
@@ -18,8 +20,13 @@ fn find(goal: Goal, offered: [(Micros, PacketBytes)]) -> Finding {
   search.finding()
 }
 
-fn met(bytes_per_second: Rate, bucket_bytes: BucketBytes, queue_packets: QueueLimit) -> Finding {
-  :met(Setting { bytes_per_second, bucket_bytes, queue_packets })
+fn met(
+  bytes_per_second: Rate,
+  bucket_bytes: BucketBytes,
+  queue_packets: QueueLimit,
+  overhead_bytes: OverheadBytes = 0,
+) -> Finding {
+  :met(Setting { bytes_per_second, bucket_bytes, queue_packets, overhead_bytes })
 }
 
 fn unmet(reason: Reason, largest_packet_bytes: Int) -> Finding {
@@ -64,22 +71,36 @@ test "the longest delay is met exactly, at the latest time" {
   expect find(with_bucket(1_000_000, 1000, 999_999_999_999_999), late) == met(2, 1_000_000, 1000)
 }
 
+test "a sizing allows for the overhead, and its setting carries it" {
+  expect find(with_bucket(120, 2, 10_000).framed(8), imu) == met(3400, 120, 2, 8)
+  expect find(with_bucket(70, 0, 0).framed(10), gps) == met(184, 70, 0, 10)
+  expect find(with_rate(1000, 2, 10_000).framed(8), imu) == met(1000, 144, 2, 8)
+  expect find(with_rate(100, 0, 0).framed(65_535), gps) == met(100, 196_695, 0, 65_535)
+}
+
+test "a packet may be too large only with its overhead, and is still shown without it" {
+  expect find(with_bucket(107, 1, 10_000).framed(8), imu) == unmet(:packet_too_large, 100)
+  expect find(with_bucket(108, 1, 10_000).framed(8), imu) == unmet(:out_of_range, 100)
+}
+
 // The model has no search and no tokens. A packet is due once it has waited for the goal's delay,
 // or when the one that would find the queue full arrives. From any packet's arrival until a later
-// one is due, the bucket and the rate have to cover both, and all those between.
+// one is due, the bucket and the rate have to cover both, and all those between, each
+// with its overhead.
 fn model(goal: Goal, offered: [(Micros, PacketBytes)]) -> Finding {
   largest = offered.map(packet => Int(packet.1)).max() else 0
-  if goal.bucket_bytes is some(given) and given < largest {
+  least_bucket = offered.map(packet => packet.1 + goal.overhead_bytes).max() else 1
+  if goal.bucket_bytes is some(given) and given < least_bucket {
     return unmet(:packet_too_large, largest)
   }
 
   var rate = i128(goal.bytes_per_second else 1)
-  var bucket = i128(goal.bucket_bytes else max(largest, 1))
+  var bucket = i128(goal.bucket_bytes else least_bucket)
   for last, (arrives, _) in offered {
     var due = arrives + goal.max_delay_us
     if offered.get(last + goal.queue_packets) is some(next) { due = min(due, next.0) }
     for first in 0..=last {
-      bytes = offered[first..last + 1].sum(packet => Int(packet.1))
+      bytes = offered[first..last + 1].sum(packet => packet.1 + goal.overhead_bytes)
       span_us = i128(due - offered[first].0)
       if goal.bucket_bytes is none {
         bucket = max(bucket, bytes - rate * span_us / 1_000_000)
@@ -91,7 +112,7 @@ fn model(goal: Goal, offered: [(Micros, PacketBytes)]) -> Finding {
   }
 
   if rate > 1_000_000_000_000 or bucket > 10_000_000_000 { return unmet(:out_of_range, largest) }
-  met(Int(rate), Int(bucket), goal.queue_packets)
+  met(Int(rate), Int(bucket), goal.queue_packets, goal.overhead_bytes)
 }
 
 test "any channel is sized as the model says" (goal: Goal, packets: List<(Micros, PacketBytes)>) {
@@ -106,6 +127,7 @@ test "a busy channel is sized as the model says" (
   given: Few,
   queue: Few,
   delay: Few,
+  overhead: Few,
   steps: List<(Few, Few)>,
 ) {
   var offered = List<(Micros, PacketBytes)>(), time_us = 0
@@ -119,5 +141,6 @@ test "a busy channel is sized as the model says" (
     with_bucket(given + 5, queue, delay * 3),
   ] {
     expect find(goal, offered) == model(goal, offered)
+    expect find(goal.framed(overhead), offered) == model(goal.framed(overhead), offered)
   }
 }

@@ -53,6 +53,7 @@ test "a replay meets the goal with what was found, and not with one less" (
   given: u8,
   queue_packets: ShortQueue,
   max_delay_us: u16,
+  overhead: u8,
   extra_window: u8,
 ) {
   var text = "{trace_format.header}\n", time_us = 0
@@ -62,14 +63,15 @@ test "a replay meets the goal with what was found, and not with one less" (
   }
 
   (rate, bucket) = (Int(given) * 10_000 + 1, Int(given) * 4 + 1)
+  overhead_bytes = each(0, Int(overhead))
   goals = [
     ChannelGoal {
       channel: "gps",
-      goal: Goal { bucket_bytes: bucket, queue_packets, max_delay_us },
+      goal: Goal { bucket_bytes: bucket, queue_packets, max_delay_us, overhead_bytes },
     },
     ChannelGoal {
       channel: "imu",
-      goal: Goal { bytes_per_second: rate, queue_packets, max_delay_us },
+      goal: Goal { bytes_per_second: rate, queue_packets, max_delay_us, overhead_bytes },
     },
   ]
 
@@ -77,14 +79,22 @@ test "a replay meets the goal with what was found, and not with one less" (
   if gps.finding is :met(found) {
     less = found.bytes_per_second - 1
     expect is_met(goals, text, 0, found) and found.bucket_bytes == bucket
+    expect found.overhead_bytes == overhead_bytes
     expect less == 0 or not is_met(goals, text, 0, Setting { ..found, bytes_per_second: less })
   } else {
-    fastest = Setting { bytes_per_second: 1_000_000_000_000, bucket_bytes: bucket, queue_packets }
+    fastest = Setting {
+      bytes_per_second: 1_000_000_000_000,
+      bucket_bytes: bucket,
+      queue_packets,
+      overhead_bytes,
+    }
+
     expect not is_met(goals, text, 0, fastest)
   }
 
   :met(found) = imu.finding else panic("a bucket can hold all of so short a trace")
   less = found.bucket_bytes - 1
   expect is_met(goals, text, 1, found) and found.bytes_per_second == rate
+  expect found.overhead_bytes == overhead_bytes
   expect less == 0 or not is_met(goals, text, 1, Setting { ..found, bucket_bytes: less })
 }

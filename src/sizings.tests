@@ -20,4 +20,8 @@ test "a sizing's id is the same as in earlier releases" {
   ]))
 
   expect id_of("t", goals) == "7418c2417f93a87cb9139fecae5ad6ec"
+
+  var framed = copy goals
+  framed[0].goal = Goal { ..goals[0].goal, overhead_bytes: 28 }
+  expect id_of("t", framed) == "f899a770ac4ac5238af54b253468b260"
 }
