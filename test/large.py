@@ -29,7 +29,8 @@ def reference(packets, chosen):
             queue.popleft()
             tokens, clock, fates[line] = 0, leaves, f"delayed,{ceil(leaves - arrived)}"
 
-    for line, arrived, length in packets:
+    for line, arrived, payload in packets:
+        length = payload + chosen.get("overhead_bytes", 0)
         send_waiting(arrived)
         tokens, clock = min(size, tokens + (arrived - clock) * rate), arrived
         if length > size:
@@ -59,8 +60,17 @@ def check_most_channels(team):
         lines.append(f"{now},{name},{length}")
         by_channel[name].append((line, now, length))
 
-    replay = team.ask(team.upload(HEADER + "\n".join(lines)), settings)
-    report = team.settled(replay)["report"]
+    trace = team.upload(HEADER + "\n".join(lines))
+    framed = {name: {**settings[name], "overhead_bytes": rng.randint(1, 300)} for name in names}
+    for chosen in (settings, framed):
+        check_replay(team, trace, chosen, lines, by_channel)
+
+
+def check_replay(team, trace, settings, lines, by_channel):
+    replay, names = team.ask(trace, settings), list(settings)
+    done = team.settled(replay)
+    assert done["settings"] == settings
+    report = done["report"]
     fates = {}
     for name in names:
         fates.update(reference(by_channel[name], settings[name]))

@@ -25,8 +25,14 @@ def check_most_channels(team):
         given = rng.choice([{"bytes_per_second": rng.randint(1, 30_000)},
                             {"bucket_bytes": rng.randint(500, 2000)}])
         goals[name] = goal(rng.randint(0, 20), rng.randint(0, 10 ** rng.randint(0, 7)), **given)
+    framed = {name: {**goals[name], "overhead_bytes": rng.randint(1, 300)} for name in names}
+    for chosen in (goals, framed):
+        check_sizing(team, trace, chosen)
+
+
+def check_sizing(team, trace, goals):
     result = team.settled(team.size(trace, goals))["result"]
-    assert sorted([*result["settings"], *result["unmet"]]) == names and result["unmet"]
+    assert sorted([*result["settings"], *result["unmet"]]) == list(goals) and result["unmet"]
 
     # An unmet channel gets the most that's allowed.
     enough, too_little = {}, {}
@@ -34,6 +40,8 @@ def check_most_channels(team):
         sought = "bucket_bytes" if "bytes_per_second" in wanted else "bytes_per_second"
         most = setting(wanted.get("bytes_per_second", 10**12), wanted.get("bucket_bytes", 10**10),
                        wanted["queue_packets"])
+        if "overhead_bytes" in wanted:
+            most["overhead_bytes"] = wanted["overhead_bytes"]
         found = result["settings"].get(name)
         enough[name] = {**most, sought: found[sought]} if found else most
         too_little[name] = {**most, sought: found[sought] - 1} if found else most
