@@ -80,7 +80,8 @@ pub proof fn leave_in_order(arrivals: [Arrival], setting: Setting, fewer: Int, m
   if fewer < more { leave_in_order(arrivals, setting, fewer, more - 1) }
 }
 
-// This is why a search may rule out every value below one that misses.
+// This is why a search may rule out every value below one that misses. It also says that a setting
+// is still enough if the real overhead turns out to be smaller.
 pub proof fn more_never_hurts(
   arrivals: [Arrival],
   less: Setting,
@@ -89,7 +90,7 @@ pub proof fn more_never_hurts(
 ) {
   require are_in_order(arrivals), every arrival in arrivals { arrival.time_us >= 0 }
   require less.bytes_per_second <= more.bytes_per_second, less.bucket_bytes <= more.bucket_bytes
-  require less.queue_packets == more.queue_packets, less.overhead_bytes == more.overhead_bytes
+  require less.queue_packets == more.queue_packets, less.overhead_bytes >= more.overhead_bytes
   require max_delay_us >= 0
   claim if meets(arrivals, less, max_delay_us) { meets(arrivals, more, max_delay_us) }
 
@@ -102,7 +103,7 @@ pub proof fn more_never_hurts(
 }
 
 proof fn faster_owes_less(arrivals: [Arrival], slow: Setting, fast: Setting, time_us: Int) {
-  require slow.bytes_per_second <= fast.bytes_per_second, slow.overhead_bytes == fast.overhead_bytes
+  require slow.bytes_per_second <= fast.bytes_per_second, slow.overhead_bytes >= fast.overhead_bytes
   require time_us >= 0, have_come_by(arrivals, time_us)
   claim refilled_at(arrivals, fast) - time_us * fast.bytes_per_second
     <= refilled_at(arrivals, slow) - time_us * slow.bytes_per_second

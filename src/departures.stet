@@ -17,6 +17,14 @@ spec fn never_overruns(sent: [Sent], setting: Setting) -> Bool {
 
 spec fn bytes_of(sent: [Sent]) -> Int { sent.sum(packet => packet.bytes) }
 
+// Whether the downlink has carried the bytes that its tally says were sent, and one overhead for
+// each of those packets. So no framing goes free, is charged twice or shows up in a report.
+spec fn Shaper.frames_each_once(self) -> Bool {
+  packet_count = @tally.passed.packets + @tally.delayed.packets
+  bytes_of(@sent)
+    == @tally.passed.bytes + @tally.delayed.bytes + packet_count * @setting.overhead_bytes
+}
+
 // Whether the bucket lacks what has been sent since any departure, less what it has gained since.
 spec fn has_paid_for(bucket: Bucket, sent: [Sent]) -> Bool {
   every first in 0..sent.size {

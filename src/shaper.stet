@@ -58,7 +58,7 @@ pub type Shaper {
   claim never_overruns(@sent, @setting)
 
 pub fn Shaper.new(setting: Setting) -> Shaper {
-  claim result.is_new(setting) and result.agrees_with_meets()
+  claim result.is_new(setting) and result.agrees_with_meets() and result.frames_each_once()
 
   Shaper {
     setting,
@@ -151,6 +151,7 @@ pub fn Shaper.offer(edit self, time_us: Micros, bytes: PacketBytes) -> Outcome {
   }
 
   claim if (old self).agrees_with_meets() { @agrees_with_meets() }
+  claim if (old self).frames_each_once() { @frames_each_once() }
 
   spec before = self
   @last_arrival_us = time_us
