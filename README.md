@@ -63,7 +63,17 @@ other with which a replay drops nothing, and delays nothing by more than `max_de
 
 If no allowed value will do, the channel is in `unmet` instead, with its `largest_packet_bytes` and a
 `reason`, and there's no total. The reason is `packet_too_large` if the given bucket is smaller than
-that packet, and otherwise `out_of_range`.
+that packet with its overhead, and otherwise `out_of_range`.
+
+A trace records payloads, so a channel's setting or goal may have **`overhead_bytes`** for the framing
+that each packet also carries. To be sent, a packet needs and takes tokens for its own bytes plus that
+overhead, and it's `dropped_too_large` if the two don't fit the bucket. Bytes in reports and ledgers,
+and `largest_packet_bytes`, stay as the trace recorded them. A sizing allows for the overhead, and the
+setting that it finds carries it. With `"overhead_bytes": 8` in the goal above, that's
+
+    {"bytes_per_second": 857143, "bucket_bytes": 120, "queue_packets": 2, "overhead_bytes": 8}
+
+The default is 0, and a setting or a goal shows the field only if it's above that.
 
 ## Routes
 
@@ -94,8 +104,9 @@ are whole microseconds below 2^53, in order within each channel. A packet has 1 
 A channel's name is a letter or digit, and then up to 63 of those or `_ - . /`.
 
 Each of the trace's channels needs a `bytes_per_second` (1 to 10^12), a `bucket_bytes` (1 to 10^10)
-and a `queue_packets` (0 or more). One replay's queues may hold 1,000,000 packets in all. A goal has
-the same limits, with just one of the first two, and a `max_delay_us` (0 to 10^15).
+and a `queue_packets` (0 or more), and may have an `overhead_bytes` (0 to 65,535). One replay's queues
+may hold 1,000,000 packets in all. A goal has the same limits, with just one of the first two, and a
+`max_delay_us` (0 to 10^15).
 
 ## What's proved, and what isn't
 
@@ -103,15 +114,19 @@ the same limits, with just one of the first two, and a `max_delay_us` (0 to 10^1
 
 **Proved,** for any setting and any packets:
 - A channel starts with the setting that was asked for, a full bucket and nothing counted.
-- A bucket's tokens stay between zero and its size, and each packet that's sent takes exactly its own.
-- A packet that's larger than the bucket is dropped at once, and takes no tokens.
+- A bucket's tokens stay between zero and its size. Each packet that's sent takes exactly those for its
+  own bytes and one overhead, and a dropped one takes none.
+- What a channel sends is the bytes that it counts as passed or delayed, and one overhead for each of
+  those packets.
+- A packet that's larger than the bucket, with its overhead, is dropped at once.
 - A packet passes at once exactly when none is ahead of it and the bucket has its tokens.
 - Any other waits, unless the packets that really have yet to leave already fill its queue.
 - A delayed packet leaves at its first chance, and its delay is that wait, rounded up to a
   microsecond. Rounding aside, it's at most the time to fill the bucket once for each place in the
   queue.
 - No packet leaves before it arrives, or before one that arrived earlier on its channel.
-- In any stretch of time, a channel sends at most one bucket more than its rate allows.
+- In any stretch of time, a channel sends at most one bucket more than its rate allows, overheads
+  included.
 
 ### Replaying a trace
 
@@ -134,8 +149,8 @@ else, is **only tested**.
 ### Sizing a trace
 
 **Proved,** for any goals and any trace, so long as each pass reads the same packets:
-- A setting that's found has what its goal gave. A replay's report with it has no drop on that channel
-  and no delay over the goal's, and that's so of no smaller value.
+- A setting that's found has what its goal gave, including its overhead. A replay's report with it has
+  no drop on that channel and no delay over the goal's, and that's so of no smaller value.
 - A channel is unmet only if no allowed value meets its goal. Its largest packet and its reason are
   right.
 - Each channel gets one answer, which depends on no other channel.
@@ -179,6 +194,8 @@ teams, it's **only tested** that replies are the same whatever another team hold
 
 - That an accepted trace is checked and an accepted replay or sizing is finished, through races,
   crashes and full disks, and the quotas of bytes.
+- That a setting or a goal with no overhead is shown as it was before there were overheads, and has
+  the same id and the same answers.
 - That the long checks, replays and sizings of 300 teams don't hold up another team's short ones.
   NOTES.md says when one waits for others of its own length.
 - That no check or replay waits for a sizing to end, and that a sizing stops when it's deleted.
