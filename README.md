@@ -110,17 +110,23 @@ may hold 1,000,000 packets in all. A goal has the same limits, with just one of 
 
 ## What's proved, and what isn't
 
+The proofs share three limits:
+- They say that an answer is right, and not that one comes. That work gets finished is only tested.
+- They cover the store's records, and **not the files on disk.** Keeping and removing the files of
+  traces and ledgers is only tested, and a stored trace is never compared with what was uploaded.
+- They take the store and Stet's other libraries at their word.
+
 ### Shaping a channel
 
-**Proved,** for any setting and any packets:
-- A channel starts with the setting that was asked for, a full bucket and nothing counted.
+**Proved,** for any setting and any packets in order of time:
+- A channel starts with the setting that it's given, a full bucket and nothing counted.
 - A bucket's tokens stay between zero and its size. Each packet that's sent takes exactly those for its
   own bytes and one overhead, and a dropped one takes none.
 - What a channel sends is the bytes that it counts as passed or delayed, and one overhead for each of
   those packets.
 - A packet that's larger than the bucket, with its overhead, is dropped at once.
 - A packet passes at once exactly when none is ahead of it and the bucket has its tokens.
-- Any other waits, unless the packets that really have yet to leave already fill its queue.
+- Any other packet waits, or is dropped if the queue is full of packets that have yet to leave.
 - A delayed packet leaves at its first chance, and its delay is that wait, rounded up to a
   microsecond. Rounding aside, it's at most the time to fill the bucket once for each place in the
   queue.
@@ -130,77 +136,91 @@ may hold 1,000,000 packets in all. A goal has the same limits, with just one of 
 
 ### Replaying a trace
 
-**Proved:**
-- Each packet in a slice of a trace goes to its own channel, once and in order, and has one line in
-  the ledger, with its outcome. Cutting a trace after a line loses no packet and repeats none.
-- A report has a row for each channel, whose counts and delays are those of that channel's lines in
-  the ledger. Passed, delayed and dropped add up exactly to what was offered, in packets and in
-  bytes, and the two kinds of drop add up to what was dropped.
-- Each slice is read from where the last one ended, until the end of the file.
-
-These proofs are about calls that return, and stop at the job that joins the parts. It's **only
-tested** that a valid trace is accepted and an invalid one refused, that the job hands the saved
-settings and every slice to the replay, and that the ledger is stored whole, with one header.
-
-It's also **proved** that a replay or a sizing shares its pool of places only with traces of up to
-2 MiB, or up to eight times its own length. That the job asks for the right pool, and waits for nothing
-else, is **only tested**.
+A trace is read a slice at a time. **Proved:**
+- Each slice begins where the last one ended, until the end of the file. Cutting a trace after a line
+  loses no packet and repeats none.
+- Each packet in a slice goes to its own channel, once and in order, and has one line in the ledger,
+  with its outcome.
+- A report has a row for each channel, whose packets, bytes and delays are those of that channel's lines
+  in the ledger.
+- Passed, delayed and dropped add up exactly to what was offered, in packets and in bytes, and the two
+  kinds of drop add up to what was dropped.
 
 ### Sizing a trace
 
-**Proved,** for any goals and any trace, so long as each pass reads the same packets:
-- A setting that's found has what its goal gave, including its overhead. A replay's report with it has
-  no drop on that channel and no delay over the goal's, and that's so of no smaller value.
+A sizing reads its trace several times. **Proved,** for any goals, if it reads the same packets each time:
+- A setting that's found keeps the rate or bucket, the queue and the overhead that its goal gave.
+- A replay with that setting drops nothing on that channel, and delays nothing by more than the goal
+  allows. No smaller value would do.
 - A channel is unmet only if no allowed value meets its goal. Its largest packet and its reason are
   right.
 - Each channel gets one answer, which depends on no other channel.
-- It takes at most 40 passes over the trace, however many channels there are.
+- Reading the trace 40 times is enough, however many channels there are.
 
-These too are about calls that return, and stop at the job. It's **only tested** that the job hands the
-saved goals and the whole trace to each pass, that the reply shows those answers and their total, and
-that a sizing takes no longer than about 40 replays.
+### From the request to the reply
+
+The code that joins those parts is **only tested:**
+- A valid trace is accepted, and an invalid one is refused.
+- Settings and goals, with their overheads, are read as you sent them, and bad ones get 400.
+- A replay or a sizing is given those settings or goals, and the whole trace.
+- The ledger is stored whole, with one header.
+- Replies show the report or result that was worked out, and a sizing's total is right.
 
 ### Saved data
 
-**Proved for every route and job,** and also checked at each save:
-- Only a team's members and its background jobs change its traces, replays and sizings. Only its
-  members, and those who are joining by invitation, change a team.
+**Proved for every route and background job,** and also checked at each save:
+- Only a team's members change its traces, replays and sizings. The server's own jobs can only record
+  the progress of a check, a replay or a sizing.
+- Only its members, and those who are joining by invitation, change a team.
 - A replay starts with a setting for each channel of a valid trace, and each row of its report adds up.
 - A sizing starts with a goal for each channel of a valid trace.
-- A finished report or sizing is never replaced, and a trace's file and the result of its check never
-  change.
+- A finished report or sizing is never replaced.
+- A trace's record always names the same file, and the result of its check never changes.
 - A trace's replays and sizings are deleted with it, and a team that has traces doesn't end.
 
-It's also **proved** that the step which finds or starts a replay queues one job if there's no such
-replay or it was over the quota, and none if it's pending or done, and that no other route or job
-starts one. It's **only tested** that the route takes that step, that the job names that replay, and
-that the same trace and setting get the same id, in this release and the next. Sizings have the same
-proof and the same tests, and are never over a quota of bytes.
+**Only checked at each save:** a report has the packets and bytes that the trace's check counted, and
+a team has at most 1,000 traces, 5,000 replays and 1,000 sizings.
 
-**Only checked at each save:** a report matches what a separate pass counted in its trace, and a team
-has at most 1,000 traces, 5,000 replays and 1,000 sizings.
+### Reusing work
+
+One function starts every replay, and one every sizing. It's **proved** that each queues no job for an
+id that's pending or done, and otherwise exactly one.
+
+It's **only tested** that the routes call those functions, that the job runs what was asked for, just
+once, and that the same trace with the same settings or goals gets the same id, in this release and the
+next.
 
 ### Privacy
 
-It's **proved** that adding, changing or removing a trace, a replay or a sizing of a team that you
-aren't in makes no difference to what you get, or how you're refused, when you read one or ask for its
-file. That goes for their lists too, if you ask for another team's.
+**Proved:** if you aren't in a team, its traces, replays and sizings make no difference to what you get,
+or how you're refused, when you:
+- read a trace, a replay or a sizing, or ask for a trace's file or a ledger
+- list the traces, replays or sizings of a team that you aren't in
 
-The proof is about the stored rows. It trusts each handler to pass the real caller, and says nothing
-of timing, though teams share workers. For your own team's lists, for writes and for the routes about
-teams, it's **only tested** that replies are the same whatever another team holds.
+For your own team's lists, for writes and for the routes about teams, that's **only tested**. Nothing is
+claimed about timing, and teams do share workers.
+
+Here and under Saved data, the proofs go by a team's list of members. It's **only tested** that each
+route knows who's calling, and that inviting, joining and removing keep that list right.
+
+### Waiting for other work
+
+A replay or a sizing waits for a place in a pool, as NOTES.md explains. It's **proved** that the rule
+for choosing a pool puts a trace only with those of up to 2 MiB, or up to eight times its own length.
+
+**Only tested:**
+- A job asks for the right pool, and waits for nothing else.
+- The long checks, replays and sizings of 300 teams don't hold up another team's short ones.
+- No check or replay waits for a sizing to end, and a sizing stops when it's deleted.
+- Replays and sizings with long queues wait for memory, and don't use up the server's.
+- A sizing takes no longer than about 40 replays.
 
 ### Also only tested
 
-- That an accepted trace is checked and an accepted replay or sizing is finished, through races,
-  crashes and full disks, and the quotas of bytes.
-- That a setting or a goal with no overhead is shown as it was before there were overheads, and has
-  the same id and the same answers.
-- That the long checks, replays and sizings of 300 teams don't hold up another team's short ones.
-  NOTES.md says when one waits for others of its own length.
-- That no check or replay waits for a sizing to end, and that a sizing stops when it's deleted.
-- That replays and sizings with long queues wait for memory, and don't use up the server's.
-- That a team with all the traces, replays and sizings that it may keep can still read and delete
-  them, and that the largest trace can be sized. Those are in slow/, and are run by hand.
-
-The proofs take the store and Stet's other libraries at their word.
+- An accepted trace is checked, and an accepted replay or sizing is finished, through races, crashes and
+  full disks.
+- A team's traces and ledgers stay within `TEAM_BYTES`.
+- A setting or a goal with no overhead is shown as it was before there were overheads, and has the same
+  id and the same answers.
+- A team with all the traces, replays and sizings that it may keep can still read and delete them, and
+  the largest trace can be sized. Those tests are in slow/, and are run by hand.
