@@ -50,3 +50,54 @@ it. Put those files back in place of the new ones, and start it again.
   gets 413. On other shapes, a sizing took at most 35 times as long as a replay.
 
 I didn't try a disk that's really full.
+
+## 2027-01-07, second review, at 2ab9ba1
+
+I looked where the review above didn't. The code hasn't changed since, so its two bugs still stand.
+
+### Bug
+
+**Someone who signs up with an email address as their name can't be removed from a team, or invited to
+one.** Sign up `ann` and `bob@example.com` with `POST /join`. Both get 200, and can log in.
+
+| Caller | Request | Right | Seen |
+|-|-|-|-|
+| bob | Starts TEAM and invites ann, who joins | Both are members | Both are listed in `GET TEAM/members` |
+| ann | `DELETE TEAM/members/bob@example.com` | 204, and bob is out | **404**, and bob stays |
+| bob | The same request, to leave | 204 | **404** |
+| ann | Starts OTHER, then `PUT OTHER/invitations/bob@example.com` | 204, and bob can join | **404**, as for a name that nobody has |
+
+- *Why:* NOTES.md says that every member may remove another, and README.md puts no limit on names. An
+  email address is a likely name to give. Either those requests should work, or the sign-up should be
+  refused. Accounts that already have such a name need a way out too.
+- *Harm:* a team can never take away such a founder's access. After ann's attempt, bob downloaded a
+  trace that she uploaded later, deleted it, and removed her from the team.
+- The invitation gets 404 with `%40` or bob's id too. `e@f` fails in the same way, and `@dee` works.
+
+### For the owner to decide
+- **May one team's single sizing hold up all of another's?** With `STET_MEMORY=1G`, which README.md
+  suggests for such queues, team A sized a 1 GB trace with a queue of 1,000,000. A second later, team B
+  asked for four such sizings of a 135 MB trace, which take about 20 s each, and then one of a trace
+  with one packet. None of B's began until A's ended, after 142 s, and the one packet took 160 s. That
+  follows from two of NOTES.md's other rules, since sizings that wait for a pool use up their team's
+  four. But rule 10 says that another team's long work doesn't block a sizing.
+- **Should a ledger be a single gzip stream?** It's several joined together, which is valid, and Python's
+  `gzip` and Java read it whole. But `zlib.decompress(ledger, 31)` gave me just 64,406 of 3,000,001
+  lines, with no error. A small trial trace wouldn't show that, and README.md doesn't warn of it.
+- **Should a second invitation replace the first?** Ann invites Cy, then Bob does, and then Bob is
+  removed. Cy's `POST TEAM/join` gets 404, though Ann is still a member and never withdrew hers.
+
+### Tried, and found right
+- A full disk, which I imitated by failing the built server's writes past a fixed size. Writes got 507,
+  and reads, logins and a restart worked. So did deleting a trace with 3,221 pending replays, or with
+  300 sizings, and work then went on.
+- Upgrades from the builds before sizings and before overheads, killed with work pending. It was all
+  finished, and 120 kept replays and sizings had the same ids and answers, also when run afresh.
+  Going back is refused, and leaves the traces' files alone.
+- Removing a member, logging out, ending the team and starting a second server, each during an upload.
+  Also 20 uploads at once, the 1,001st trace, and a chunked upload over 1 GiB. None left a stray file.
+- Ranges of downloads, and deleting a trace while it and its ledger download.
+- Idempotency keys, also after a removal, another team's page cursor, and two members removing each other.
+- Repeated or misspelt JSON names, gzipped and UTF-16 uploads, and the longest delay that's possible.
+- 64 traces with line ends around each slice's edge: ledgers, sizings and bad lines' numbers were exact.
+- Fifty replays of a 54 MB trace racing for room for two ledgers, and a quota lowered below its use.
