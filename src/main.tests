@@ -1,6 +1,7 @@
 // These tests run the real server on a simulated network, disk and clock.
 import codec
 import gzip
+import io
 import json
 import sha256
 import tasks
@@ -1194,6 +1195,84 @@ test "whatever fails, a trace has its file, and a restart leaves no file without
       id = listed.text_at("traces.{index}.id")
       expect ann.get("{team}/traces/{id}/file").body.starts_with(burst)
     }
+  })
+}
+
+const pair = "time_us,channel,bytes\n0,imu,100\n10000,imu,100\n"
+const pair_setting = setting("imu", 2000, 100, 0)
+
+const pair_ledger = """
+  time_us,channel,bytes,outcome,delay_us
+  0,imu,100,passed,0
+  10000,imu,100,dropped_queue_full,
+
+  """
+
+fn store_paths() -> List<Text> {
+  io.list_names("data").filter(name => name.starts_with("state.")).map(name => "data/{name}")
+}
+
+// Stops the server, and returns the path and the contents of each of its store's files.
+fn copy_store() -> Map<Text, List<u8>> {
+  scenarios.send_sigterm()
+  Map.of(store_paths(), path => (path, scenarios.read_file_bytes(path) else panic("it's listed")))
+}
+
+// Starts the server, which has to be stopped, with these files in place of its store's.
+fn start_on(store: Map<Text, List<u8>>) {
+  for path in store_paths() { scenarios.remove_file(path) }
+  for path, contents in store { scenarios.write_file(path, contents) }
+  start([])
+}
+
+test "a trace outlasts a start with no store, or with an older one" with scenarios {
+  with_server(() => {
+    ann = sign_up("ann")
+    team = start_team(ann)
+    older = copy_store()
+    start([])
+    trace_path = add_trace(ann, team, pair)
+    right = copy_store()
+
+    since = scenarios.checkpoint()
+    start_on(each(Map(), older))
+    scenarios.wait(1m)
+    scenarios.send_sigterm()
+
+    start_on(right)
+    expect ann.get("{trace_path}/file").body == pair
+    expect ledger_of(ann, finish(ann, trace_path, ask(ann, trace_path, [pair_setting])))
+      == pair_ledger
+    expect since.log_lines().count(line => line.contains("kept 1 file ")) == 1
+  })
+}
+
+// Kills the server when it has stored some of an upload.
+fn kill_during_upload(client: TestClient, team: Str) {
+  before = io.list_names("data/traces")
+  _ = tasks.all(
+    () => upload(client.with_slow_body(20s), team, burst),
+    () => {
+      expect becomes_true(10s, () => io.list_names("data/traces").any(name => not before.has(name)))
+      kill()
+    },
+  )
+}
+
+test "a start leaves my own files alone, and removes an upload that was cut short" with scenarios {
+  mine = ["data/traces/hot-fire-1.csv", "data/traces/notes.txt", "data/traces/old/run.csv"]
+  scenarios.run(main, autostart: false, () => {
+    for path in mine { scenarios.write_file(path, path) }
+    start([])
+    ann = sign_up("ann")
+    team = start_team(ann)
+    expect ann.delete(add_trace(ann, team, pair)).status() == 204
+    kill_during_upload(ann, team)
+
+    start([])
+    scenarios.wait(3s)
+    expect io.list_names("data/traces") == ["hot-fire-1.csv", "notes.txt", "old"]
+    for path in mine { expect scenarios.read_file(path) == path }
   })
 }
 
