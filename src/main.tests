@@ -1276,6 +1276,76 @@ test "a start leaves my own files alone, and removes an upload that was cut shor
   })
 }
 
+const some_uuid = "6d5c52f1-949e-4e15-a43a-6d8370d3b83a"
+
+// Most are as like the server's own names as they can be.
+const own_names: List<Text> = [
+  "run.csv",
+  ".hidden",
+  some_uuid,
+  "{some_uuid}.bak",
+  ".{some_uuid}.swp",
+  ".notes.txt.8d9e683a2ea9fb82.saving~",
+  ".{some_uuid}.csv.8d9e683a2ea9fb82.saving~",
+  ".{some_uuid}.8d9e683a2ea9fb82.saving~.bak",
+  ".{some_uuid}.8d9e683a2ea9fb82.saving~/run.csv",
+  "old/.{some_uuid}.8d9e683a2ea9fb82.saving~",
+]
+
+type Run = Int where 1 <= it <= 3
+type OwnName = Int where 0 <= it < own_names.size
+
+type Event =
+  | uploads(Run)
+  | deletes(Run)
+  | cuts_upload_short
+  | adds_file(OwnName)
+  | backs_up
+  | starts_on_backup
+  | starts_on_nothing
+
+test "whatever stores it starts on, DATA/traces has my traces and my own files, and no others" (
+  events: List<Event>,
+) with scenarios {
+  set_time_limit(5m)
+  with_server(() => {
+    ann = sign_up("ann")
+    team = start_team(ann)
+    var paths = Map<Int, Text>(), own = Set<Text>(), backup = Map<Text, List<u8>>()
+    for event in events {
+      match event {
+        :uploads(run) => paths[run] = add_trace(ann, team, "{pair}0,run,{run}")
+        :deletes(run) => expect ann.delete(paths.swap_remove(run) else continue).status() == 204
+        :cuts_upload_short => {
+          kill_during_upload(ann, team)
+          start([])
+        }
+        :adds_file(at) => {
+          scenarios.write_file("data/traces/{own_names[at]}", "mine")
+          own.add(own_names[at])
+        }
+        :backs_up => {
+          backup = copy_store()
+          start([])
+        }
+        :starts_on_backup | :starts_on_nothing => {
+          right = copy_store()
+          start_on(if event is :starts_on_backup { backup } else { Map() })
+          scenarios.wait(3s)
+          scenarios.send_sigterm()
+          start_on(right)
+        }
+      }
+    }
+
+    start([])
+    scenarios.wait(3s)
+    for run, path in paths { expect ann.get("{path}/file").body == "{pair}0,run,{run}" }
+    for name in own { expect scenarios.read_file("data/traces/{name}") == "mine" }
+    expect io.list_names("data/traces").size == paths.size + own.size
+  })
+}
+
 // Creates one customer, which is a team. The tests that use this find each route by themselves.
 fn set_up_customer(name: Str) -> Customer {
   (owner, spare, colleague) = (sign_up(name), log_in(name), sign_up("{name}2"))
