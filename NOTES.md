@@ -18,6 +18,7 @@ None.
 10. A sizing that was accepted gets finished, and another team's long work doesn't block it.
 11. Every packet that's sent pays for its overhead exactly once.
 12. If I give no overhead, I get the same answers as I did before there were overheads.
+13. Starting the server never deletes a trace that nobody deleted, or a file that it didn't make.
 
 ## Other rules
 - A bucket starts full and refills continuously. A packet leaves whole, once it has all its tokens.
@@ -50,6 +51,9 @@ None.
 - A team has up to two traces checked at once. All teams' checks share four more workers.
 - A replay or a sizing that a restart or a disk fault interrupts stays pending, and begins again from
   the start.
+- A start counts a file as kept if its name is a UUID, as an upload's is, and the store has no trace
+  for it. A crash just as an upload ends can leave one, which stays. The count also includes the file
+  of a trace that was deleted just before the server stopped, which is then removed.
 - If a trace's file is missing, as after a restore without `DATA/traces`, its replays and sizings stay
   pending.
 - A replay whose ledger would take the team's past `TEAM_BYTES` ends as `over_quota`, with no

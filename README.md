@@ -17,6 +17,10 @@ running take up to about a third of `STET_MEMORY`, which by default is the machi
 sizings about a sixth. They can take more of a small limit, so give it at least 1 GiB if queues hold
 a million packets.
 
+From `DATA/traces`, the server removes only the files of deleted traces, and of uploads that were
+refused or cut short. If it starts with no store, or an older one, it keeps the traces that it doesn't
+know, and logs how many. They work again once the right store is back.
+
 Anyone who can reach the service may sign up and start teams, and quotas are by team. So **everyone
 who can reach it is trusted not to fill it.** Once its memory or its disk is full, every team's writes
 get 507 until something is deleted.
@@ -219,6 +223,7 @@ for choosing a pool puts a trace only with those of up to 2 MiB, or up to eight 
 
 - An accepted trace is checked, and an accepted replay or sizing is finished, through races, crashes and
   full disks.
+- A start deletes no trace, and no file of your own in `DATA/traces`, whichever store it finds.
 - A team's traces and ledgers stay within `TEAM_BYTES`.
 - A setting or a goal with no overhead is shown as it was before there were overheads, and has the same
   id and the same answers.

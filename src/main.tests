@@ -1175,26 +1175,33 @@ test "whatever interrupts it, a replay whose ledger fits isn't over the quota" w
   })
 }
 
-test "whatever fails, a trace has its file, and a restart leaves no file without a trace"
+test "whatever fails, a trace has its file, a deleted one doesn't, and a start logs any other"
     with scenarios {
   set_time_limit(5m)
   with_server(() => {
     ann = sign_up("ann")
     team = start_team(ann)
-    older = add_trace(ann, team, "{burst}1,marker,1")
+    (older, newer) = ("{burst}1,marker,1", "{burst}2,marker,1")
+    older_path = add_trace(ann, team, older)
     simulate(() => {
-      _ = tasks.all(() => upload(ann, team, "{burst}2,marker,1"), () => ann.delete(older))
+      _ = tasks.all(() => upload(ann, team, newer), () => ann.delete(older_path))
       scenarios.wait(1s)
     })
 
+    expect becomes_true(1m, () => scenarios.stored_rows("kit_jobs").is_empty())
+    since = scenarios.checkpoint()
     start([])
     listed = ann.get("{team}/traces")
-    count = listed.int_at("traces.size")
-    expect scenarios.count_files_containing(",marker,1") == count
-    for index in 0..count {
-      id = listed.text_at("traces.{index}.id")
-      expect ann.get("{team}/traces/{id}/file").body.starts_with(burst)
-    }
+    texts = List.filled_by(listed.int_at("traces.size"), index => {
+      ann.get("{team}/traces/{listed.text_at("traces.{index}.id")}/file").body
+    })
+
+    expect texts.all(text => text == older or text == newer)
+    expect scenarios.count_files_containing(older) == texts.count(text => text == older)
+
+    // A start can't tell a whole upload whose row was lost from a trace of another store's.
+    kept = if since.was_logged("kept 1 file ") { 1 } else { 0 }
+    expect scenarios.count_files_containing(newer) == texts.count(text => text == newer) + kept
   })
 }
 
@@ -1273,6 +1280,20 @@ test "a start leaves my own files alone, and removes an upload that was cut shor
     scenarios.wait(3s)
     expect io.list_names("data/traces") == ["hot-fire-1.csv", "notes.txt", "old"]
     for path in mine { expect scenarios.read_file(path) == path }
+  })
+}
+
+test "a deleted trace's file is removed, even if the server is killed first" with scenarios {
+  with_server(() => {
+    ann = sign_up("ann")
+    trace_path = add_trace(ann, start_team(ann), pair)
+    start(["STET_PAUSE_JOBS=1"])
+    expect ann.delete(trace_path).status() == 204
+    kill()
+    expect io.list_names("data/traces").size == 1
+
+    start(["STET_PAUSE_JOBS="])
+    expect becomes_true(3s, () => io.list_names("data/traces").is_empty())
   })
 }
 

@@ -2,9 +2,11 @@
 // only be sent to a client, and a replay has to read its trace.
 //
 // A file is on disk before the row that names it, and is removed after that row. So a crash can
-// leave a file with no row, which the next start removes, but never a row with no file.
+// leave a file with no row, but never a row with no file. Having no row is no reason to remove a
+// file, since the store may be empty or out of date, as it is halfway through a restore.
 import codec
 import error
+import file_trees
 import io
 import sha256
 import uuid
@@ -27,6 +29,7 @@ pub fn store(source: fn() -> List<u8>? fails error.Error) -> TraceFile {
       add(chunk)
     }
   }) catch io.Error(e) {
+    discard(name)  // A save can fail after the file has its name.
     fail e.no_effect_error()
   }
 
@@ -37,9 +40,11 @@ pub fn open(file: TraceFile) -> io.File {
   io.open(path_of(file.name)) catch e { fail e.no_effect_error() }
 }
 
-// For a file that no row ever named. If this fails, the next start removes it.
-pub fn discard(file: TraceFile) {
-  io.remove(path_of(file.name)) catch e { Log.line("couldn't remove an unused upload: {e}") }
+// For a file that no row ever named.
+pub fn discard(name: Str) {
+  as_cleanup(() => io.remove(path_of(name))) catch e {
+    Log.line("couldn't remove an unused upload: {e}")
+  }
 }
 
 data Removals {}
@@ -50,16 +55,37 @@ pub fn remove_later(edit tx: Tx, team_id: Str, file: TraceFile) {
   Removals {}.add(edit tx, team_id, file.name)
 }
 
+// A job is never given up, since nothing else removes a deleted trace's file.
 pub fn run_removals() {
-  Removals {}.run_calls(database, :exact, job => {
-    io.remove(path_of(job.value)) catch e { fail e.error() }
-  })
+  Removals {}.run_calls(database, :exact, remove, jobs.Options { give_up: :not_ever })
+}
+
+fn remove(job: jobs.Job<Text>) {
+  io.remove(path_of(job.value)) catch e { fail e.error() }
 }
 
 // Call this before serving, while no upload is under way.
 pub fn prepare() {
   io.make_folders(folder())
-  for name in io.list_names(folder()) {
-    if not database.state().has_trace_file(name) { io.remove(path_of(name)) }
+  names = io.list_names(folder())
+  for name in names {
+    if is_partial_upload(name) { discard(name) }
   }
+
+  kept = names.count(name => is_upload_name(name) and not database.state().has_trace_file(name))
+  match kept {
+    0 => {}
+    1 => Log.line("kept 1 file in DATA/traces that this store has no trace for")
+    else => Log.line("kept {kept} files in DATA/traces that this store has no trace for")
+  }
+}
+
+fn is_upload_name(name: Str) -> Bool { uuid.parse(name) is not none }
+
+// Until it's whole, `io.save_with` keeps the file NAME as .NAME.RANDOM.SUFFIX.
+fn is_partial_upload(name: Str) -> Bool {
+  name.split('.').list() is ["", final_name, _, _]
+    and is_upload_name(final_name)
+    and file_trees.is_unfinished(name)
+    and io.stat_no_follow(path_of(name))?.kind == :file
 }

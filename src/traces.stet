@@ -96,11 +96,11 @@ fn upload(
   (is_new, view) = database.change(rules.caller(caller), (state, tx) => {
     add_trace(edit state, edit tx, team_id, label.name, file, quota)
   }) catch e {
-    if e.had_no_effect() { trace_files.discard(file) }
+    if e.had_no_effect() { trace_files.discard(file.name) }
     fail e
   }
 
-  if not is_new { trace_files.discard(file) }
+  if not is_new { trace_files.discard(file.name) }
   out.send(http.json_of(if is_new { 201 } else { 200 }, view))
 }
 
