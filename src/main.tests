@@ -8,11 +8,15 @@ import tasks
 import server/access_test { Customer }
 import server/request_search
 import server/scenarios { Reply, TestClient, anonymous, as_user, becomes_true, kill, start }
+import server/verbs { Verbs }
 
 fn with_server(scenario: fn()) { scenarios.run(main, scenario) }
 
-fn sign_up(name: Str) -> TestClient {
-  as_user(name).with_login(anonymous().post("/join", "name={name}&password={name}+password", :form))
+fn sign_up(name: Str) -> TestClient { as_user(name).with_login(ask_to_sign_up(name)) }
+
+fn ask_to_sign_up(name: Str) -> Reply {
+  encoded = name.percent_encode()
+  anonymous().post("/join", "name={encoded}&password={encoded}+password", :form)
 }
 
 fn log_in(name: Str) -> TestClient {
@@ -26,7 +30,7 @@ fn start_team(client: TestClient) -> Text {
 }
 
 fn bring_in(member: TestClient, team: Str, colleague: TestClient) {
-  expect member.put("{team}/invitations/{colleague.name}", "").status() == 204
+  expect member.put("{team}/invitations/{colleague.name.percent_encode()}", "").status() == 204
   expect colleague.post("{team}/join", "").status() == 204
 }
 
@@ -78,6 +82,60 @@ test "an invitation works once, and ends with the membership of whoever sent it"
     expect ann.put("{team}/invitations/cy", "").status() == 204
     expect ann.delete("{team}/members/cy").status() == 204
     expect cy.post("{team}/join", "").status() == 404
+  })
+}
+
+// Earlier releases let an email address sign up.
+fn serve_old_sign_up() {
+  with saved_state.Store = database.open() {
+    http.serve("127.0.0.1", scenarios.port, http.Config {}, sign_in, http.coded_errors, router => {
+      router.write("POST /join", (_: http.Anyone<http.NoLimit>, request: http.Request) => {
+        members.sign_up_by_name(request, database)
+      })
+    }, store: database.upkeep())
+  }
+}
+
+fn main_or_old_sign_up() -> u8 {
+  if Env.get("OLD_SIGN_UP") != "1" { return main() }
+
+  serve_old_sign_up() catch e { panic("{e}") }
+  0
+}
+
+test "someone who is already named by an email address can be removed, and can leave"
+    with scenarios {
+  scenarios.run(main_or_old_sign_up, settings: ["OLD_SIGN_UP=1"], () => {
+    for name in ["ann", "bob@example.com"] { _ = sign_up(name) }
+    start(["OLD_SIGN_UP="])
+    (ann, bob) = (log_in("ann"), log_in("bob@example.com"))
+    for remover in [ann, bob] {
+      team = start_team(bob)
+      bring_in(bob, team, ann)
+      trace_path = add_trace(ann, team, burst)
+      expect remover.delete("{team}/members/bob@example.com").status() == 204
+      expect ann.get("{team}/members").json_at("members") == `["ann"]`
+      expect bob.get("{team}/traces").status() == 404 and bob.get(trace_path).status() == 404
+    }
+
+    expect ask_to_sign_up("bob@example.com").status() == 400
+  })
+}
+
+test "a new name can't be an email address" with scenarios {
+  with_server(() => {
+    for name in ["bob@example.com", "e@f"] {
+      refused = ask_to_sign_up(name)
+      expect refused.status() == 400 and refused.text_at("message").contains("email address")
+    }
+
+    ann = sign_up("ann")
+    team = start_team(ann)
+    for name in ["@dee", "Bob Smith"] {
+      bring_in(ann, team, sign_up(name))
+      expect ann.delete("{team}/members/{name.percent_encode()}").status() == 204
+      expect ann.get("{team}/members").json_at("members") == `["ann"]`
+    }
   })
 }
 
