@@ -139,6 +139,49 @@ test "a new name can't be an email address" with scenarios {
   })
 }
 
+// These mean something in an address or a path, or change with case or Unicode's normal form.
+const name_parts: List<Text> = [
+  "a",
+  "B",
+  "@",
+  ".",
+  " ",
+  "/",
+  "\\",
+  "%2F",
+  "?",
+  "#",
+  ";",
+  "+",
+  "İ",
+  "ß",
+  "\u{301}",
+  "＠",
+]
+
+type NamePart = Int where 0 <= it < name_parts.size
+type OddName = List<NamePart> where 1 <= it.size <= 4
+
+test "whoever can sign up can be invited, can be removed and can leave" (names: List<OddName>)
+    with scenarios {
+  set_time_limit(5m)
+  with_server(() => {
+    ann = sign_up("ann")
+    team = start_team(ann)
+    for parts in names {
+      signed_up = ask_to_sign_up(parts.map(at => name_parts[at]).join(""))
+      if signed_up.status() is 400 | 409 { continue }
+
+      colleague = as_user(signed_up.text_at("name")).with_login(signed_up)
+      for remover in [ann, colleague] {
+        bring_in(ann, team, colleague)
+        expect remover.delete("{team}/members/{colleague.name.percent_encode()}").status() == 204
+        expect colleague.get("{team}/traces").status() == 404
+      }
+    }
+  })
+}
+
 const burst =
   "time_us,channel,bytes\n0,imu,100\n0,gps,150\n0,imu,10\n0,imu,20\n0,imu,30\n7,imu,101\n"
 
