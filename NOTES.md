@@ -19,6 +19,8 @@ None.
 11. Every packet that's sent pays for its overhead exactly once.
 12. If I give no overhead, I get the same answers as I did before there were overheads.
 13. Starting the server never deletes a trace that nobody deleted, or a file that it didn't make.
+14. Every member of a team can be removed from it, and can leave it, except the last one while it has
+    traces.
 
 ## Other rules
 - A bucket starts full and refills continuously. A packet leaves whole, once it has all its tokens.
@@ -65,4 +67,6 @@ None.
 - Every member may do everything in a team, including removing another. That withdraws any
   invitation to or from that person. A download that they've begun goes on to its end.
 - A team ends when its last member leaves, which they can do only once it has no traces.
+- An older account that's named by an email address can log in, leave and be removed. Inviting it gets
+  404.
 - An account can't be deleted.

@@ -103,6 +103,9 @@ for `TRACE/sizings/:id`.
 | `DELETE REPLAY`, `DELETE SIZING` | Deletes one, even as it runs |
 | `DELETE TRACE` | Deletes a trace with its replays and sizings |
 
+A new account's name can't be an email address, since the service can't confirm one. Any name that has
+an `@` counts as one, unless it begins with `@`. Percent-encode a name in a path.
+
 A trace is CSV, of up to 1 GiB and 1,000 channels, with the header `time_us,channel,bytes`. Times
 are whole microseconds below 2^53, in order within each channel. A packet has 1 to 1,000,000 bytes.
 A channel's name is a letter or digit, and then up to 63 of those or `_ - . /`.
@@ -223,6 +226,7 @@ for choosing a pool puts a trace only with those of up to 2 MiB, or up to eight 
 
 - An accepted trace is checked, and an accepted replay or sizing is finished, through races, crashes and
   full disks.
+- Whoever can sign up can be invited, can be removed and can leave.
 - A start deletes no trace, and no file of your own in `DATA/traces`, whichever store it finds.
 - A team's traces and ledgers stay within `TEAM_BYTES`.
 - A setting or a goal with no overhead is shown as it was before there were overheads, and has the same

@@ -2,7 +2,6 @@
 import error
 import json { Json }
 import server/http { Created, Request, Response, SignedIn }
-import server/members { Members }
 import server/private_rows { Private }
 import server/verbs { Verbs }
 import ./access
@@ -56,12 +55,10 @@ fn list_members(caller: SignedIn<Text>, request: Request, team_id: Str) -> Membe
   }
 }
 
-fn id_of(accounts: Members, name: Str) -> Text { error.found(accounts.by_name(name)).id }
-
 fn invite(caller: SignedIn<Text>, request: Request, team_id: Str, name: Str) -> Response {
   database.write(request, caller, (state, tx) => {
     var team = access.viewer_for(state, tx.user_id, team_id).team(state)
-    invited_id = id_of(tx.members, name)
+    invited_id = error.found(tx.members.by_name(name)).id
     if team.member_ids.has(invited_id) { return http.empty(204) }
 
     team.invitations[invited_id] = tx.user_id
@@ -91,7 +88,9 @@ fn join(caller: SignedIn<Text>, request: Request, team_id: Str) -> Response {
 fn remove_member(caller: SignedIn<Text>, request: Request, team_id: Str, name: Str) -> Response {
   database.write(request, caller, (state, tx) => {
     var team = access.viewer_for(state, tx.user_id, team_id).team(state)
-    leaver_id = id_of(tx.members, name)
+
+    // An older account may be named by an unconfirmed address, which `by_name` doesn't find.
+    leaver_id = error.found(tx.members.any_by_name(name)).id
     if team.member_ids.has(leaver_id) { tx.withhold_stored_responses(leaver_id) }
     team.member_ids.retain(id => id != leaver_id)
     team.invitations.retain((to, by) => to != leaver_id and by != leaver_id)
