@@ -1468,6 +1468,64 @@ test "whatever stores it starts on, DATA/traces has my traces and my own files, 
   })
 }
 
+const pair_goal = goal("imu", bucket: 100, queue: 0, delay: 0)
+
+// The path of the only trace's file.
+fn stored_path() -> Text {
+  [name] = io.list_names("data/traces") else panic("there's one file")
+  "data/traces/{name}"
+}
+
+// Removes the file if `contents` is none.
+fn overwrite(path: Str, contents: Text?) {
+  if contents is some(text) {
+    scenarios.write_file(path, text)
+  } else {
+    scenarios.remove_file(path)
+  }
+}
+
+test "work on a damaged trace says so, and uploading it again mends it" with scenarios {
+  with_server(() => {
+    ann = sign_up("ann")
+    team = start_team(ann)
+    id = ann.post("{team}/traces?name=hot-fire-1", pair, :text).text_at("id")
+    trace_path = "{team}/traces/{id}"
+    _ = settled(ann, trace_path)
+    first_setting = setting("imu", 1000, 100, 1)
+    first = finish(ann, trace_path, ask(ann, trace_path, [first_setting]))
+    first_ledger = pair_ledger.replace("dropped_queue_full,", "delayed,90000")
+
+    (changed, shortened) = (pair.replace("10000", "90000"), pair.replace("10000,imu,100\n", ""))
+    overwrite(stored_path(), each(some(changed), some(shortened), none))
+    replay_path = finish(ann, trace_path, ask(ann, trace_path, [pair_setting]))
+    sized_path = sizing_path(trace_path, sized(ann, trace_path, [pair_goal]))
+    for _ in 0..2 {
+      for reply in [ann.get(replay_path), ann.get(sized_path)] {
+        expect reply.text_at("status") == "trace_damaged"
+        expect not reply.body.contains("report") and not reply.body.contains("result")
+      }
+
+      expect ann.get("{replay_path}/ledger").status() == 409
+      expect ann.get("{trace_path}/sizings").text_at("sizings.0.status") == "trace_damaged"
+      expect ann.get(first).text_at("status") == "done" and ledger_of(ann, first) == first_ledger
+      start([])
+    }
+
+    again = ann.post("{team}/traces?name=copy", pair, :text)
+    expect again.status() == 200 and again.text_at("id") == id
+    expect again.text_at("name") == "hot-fire-1" and ann.get("{trace_path}/file").body == pair
+    expect scenarios.read_file(stored_path()) == pair
+
+    expect ask(ann, trace_path, [pair_setting]).status() == 202
+    expect ask_to_size(ann, trace_path, [pair_goal]).status() == 202
+    expect settled(ann, replay_path).text_at("status") == "done"
+    expect ledger_of(ann, replay_path) == pair_ledger
+    expect settled(ann, sized_path).int_at("result.settings.imu.bytes_per_second") == 10_000
+    expect ask(ann, trace_path, [first_setting]).status() == 200
+  })
+}
+
 // Creates one customer, which is a team. The tests that use this find each route by themselves.
 fn set_up_customer(name: Str) -> Customer {
   (owner, spare, colleague) = (sign_up(name), log_in(name), sign_up("{name}2"))
