@@ -4,6 +4,7 @@ import gzip
 import io
 import json
 import sha256
+import sim
 import tasks
 import server/access_test { Customer }
 import server/request_search
@@ -1523,6 +1524,81 @@ test "work on a damaged trace says so, and uploading it again mends it" with sce
     expect ledger_of(ann, replay_path) == pair_ledger
     expect settled(ann, sized_path).int_at("result.settings.imu.bytes_per_second") == 10_000
     expect ask(ann, trace_path, [first_setting]).status() == 200
+  })
+}
+
+type Offset = Int where 0 <= it < pair.size
+type Damage = changed(Offset, to: Char) | cut_at(Offset) | extended(Text) | removed
+
+fn Damage.done_to_pair(self) -> Text? {
+  match self {
+    :changed(at, to) => "{pair[..at]}{to}{pair[at + 1..]}"
+    :cut_at(at) => pair[..at]
+    :extended(more) => pair + more
+    :removed => none
+  }
+}
+
+// Replays and sizes `pair`, and returns how each ended. One that's done has to be right.
+fn work_on_pair(client: TestClient, trace_path: Str) -> List<Text> {
+  asked = ask(client, trace_path, [pair_setting])
+  found = sized(client, trace_path, [pair_goal])
+  replay_path = finish(client, trace_path, asked)
+  statuses = [client.get(replay_path), found].map(reply => reply.text_at("status"))
+  if statuses[0] == "done" { expect ledger_of(client, replay_path) == pair_ledger }
+  if statuses[1] == "done" {
+    expect found.int_at("result.total_bytes_per_second") == 10_000
+  }
+
+  statuses
+}
+
+test "however a trace is damaged, nothing is worked out from it until it's mended" (
+  damage: Damage,
+  is_checked_first: Bool,
+) with scenarios {
+  if damage.done_to_pair() == pair { return }
+
+  scenarios.run(
+    main,
+    settings: ["STET_PAUSE_JOBS={if is_checked_first { "" } else { "1" }}"],
+    () => {
+      ann = sign_up("ann")
+      team = start_team(ann)
+      trace_path = "{team}/traces/{upload(ann, team, pair).text_at("id")}"
+      scenarios.wait(1s)
+      overwrite(stored_path(), damage.done_to_pair())
+      if is_checked_first {
+        expect work_on_pair(ann, trace_path) == ["trace_damaged", "trace_damaged"]
+      } else {
+        start(["STET_PAUSE_JOBS="])
+        scenarios.wait(20s)
+        expect ann.get(trace_path).text_at("status") == "checking"
+      }
+
+      expect upload(ann, team, pair).status() == 200
+      expect becomes_true(1s, () => ann.get(trace_path).text_at("status") == "ready")
+      expect work_on_pair(ann, trace_path) == ["done", "done"]
+    },
+  )
+}
+
+test "whenever a trace is damaged, no answer is wrong" with scenarios {
+  with_server(() => {
+    ann = sign_up("ann")
+    trace_path = add_trace(ann, start_team(ann), pair)
+    (statuses, _) = simulate(
+      only: [],
+      () => tasks.all(
+        () => work_on_pair(ann, trace_path),
+        () => {
+          scenarios.wait(Duration.from_ms(Sim.below(40)))
+          overwrite(stored_path(), pair.replace("10000", "90000"))
+        },
+      ),
+    )
+
+    expect statuses.all(status => status is "done" | "trace_damaged")
   })
 }
 
