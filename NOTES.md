@@ -21,6 +21,7 @@ None.
 13. Starting the server never deletes a trace that nobody deleted, or a file that it didn't make.
 14. Every member of a team can be removed from it, and can leave it, except the last one while it has
     traces.
+15. A report or a sizing is never worked out from anything but the trace that I uploaded.
 
 ## Other rules
 - A bucket starts full and refills continuously. A packet leaves whole, once it has all its tokens.
@@ -56,8 +57,8 @@ None.
 - A start counts a file as kept if its name is a UUID, as an upload's is, and the store has no trace
   for it. A crash just as an upload ends can leave one, which stays. The count also includes the file
   of a trace that was deleted just before the server stopped, which is then removed.
-- If a trace's file is missing, as after a restore without `DATA/traces`, its replays and sizings stay
-  pending.
+- Each check, replay and sizing first compares its trace with the upload, on four more shared workers.
+- A trace that's damaged before it has been checked stays `checking` until it's mended.
 - A replay whose ledger would take the team's past `TEAM_BYTES` ends as `over_quota`, with no
   report. Asking for it again runs it again. A trace that's over the quota gets 403.
 - A sizing makes no replay or ledger, and counts toward no quota but the number of sizings.

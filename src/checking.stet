@@ -46,21 +46,26 @@ pub fn run() {
   })
 }
 
-// Returns none if the trace has been deleted, or was checked by another job.
+// Returns none if the trace has been deleted, or was checked by another job. A verdict is final, so
+// if the file is damaged, this fails and is tried again.
 fn check_trace(job: jobs.Job<Order>) -> Check? {
   order = job.value
-  var slices = Slices(try unchecked_file(order)), survey = Survey()
   runtime.set_tenant(ids.tenant_number(order.team_id))  // This is whose turns they are.
-  while not slices.is_finished {
-    survey = take_turn(survey, edit slices) catch e {
-      match e {
-        BadLine(bad) => return Check.invalid(bad.describe())
-        error.Error(cause) => if unchecked_file(order) is none { return none } else { fail cause }
-      }
+  survey = survey_whole(order) catch e {
+    match e {
+      BadLine(bad) => return Check.invalid(bad.describe())
+      error.Error(cause) => if unchecked_file(order) is none { return none } else { fail cause }
     }
   }
 
-  Check.ready(survey.totals())
+  Check.ready((try survey).totals())
+}
+
+fn survey_whole(order: Order) -> Survey? {
+  file = try unchecked_file(order)
+  var slices = try Slices.verified(file, () => unchecked_file(order) is not none), survey = Survey()
+  while not slices.is_finished() { survey = take_turn(survey, edit slices) }
+  survey
 }
 
 fn unchecked_file(order: Order) -> TraceFile? {

@@ -19,6 +19,7 @@ import ./replaying
 import ./replays
 import ./sizing
 import ./sizings
+import ./slices
 import ./state { database }
 import ./teams
 import ./trace_files
@@ -35,6 +36,13 @@ claim never uses private_rows.read_as except [
 
 claim never uses replaying.request except [replays.find_or_start]
 claim never uses sizing.request except [sizings.find_or_start]
+
+// Nothing is worked out from a trace's file except through slices.stet, which checks what it reads.
+claim never uses trace_files.open except [
+  slices.Slices.verified,
+  slices.Slices.next,
+  traces.download,
+]
 
 claim never uses jobs.Queue.add except [
   checking.request,

@@ -21,8 +21,8 @@ import ./access
 import ./ids
 import ./places
 import ./replayer { ChannelSetting, Replayer, Report }
-import ./slices { Slices }
-import ./state { database, Progress, ReplayKey, State, Trace }
+import ./slices { is_damage, Slices }
+import ./state { database, Progress, ReplayKey, State, Trace, TraceFile }
 
 const worker_count = 4
 
@@ -73,7 +73,7 @@ pub fn run() {
 }
 
 // How a job ends. A replay is `unwanted` if it has been deleted, or was finished by another job.
-type Ending = finished(report: Report) | over_quota | unwanted
+type Ending = finished(report: Report) | over_quota | trace_damaged(source: Trace) | unwanted
 
 // A replay that's deleted and asked for again has two jobs, and either may finish it. Its id comes
 // from its team's and its trace's, so it's the only one with that id.
@@ -93,10 +93,23 @@ fn replay(job: jobs.Job<Order>) {
   if ran is none { fail jobs.again_in(10s) }
 }
 
-// The ledger is written to its file as the turns make it.
 fn replay_now(order: Order) -> Ending {
-  var (slices, replayer) = starting_point(database.state(), order) else return :unwanted
+  (source, plan) = inputs(database.state(), order) else return :unwanted
   Log.line("starting the replay {order.replay_id} of the trace {order.trace_id}")
+  report = replay_file(order, source.file, plan) catch e {
+    if not is_pending(database.state(), order) { return :unwanted }
+    if e.client_code() == "over_quota" { return :over_quota }
+    if is_damage(e) { return :trace_damaged(source) }
+    fail e
+  }
+
+  :finished(report else return :unwanted)
+}
+
+// The ledger is written to its file as the turns make it.
+fn replay_file(order: Order, file: TraceFile, plan: [ChannelSetting]) -> Report? {
+  var slices = try Slices.verified(file, () => is_pending(database.state(), order))
+  var replayer = Frozen.of(Replayer(plan))
   attachments.create(
     rules.no_caller(),
     order.team_id,
@@ -105,7 +118,7 @@ fn replay_now(order: Order) -> Ending {
     () => {
       // This has to fail, since returning none would save a ledger that's cut short.
       if not is_pending(database.state(), order) { fail error.conflict("the replay is unwanted") }
-      if slices.is_finished { return none }
+      if slices.is_finished() { return none }
 
       result = work_queue.call(Turns, Turn { replayer, slices })
       replayer = result.replayer
@@ -114,23 +127,14 @@ fn replay_now(order: Order) -> Ending {
     },
     database,
     (state, _, ledger) => advance(edit state, order, _ => :pending(ledger)),
-  ) catch e {
-    if not is_pending(database.state(), order) { return :unwanted }
-    if e.client_code() == "over_quota" { return :over_quota }
-    fail e
-  }
+  )
 
-  :finished(replayer.report())
+  replayer.report()
 }
 
 fn need_of(state: State, order: Order) -> places.Need? {
   (source, plan) = try inputs(state, order)
   places.need_for(source, plan.map(each => each.setting.queue_packets))
-}
-
-fn starting_point(state: State, order: Order) -> (Slices, Frozen<Replayer>)? {
-  (source, plan) = try inputs(state, order)
-  (Slices(source.file), Frozen.of(Replayer(plan)))
 }
 
 fn inputs(state: State, order: Order) -> (Trace, List<ChannelSetting>)? {
@@ -160,9 +164,15 @@ fn take_turn(turn: Turn) -> TurnResult {
 }
 
 fn save(edit state: State, order: Order, ending: Ending) {
+  // If the trace has been uploaded again since, the damage may be gone.
+  if ending is :trace_damaged(source) and inputs(state, order) is some((now, _)) and now != source {
+    fail jobs.again_in(0s)
+  }
+
   advance(edit state, order, ledger => match (ending, ledger) {
     (:finished(report), some(file)) => :done(report.rows, file)
     (:over_quota, _) => :over_quota
+    (:trace_damaged(_), _) => :trace_damaged
 
     // It was deleted and asked for again, so a newer job will finish it.
     (:finished(_), none) | (:unwanted, _) => :pending(ledger)

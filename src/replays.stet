@@ -39,6 +39,7 @@ fn summary(id: Str, replay: Replay) -> ReplayView {
     :pending(_) => "pending"
     :done(_, _) => "done"
     :over_quota => "over_quota"
+    :trace_damaged => "trace_damaged"
   }
 
   settings = Map.of(replay.plan, each => (each.channel, each.setting))
@@ -112,7 +113,8 @@ pub fn find_or_start(
   key: ReplayKey,
   plan: List<ChannelSetting>,
 ) -> Replay {
-  claim if viewer.find_replay(old state, key) is some(known) and known.progress is not :over_quota {
+  claim if viewer.find_replay(old state, key) is some(known)
+      and known.progress is :pending(_) | :done(_, _) {
     result == known and identical(state, old state) and replaying.request never called
   } else {
     result.plan == plan
@@ -123,8 +125,8 @@ pub fn find_or_start(
 
   claim before replaying.request(_, wanted) { wanted == key }
 
-  // One that was over the quota has no report, and the team may have made room since.
-  if viewer.find_replay(state, key) is some(known) and known.progress is not :over_quota {
+  // Any other has no report, and the team may since have made room, or mended the trace.
+  if viewer.find_replay(state, key) is some(known) and known.progress is :pending(_) | :done(_, _) {
     return known
   }
 

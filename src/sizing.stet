@@ -18,8 +18,8 @@ import ./access
 import ./ids
 import ./places
 import ./sizer { ChannelFinding, ChannelGoal, Sizer }
-import ./slices { Slices }
-import ./state { database, Sizing, SizingKey, State, Trace }
+import ./slices { is_damage, Slices }
+import ./state { database, SizingKey, State, Trace, TraceFile }
 
 const worker_count = 4
 
@@ -59,6 +59,8 @@ pub fn run() {
   })
 }
 
+type Ending = finished(findings: List<ChannelFinding>) | trace_damaged(source: Trace)
+
 // A sizing that's deleted and asked for again has two jobs, and either may finish it.
 const one_run = slots.Limit { name: "runs of a sizing", max_per_key: 1 }
 
@@ -67,20 +69,30 @@ fn size(job: jobs.Job<Order>) {
   need = need_of(database.state(), order) else return
   runtime.set_tenant(ids.tenant_number(order.team_id))  // This is whose turns they are.
   ran = slots.try_run(one_run, order.sizing_id, () => {
-    findings = places.run(:sizings, need, () => size_now(order)) else return
+    ending = places.run(:sizings, need, () => size_now(order)) else return
 
     // This is saved before the slot is freed, or another job could begin the sizing again.
-    database.change(rules.no_caller(), (state, _) => save(edit state, order, findings))
+    database.change(rules.no_caller(), (state, _) => save(edit state, order, ending))
   })
 
   if ran is none { fail jobs.again_in(10s) }
 }
 
 // Returns none if the sizing has been deleted, or was finished by another job.
-fn size_now(order: Order) -> List<ChannelFinding>? {
+fn size_now(order: Order) -> Ending? {
   (source, goals) = try inputs(database.state(), order)
   Log.line("starting the sizing {order.sizing_id} of the trace {order.trace_id}")
-  var sizer = Frozen.of(Sizer(goals)), slices = Slices(source.file, window_bytes)
+  findings = size_file(order, source.file, goals) catch e {
+    if is_damage(e) { return Ending.trace_damaged(source) }
+    fail e
+  }
+
+  Ending.finished(try findings)
+}
+
+fn size_file(order: Order, file: TraceFile, goals: [ChannelGoal]) -> List<ChannelFinding>? {
+  var slices = try Slices.verified(file, window_bytes, () => is_pending(database.state(), order))
+  var sizer = Frozen.of(Sizer(goals))
   while not sizer.is_finished() {
     ran = slots.run_when_free("sizings", () => worker_count, forever, () => {
       is_wanted = is_pending(database.state(), order)
@@ -103,7 +115,7 @@ fn take_turn(edit sizer: Frozen<Sizer>, edit slices: Slices) {
   var turn_bytes = 0
   while turn_bytes < min_turn_bytes and not sizer.is_finished() {
     slice = slices.next()
-    ends_pass = slices.is_finished
+    ends_pass = slices.is_finished()
     sizer = cores.compute(() => advanced(sizer, slice, ends_pass)) else fail interrupted()
     if ends_pass { slices.rewind() }
     turn_bytes += slice.size
@@ -137,14 +149,24 @@ fn inputs(state: State, order: Order) -> (Trace, List<ChannelGoal>)? {
 
 fn is_pending(state: State, order: Order) -> Bool {
   access.worker_for(order.team_id).find_sizing(state, order.key()) is some(found)
-    and found.findings is none
+    and found.progress is :pending
 }
 
 // The id comes from the file and the goals, so the findings hold even if it was deleted and asked
 // for again.
-fn save(edit state: State, order: Order, findings: List<ChannelFinding>) {
-  found = access.worker_for(order.team_id).find_sizing(state, order.key()) else return
-  if found.findings is not none { return }
+fn save(edit state: State, order: Order, ending: Ending) {
+  worker = access.worker_for(order.team_id)
+  var found = worker.find_sizing(state, order.key()) else return
+  if found.progress is not :pending { return }
 
-  state.sizings.put(order.key(), Private(order.team_id, Sizing { ..found, findings }))
+  found.progress = match ending {
+    :finished(findings) => :done(findings)
+    :trace_damaged(source) => {
+      // If the trace has been uploaded again since, the damage may be gone.
+      if worker.find_trace(state, order.trace_id) != source { fail jobs.again_in(0s) }
+      :trace_damaged
+    }
+  }
+
+  state.sizings.put(order.key(), Private(order.team_id, found))
 }

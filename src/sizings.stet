@@ -59,12 +59,18 @@ pub data SizingView is Json {
 }
 
 fn in_full(id: Str, found: Sizing) -> SizingView {
+  (status, result) = match found.progress {
+    :pending => ("pending", none)
+    :done(findings) => ("done", some(result_of(findings)))
+    :trace_damaged => ("trace_damaged", none)
+  }
+
   SizingView {
     id,
     requested_at: found.requested_at,
-    status: if found.findings is none { "pending" } else { "done" },
+    status,
     goals: Map.of(found.goals, each => (each.channel, each.goal)),
-    result: found.findings.map(findings => result_of(findings)),
+    result,
   }
 }
 
@@ -105,7 +111,7 @@ fn create(
     goals = goals_for(viewer.get_trace(state, trace_id), new.goals)
     id = id_of(trace_id, goals)
     found = find_or_start(edit state, edit tx, viewer, viewer.sizing_key(trace_id, id), goals)
-    http.json_of(if found.findings is none { 202 } else { 200 }, in_full(id, found))
+    http.json_of(if found.progress is :done(_) { 200 } else { 202 }, in_full(id, found))
   })
 }
 
@@ -122,20 +128,23 @@ pub fn find_or_start(
   key: SizingKey,
   goals: List<ChannelGoal>,
 ) -> Sizing {
-  claim if viewer.find_sizing(old state, key) is some(known) {
+  claim if viewer.find_sizing(old state, key) is some(known)
+      and known.progress is not :trace_damaged {
     result == known and identical(state, old state) and sizing.request never called
   } else {
     result.goals == goals
-      and result.findings is none
+      and result.progress is :pending
       and viewer.find_sizing(state, key) == result
       and sizing.request.calls.size == 1
   }
 
   claim before sizing.request(_, wanted) { wanted == key }
 
-  if viewer.find_sizing(state, key) is some(known) { return known }
+  if viewer.find_sizing(state, key) is some(known) and known.progress is not :trace_damaged {
+    return known
+  }
 
-  new = Sizing { goals, requested_at: tx.now, findings: none }
+  new = Sizing { goals, requested_at: tx.now, progress: :pending }
   state.sizings.put(key, Private(viewer.team_id(), new))
   sizing.request(edit tx, key)
   new

@@ -81,6 +81,7 @@ pub type Progress =
   | pending(ledger: attachments.File?)
   | done(report: List<ChannelReport>, ledger: attachments.File)
   | over_quota
+  | trace_damaged
 
 pub data Replay { plan: List<ChannelSetting>, requested_at: Moment, progress: Progress }
 
@@ -97,8 +98,25 @@ pub ReplayIndexes is store.Indexes<ReplayKey, Private<Replay>> {
   }
 }
 
-// It has `findings` once it's done.
-pub data Sizing { goals: List<ChannelGoal>, requested_at: Moment, findings: List<ChannelFinding>? }
+pub type SizingProgress = pending | done(findings: List<ChannelFinding>) | trace_damaged
+
+pub data Sizing { goals: List<ChannelGoal>, requested_at: Moment, progress: SizingProgress }
+
+pub Sizing is store.Row {
+  version = 2
+  fn upgrade(take old: SizingV1) -> Sizing {
+    progress: SizingProgress = if old.findings is some(findings) {
+      :done(findings)
+    } else {
+      :pending
+    }
+
+    Sizing { goals: old.goals, requested_at: old.requested_at, progress }
+  }
+}
+
+data SizingV1 { goals: List<ChannelGoal>, requested_at: Moment, findings: List<ChannelFinding>? }
+pub SizingV1 is store.Row
 
 // The ids of the team, the trace and the sizing. The last comes from the goals.
 pub type SizingKey = (Text, Text, Text)
@@ -282,7 +300,7 @@ pub State is saved_state.Stored {
     proved require kept_reports_kept
 
     findings_kept = sizings.all_changes(before.sizings, ((team_id, _, _), was, now) => {
-      now is none or inside(was, private_rows.read_as(team_id))?.findings is none
+      now is none or inside(was, private_rows.read_as(team_id))?.progress is not some(:done(_))
     })
 
     kept_findings_kept =
@@ -353,7 +371,7 @@ fn advances(was: Replay?, now: Replay?) -> Bool {
 }
 
 fn ends_sizing(was: Sizing?, now: Sizing?) -> Bool {
-  now is some(sized) and was == Sizing { ..sized, findings: none }
+  now is some(sized) and was == Sizing { ..sized, progress: :pending }
 }
 
 fn covers(plan: [ChannelSetting], totals: [ChannelTotal]) -> Bool {

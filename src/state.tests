@@ -246,8 +246,8 @@ fn put_sizing(
   owner: Str = "red",
   goals: List<ChannelGoal> = [],
 ) {
-  findings = if is_done { some(List<ChannelFinding>()) } else { none }
-  row = Sizing { goals, requested_at: Moment.epoch(), findings }
+  progress: SizingProgress = if is_done { :done([]) } else { :pending }
+  row = Sizing { goals, requested_at: Moment.epoch(), progress }
   state.sizings.put(("red", "ready", id), Private(owner, row))
 }
 
@@ -298,4 +298,14 @@ test "a team has at most 1,000 sizings, and may finish them all" {
   put_sizing(edit before, "a")
   expect not is_allowed(before, "ann", state => put_sizing(edit state, "b"))
   expect is_allowed(before, "", state => put_sizing(edit state, "a", is_done: true))
+}
+
+test "a sizing that an earlier release saved is still pending, or still done" (old_row: SizingV1) {
+  row = Sizing.upgrade(old_row)
+  expect row.goals == old_row.goals and row.requested_at == old_row.requested_at
+  expect match row.progress {
+    :pending => old_row.findings is none
+    :done(findings) => old_row.findings == findings
+    :trace_damaged => false
+  }
 }

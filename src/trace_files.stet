@@ -36,9 +36,7 @@ pub fn store(source: fn() -> List<u8>? fails error.Error) -> TraceFile {
   TraceFile { name, size, sha256: codec.hex(hash.digest()) }
 }
 
-pub fn open(file: TraceFile) -> io.File {
-  io.open(path_of(file.name)) catch e { fail e.no_effect_error() }
-}
+pub fn open(file: TraceFile) -> io.File { io.open(path_of(file.name)) }
 
 // For a file that no row ever named.
 pub fn discard(name: Str) {

@@ -160,7 +160,8 @@ fn download(
 ) {
   file = database.read(request, state => file_for(state, caller.id, team_id, trace_id))
   head = http.user_file_download("text/csv", "trace.csv", [])
-  out.send_file(request, trace_files.open(file), head)
+  opened = trace_files.open(file) catch e { fail e.no_effect_error() }
+  out.send_file(request, opened, head)
 }
 
 pub fn file_for(state: State, user_id: Str, team_id: Str, trace_id: Str) -> TraceFile {
