@@ -79,6 +79,11 @@ setting that it finds carries it. With `"overhead_bytes": 8` in the goal above, 
 
 The default is 0, and a setting or a goal shows the field only if it's above that.
 
+If a trace's file is missing, or isn't what you uploaded, a replay or a sizing ends as
+**`trace_damaged`**, with no report, ledger or result. Upload the original again to mend it, and then
+ask again. The trace keeps its id, name, reports and sizings. **Downloads aren't checked,** so you get
+a damaged trace as it's stored, and 500 for a missing one.
+
 ## Routes
 
 TEAM stands for `/teams/:id`, TRACE for `TEAM/traces/:id`, REPLAY for `TRACE/replays/:id`, and SIZING
@@ -90,16 +95,16 @@ for `TRACE/sizings/:id`.
 | `POST /teams`, `GET /teams` | Starts a team, or lists yours |
 | `PUT TEAM/invitations/:name` | Invites someone, who accepts with `POST TEAM/join` |
 | `GET TEAM/members`, `DELETE TEAM/members/:name` | Lists members, or removes one |
-| `POST TEAM/traces?name=…` | Uploads a trace: 201, or 200 if the team has that file already |
+| `POST TEAM/traces?name=…` | Uploads a trace: 201, or 200 if the team has that file already, which mends the stored copy |
 | `GET TEAM/traces`, `GET TRACE` | A trace is `checking`, `ready` with its `channels`, or `invalid` with its `problem` |
-| `GET TRACE/file` | Downloads it |
+| `GET TRACE/file` | Downloads it, without checking it |
 | `POST TRACE/replays` | Asks for a replay: 202 while it's pending, or 200 with the kept report |
 | `GET TRACE/replays?limit=…&from=…` | Lists the settings that were tried, newest first. Pass `next` as `from` |
-| `GET REPLAY` | A replay is `pending`, `done` with its `report`, or `over_quota` |
+| `GET REPLAY` | A replay is `pending`, `done` with its `report`, `over_quota` or `trace_damaged` |
 | `GET REPLAY/ledger` | Downloads the ledger, as gzipped CSV |
 | `POST TRACE/sizings` | Asks for a sizing: 202 while it's pending, or 200 with the kept result |
 | `GET TRACE/sizings?limit=…&from=…` | Lists them, newest first, each with its `goals` and any `total_bytes_per_second` |
-| `GET SIZING` | A sizing is `pending`, or `done` with its `result` |
+| `GET SIZING` | A sizing is `pending`, `done` with its `result`, or `trace_damaged` |
 | `DELETE REPLAY`, `DELETE SIZING` | Deletes one, even as it runs |
 | `DELETE TRACE` | Deletes a trace with its replays and sizings |
 
@@ -120,7 +125,7 @@ may hold 1,000,000 packets in all. A goal has the same limits, with just one of 
 The proofs share three limits:
 - They say that an answer is right, and not that one comes. That work gets finished is only tested.
 - They cover the store's records, and **not the files on disk.** Keeping and removing the files of
-  traces and ledgers is only tested, and a stored trace is never compared with what was uploaded.
+  traces and ledgers is only tested.
 - They take the store and Stet's other libraries at their word.
 
 ### Shaping a channel
@@ -163,6 +168,15 @@ A sizing reads its trace several times. **Proved,** for any goals, if it reads t
   right.
 - Each channel gets one answer, which depends on no other channel.
 - Reading the trace 40 times is enough, however many channels there are.
+
+### Damaged traces
+
+It's **proved** that, apart from downloads, only the code that reads slices calls the function that
+opens a trace. That what it reads is what you uploaded is **checked on every read,** by SHA-256: the
+whole file first, and then each slice again, in each pass.
+
+It's **only tested** that this finds damage, that the work then ends as `trace_damaged`, and that
+uploading the trace again mends it.
 
 ### From the request to the reply
 

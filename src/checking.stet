@@ -34,6 +34,9 @@ pub fn request(edit tx: Tx, team_id: Str, trace_id: Str) {
   Checks {}.add(edit tx, team_id, Order { team_id, trace_id })
 }
 
+// Call this once a trace is mended, or its check may wait for some minutes.
+pub fn retry(edit tx: Tx, team_id: Str) { Checks {}.retry_now_for(edit tx, team_id) }
+
 // A job is never given up, so a trace that's waiting for its check always has one. Any number may
 // start, since one holds only its channels' totals between turns.
 pub fn run() {

@@ -1513,8 +1513,10 @@ test "work on a damaged trace says so, and uploading it again mends it" with sce
       start([])
     }
 
+    rows = scenarios.stored_rows("traces")
     again = ann.post("{team}/traces?name=copy", pair, :text)
     expect again.status() == 200 and again.text_at("id") == id
+    expect scenarios.stored_rows("traces") != rows  // A running job learns of the mend by this.
     expect again.text_at("name") == "hot-fire-1" and ann.get("{trace_path}/file").body == pair
     expect scenarios.read_file(stored_path()) == pair
 
@@ -1599,6 +1601,71 @@ test "whenever a trace is damaged, no answer is wrong" with scenarios {
     )
 
     expect statuses.all(status => status is "done" | "trace_damaged")
+  })
+}
+
+test "work that's asked for after a mend isn't ended by the damage from before it" with scenarios {
+  set_time_limit(5m)
+  with_server(() => {
+    ann = sign_up("ann")
+    team = start_team(ann)
+    trace_path = add_trace(ann, team, pair)
+    overwrite(stored_path(), pair.replace("10000", "90000"))
+    deletes_trace = each(false, true)
+    sim.set_max_delay(500ms)
+    statuses = simulate(only: [:slow], () => {
+      _ = tasks.all(
+        () => ask(ann, trace_path, [pair_setting]),
+        () => ask_to_size(ann, trace_path, [pair_goal]),
+        () => {
+          if deletes_trace { expect ann.delete(trace_path).status() == 204 }
+          add_trace(ann, team, pair)
+        },
+      )
+      work_on_pair(ann, trace_path)
+    })
+
+    expect statuses == ["done", "done"]
+  })
+}
+
+test "a trace that's deleted as it's mended has a file only if it's still there" with scenarios {
+  with_server(() => {
+    ann = sign_up("ann")
+    team = start_team(ann)
+    trace_path = add_trace(ann, team, pair)
+    sim.set_max_delay(500ms)
+    simulate(only: [:slow], () => {
+      _ = tasks.all(
+        () => upload(ann, team, pair),
+        () => {
+          scenarios.wait(Duration.from_ms(Sim.below(10)))
+          ann.delete(trace_path)
+        },
+      )
+      scenarios.wait(1s)
+    })
+
+    expect io.list_names("data/traces").size == ann.get("{team}/traces").int_at("traces.size")
+  })
+}
+
+test "whatever fails, an upload that gets 200 has mended the trace, and none harms it"
+    with scenarios {
+  set_time_limit(5m)
+  with_server(() => {
+    ann = sign_up("ann")
+    team = start_team(ann)
+    trace_path = add_trace(ann, team, pair)
+    is_damaged = each(false, true)
+    if is_damaged { overwrite(stored_path(), none) }
+    again = simulate(() => upload(ann, team, pair))
+
+    scenarios.power_loss()
+    start([])
+    if again.end is :status(200) or not is_damaged {
+      expect ann.get("{trace_path}/file").body == pair
+    }
   })
 }
 

@@ -63,7 +63,14 @@ pub type Check = checking | ready(channels: List<ChannelTotal>) | invalid(proble
 pub data TraceFile { name: Text, size: Size, sha256: Text }
 
 // The recording of one test run. Its key is its team's id and its own, which comes from its hash.
-pub data Trace { name: Name, uploaded_at: Moment, file: TraceFile, check: Check }
+// `mend_count` lets a job tell that the file has been replaced since it began.
+pub data Trace {
+  name: Name,
+  uploaded_at: Moment,
+  file: TraceFile,
+  check: Check,
+  mend_count: Int = 0,
+}
 
 // These find a trace by its file's name, and add up the sizes of each team's files.
 pub data TraceIndexes { file: store.Index<Text>, bytes: store.Index<Text> }

@@ -38,7 +38,21 @@ pub fn store(source: fn() -> List<u8>? fails error.Error) -> TraceFile {
 
 pub fn open(file: TraceFile) -> io.File { io.open(path_of(file.name)) }
 
-// For a file that no row ever named.
+// Moves a new upload of the same contents into the place of a trace's file. That keeps its name, so
+// an older copy of the store still finds it.
+pub fn mend(stored: TraceFile, upload: TraceFile) {
+  require upload.sha256 == stored.sha256
+
+  io.rename(path_of(upload.name), path_of(stored.name)) catch e {
+    discard(upload.name)
+    fail e.error()
+  }
+
+  // If the trace was deleted meanwhile, its removal may have come too early.
+  if not database.state().has_trace_file(stored.name) { discard(stored.name) }
+}
+
+// For a file that's known not to be any trace's.
 pub fn discard(name: Str) {
   as_cleanup(() => io.remove(path_of(name))) catch e {
     Log.line("couldn't remove an unused upload: {e}")

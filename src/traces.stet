@@ -78,7 +78,8 @@ pub fn channels_of(source: Trace) -> List<ChannelTotal> {
 
 data Label is http.Query { name: Name }
 
-// A file that's uploaded again is the same trace, with the same reports.
+// A file that's uploaded again is the same trace, with the same reports. It replaces the stored
+// one, which may be damaged.
 fn upload(
   caller: SignedIn<Text>,
   edit out: http.Stream,
@@ -93,29 +94,37 @@ fn upload(
     slots.try_run(uploads_at_once, team_id, () => trace_files.store(() => out.next_chunk(request)))
   file = stored else fail error.new(429, "the team has too many uploads under way")
   quota = settings.Given<Quota>.get()
-  (is_new, view) = database.change(rules.caller(caller), (state, tx) => {
-    add_trace(edit state, edit tx, team_id, label.name, file, quota)
+  id = ids.of_contents(team_id, file.sha256)
+  found = database.change(rules.caller(caller), (state, tx) => {
+    find_or_add(edit state, edit tx, team_id, id, label.name, file, quota)
   }) catch e {
     if e.had_no_effect() { trace_files.discard(file.name) }
     fail e
   }
 
-  if not is_new { trace_files.discard(file.name) }
-  out.send(http.json_of(if is_new { 201 } else { 200 }, view))
+  is_new = found.file == file
+  if not is_new {
+    trace_files.mend(found.file, file)
+    database.change(
+      rules.caller(caller),
+      (state, tx) => record_mend(edit state, edit tx, team_id, id),
+    )
+  }
+
+  out.send(http.json_of(if is_new { 201 } else { 200 }, in_full(id, found)))
 }
 
-// Returns whether the trace is new, and how it now looks.
-fn add_trace(
+fn find_or_add(
   edit state: State,
   edit tx: Tx,
   team_id: Str,
+  id: Str,
   name: Name,
   file: TraceFile,
   quota: Quota,
-) -> (Bool, TraceView) {
+) -> Trace {
   viewer = access.viewer_for(state, tx.user_id, team_id)
-  id = ids.of_contents(team_id, file.sha256)
-  if viewer.find_trace(state, id) is some(known) { return (false, in_full(id, known)) }
+  if viewer.find_trace(state, id) is some(known) { return known }
   if state.trace_bytes_of(team_id) + file.size > quota.team_bytes {
     fail error.forbidden("the team's traces would take too much room", code: "over_quota")
   }
@@ -123,7 +132,16 @@ fn add_trace(
   new = Trace { name, uploaded_at: tx.now, file, check: :checking }
   state.traces.insert(viewer.trace_key(id), Private(team_id, new))
   checking.request(edit tx, team_id, id)
-  (true, in_full(id, new))
+  new
+}
+
+fn record_mend(edit state: State, edit tx: Tx, team_id: Str, id: Str) {
+  viewer = access.viewer_for(state, tx.user_id, team_id)
+  var found = viewer.find_trace(state, id) else return
+  found.mend_count += 1
+  tx.allow_when_full()  // This adds no row.
+  state.traces.put(viewer.trace_key(id), Private(team_id, found))
+  if found.check is :checking { checking.retry(edit tx, team_id) }
 }
 
 pub data TraceList is Json { traces: List<TraceView> }
