@@ -1,8 +1,10 @@
 #!/usr/bin/env python3
 """Has work wait for memory, and checks that it holds up nothing that could start."""
+import itertools
+import random
 import time
 
-from service import HEADER, Team, goal, start_server
+from service import HEADER, Team, goal, setting, single_burst, start_server
 
 PAIR = HEADER + "0,imu,100\n10000,imu,100\n"
 
@@ -29,10 +31,47 @@ def check_short_sizing(red, blue):
     assert all(blue.settled(path)["status"] == "done" for path in waiting)
 
 
+def replay(team, trace, queue, number):
+    return team.ask(trace, {"a": setting(number + 1, 1, queue)})
+
+
+def sizing(team, trace, queue, number):
+    return team.size(trace, {"a": goal(queue, number, bucket_bytes=10**8)})
+
+
+def burst_of(team, size):
+    return team.upload(single_burst("0,a,1\n", size)[0])
+
+
+def are_pending(team, paths):
+    return all(team.call("GET", path)["status"] == "pending" for path in paths)
+
+
+def check_any_that_fits(red, blue):
+    """Whatever blue has waiting, work that there's memory for ends before any of that, or red's."""
+    rng = random.Random(1)
+
+    # Each is a trace and a queue. The last shares red's pool, and fits beside it.
+    short, medium, long = (burst_of(blue, size) for size in (100, 7 << 20, 17 << 20))
+    fitting = [(short, 0), (medium, 10**6), (long, 0), (long, 100_000)]
+    for ask, (trace, queue) in itertools.product((replay, sizing), fitting):
+        red_trace, blue_trace = burst_of(red, 128 << 20), burst_of(blue, 128 << 20)
+        running = ask(red, red_trace, 10**6, 0)
+        time.sleep(0.2)
+        waiting = [ask(blue, blue_trace, rng.choice([500_000, 999_999, 10**6]), number)
+                   for number in range(rng.randint(4, 20))]
+        assert blue.settled(ask(blue, trace, queue, 0))["status"] == "done"
+        assert are_pending(red, [running]) and are_pending(blue, waiting), \
+            f"a {ask.__name__} with a queue of {queue} was held up by {len(waiting)} that waited"
+        blue.call("DELETE", blue_trace)
+        red.call("DELETE", red_trace)
+
+
 def main():
     server = start_server(STET_MEMORY="1G")
     try:
         red, blue = Team("red"), Team("blue")
+        check_any_that_fits(red, blue)
         check_short_sizing(red, blue)
     finally:
         server.kill()
