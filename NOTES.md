@@ -42,13 +42,17 @@ None.
 - A report or a sizing is kept until it or its trace is deleted, and is reused only within its team.
 - A trace's replays and sizings are deleted 100 at a time, so a `DELETE` that fails may have removed
   some.
-- A team runs up to four replays at once, and its others wait. All teams' share four workers.
+- A team runs up to four replays at once, and its others wait. All teams' share four workers. One that
+  waits takes none of the four, and no place, so a later one may start first.
 - A replay waits for a place in one of eight pools, by its trace's length (up to 2 MiB, 16 MiB,
   128 MiB or 1 GiB) and by whether it may need over 2 MiB of memory, as queues of about 50,000
   packets do. A pool has a 24th of the memory limit, of which one team may take a quarter, and 512
   places, or fewer if the process can open under 8,192 files. So a replay may wait for others of about
   its own length. With 24 GiB, that takes 128 busy teams, or 8 whose queues all hold a million packets.
-- Sizings wait by those two rules too, but have their own four for each team, four workers and eight
+- Teams take turns at a pool. Other teams' replays pass one that doesn't fit only while it couldn't
+  start anyway. A team's replays start in order if they share a pool and need the same whole number of
+  MiB.
+- Sizings wait by those three rules too, but have their own four for each team, four workers and eight
   pools. So no check or replay waits for a sizing to end, even in the same team.
 - However many channels it has, a sizing takes no longer than about 40 replays of its trace.
 - A team has up to two traces checked at once. All teams' checks share four more workers.

@@ -232,6 +232,8 @@ for choosing a pool puts a trace only with those of up to 2 MiB, or up to eight 
 **Only tested:**
 - A job asks for the right pool, and waits for nothing else.
 - The long checks, replays and sizings of 300 teams don't hold up another team's short ones.
+- Work that's waiting for memory doesn't hold up its team's work that could start.
+- A team runs at most four replays and four sizings at once, and teams take turns at a pool.
 - No check or replay waits for a sizing to end, and a sizing stops when it's deleted.
 - Replays and sizings with long queues wait for memory, and don't use up the server's.
 - A sizing takes no longer than about 40 replays.

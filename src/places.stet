@@ -10,16 +10,16 @@ import error
 import net
 import runtime
 import system
-import server/slots
+import tasks
+import ./ids
 import ./shaper { QueueLimit }
 import ./state { Trace }
+import ./waiting_line { Job, Line }
 
 const pool_count = 8
 const max_per_pool = 512
 
 pub const max_started = pool_count * max_per_pool
-
-pub type Kind = replays | sizings
 
 pub data Need { trace_bytes: Size, memory_bytes: Size }
 
@@ -36,22 +36,55 @@ pub fn need_for(source: Trace, queues: [QueueLimit]) -> Need {
   Need { trace_bytes: source.file.size, memory_bytes }
 }
 
-// Waits for a place, and runs `work` in it. Teams take turns at the places that come free.
-pub fn run<R>(kind: Kind, need: Need, work: fn() -> R fails error.Error) -> R {
-  // Between them, one kind's pools get a third of the process's memory and half of its files.
+// The owner to give a job in its queue. A job takes some 60 KB once it's waiting for a place, so
+// the queue sends just four of each owner's. The rest share their pool, and need the same memory to
+// within a MiB, so they'd have to wait too.
+pub fn owner_for(team_id: Str, need: Need) -> Text {
+  claim result.starts_with(team_id)
+
+  "{team_id} {pool_of(need)} {need.memory_bytes >> 20}"
+}
+
+// Replays have one of these, and sizings another.
+pub port type Pools { line: Line, min_bytes: Size, last_id: Int = 0 }
+
+pub locked port Places = Pools
+
+pub fn Pools.new() -> Pools {
+  // Between them, the pools get a third of the process's memory and half of its files.
   pool_bytes = limit_on(:memory_limit) / (3 * pool_count)
   places = min(max_per_pool, limit_on(:handles) / (2 * pool_count))
 
-  // None counts for less than one place's share, which limits their number too.
-  bytes = max(need.memory_bytes, pool_bytes.ceil_div(places))
-  slots.run_when_free_by_size(
-    "{kind.name} {pool_of(need)}",
-    bytes,
-    pool_bytes,
-    forever,
-    max_per_tenant: pool_bytes / 4,
-    work,
-  ) else fail error.unavailable("the wait for a place was interrupted")
+  // No job counts for less than one place's share, which limits their number too.
+  Pools { line: Line(pool_bytes), min_bytes: pool_bytes.ceil_div(places) }
+}
+
+const started = tasks.Notify.new()
+
+internal fn Pools.join(edit self, team: Int, need: Need) -> Ticket {
+  @last_id += 1
+  job = Job { id: @last_id, team, pool: pool_of(need), bytes: max(need.memory_bytes, @min_bytes) }
+  for each in @line.join(job) { started.derive(each).wake_all() }
+  Ticket { id: job.id }
+}
+
+internal fn Pools.leave(edit self, id: Int) {
+  for each in @line.leave(id) { started.derive(each).wake_all() }
+}
+
+internal fn Pools.has_started(self, id: Int) -> Bool { @line.is_running(id) }
+
+// This frees the place however its job ends, even by a panic.
+unique type Ticket { id: Int } cleanup Places.leave(id)
+
+// Waits for a place, and runs `work` in it.
+pub fn run<R>(team_id: Str, need: Need, work: fn() -> R fails error.Error) -> R {
+  ticket = Places.join(ids.tenant_number(team_id), need)
+  if not started.derive(ticket.id).wait_until(() => Places.has_started(ticket.id)) {
+    fail error.unavailable("the wait for a place was interrupted")
+  }
+
+  work()
 }
 
 fn limit_on(resource: net.Metric) -> Size { runtime.read(resource) else system.no_limit }

@@ -23,6 +23,7 @@ import ./places
 import ./replayer { ChannelSetting, Replayer, Report }
 import ./slices { is_damage, Slices }
 import ./state { database, Progress, ReplayKey, State, Trace, TraceFile }
+import ./waiting_line
 
 const worker_count = 4
 
@@ -45,12 +46,12 @@ data TurnResult { replayer: Frozen<Replayer>, slices: Slices, ledger_part: List<
 locked port Turns = work_queue.Queue<Turn, TurnResult>
 
 // Call this in the change that makes the replay pending.
-pub fn request(edit tx: Tx, key: ReplayKey) {
+pub fn request(edit tx: Tx, key: ReplayKey, need: places.Need) {
   claim jobs.Queue.add.calls.size == 1
-  claim before jobs.Queue.add(_, _, owner, _) { owner == key.0 }
+  claim before jobs.Queue.add(_, _, owner, _) { owner == places.owner_for(key.0, need) }
 
   (team_id, trace_id, replay_id) = key
-  Replays {}.add(edit tx, team_id, Order { team_id, trace_id, replay_id })
+  Replays {}.add(edit tx, places.owner_for(team_id, need), Order { team_id, trace_id, replay_id })
 }
 
 // A job is never given up, so a pending replay always has one. Any number may wait for a place.
@@ -58,13 +59,13 @@ pub fn run() {
   options = jobs.Options {
     give_up: :not_ever,
     max_concurrent: system.no_limit,
-    max_concurrent_per_owner: worker_count,
+    max_concurrent_per_owner: waiting_line.max_per_team,
     try_timeout: forever,
     limits: tasks.Limits {},
   }
 
   // A job has one turn at a time, so with no reserve the queue is never full.
-  with Turns = work_queue.new(places.max_started, reserve: 0) {
+  with Turns = work_queue.new(places.max_started, reserve: 0), places.Places = places.Pools() {
     _ = tasks.all(
       () => Replays {}.run_calls(database, :exact, replay, options),
       () => tasks.each_index(worker_count, _ => work_queue.worker(Turns, take_turn)),
@@ -84,7 +85,7 @@ fn replay(job: jobs.Job<Order>) {
   need = need_of(database.state(), order) else return
   runtime.set_tenant(ids.tenant_number(order.team_id))  // This is whose turns they are.
   ran = slots.try_run(one_run, order.replay_id, () => {
-    ending = places.run(:replays, need, () => replay_now(order))
+    ending = places.run(order.team_id, need, () => replay_now(order))
 
     // This is saved before the slot is freed, or another job could begin the replay again.
     database.change(rules.no_caller(), (state, _) => save(edit state, order, ending))
@@ -134,6 +135,10 @@ fn replay_file(order: Order, file: TraceFile, plan: [ChannelSetting]) -> Report?
 
 fn need_of(state: State, order: Order) -> places.Need? {
   (source, plan) = try inputs(state, order)
+  need_for(source, plan)
+}
+
+pub fn need_for(source: Trace, plan: [ChannelSetting]) -> places.Need {
   places.need_for(source, plan.map(each => each.setting.queue_packets))
 }
 

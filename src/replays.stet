@@ -8,6 +8,7 @@ import server/saved_state { Tx }
 import server/verbs { Verbs }
 import ./access { Viewer }
 import ./ids
+import ./places { Need }
 import ./replayer { ChannelReport, ChannelSetting }
 import ./replaying
 import ./shaper { max_queued_packets, Setting }
@@ -93,9 +94,11 @@ fn create(
 ) -> Response {
   database.write(request, caller, (state, tx) => {
     viewer = access.viewer_for(state, tx.user_id, team_id)
-    plan = plan_for(viewer.get_trace(state, trace_id), new.settings)
+    source = viewer.get_trace(state, trace_id)
+    plan = plan_for(source, new.settings)
     id = id_of(trace_id, plan)
-    replay = find_or_start(edit state, edit tx, viewer, viewer.replay_key(trace_id, id), plan)
+    need = replaying.need_for(source, plan)
+    replay = find_or_start(edit state, edit tx, viewer, viewer.replay_key(trace_id, id), plan, need)
     http.json_of(if replay.progress is :done(_, _) { 200 } else { 202 }, in_full(id, replay))
   })
 }
@@ -112,6 +115,7 @@ pub fn find_or_start(
   viewer: Viewer,
   key: ReplayKey,
   plan: List<ChannelSetting>,
+  need: Need,
 ) -> Replay {
   claim if viewer.find_replay(old state, key) is some(known)
       and known.progress is :pending(_) | :done(_, _) {
@@ -123,7 +127,7 @@ pub fn find_or_start(
       and replaying.request.calls.size == 1
   }
 
-  claim before replaying.request(_, wanted) { wanted == key }
+  claim before replaying.request(_, wanted, _) { wanted == key }
 
   // Any other has no report, and the team may since have made room, or mended the trace.
   if viewer.find_replay(state, key) is some(known) and known.progress is :pending(_) | :done(_, _) {
@@ -132,7 +136,7 @@ pub fn find_or_start(
 
   replay = Replay { plan, requested_at: tx.now, progress: :pending(none) }
   state.replays.put(key, Private(viewer.team_id(), replay))
-  replaying.request(edit tx, key)
+  replaying.request(edit tx, key, need)
   replay
 }
 

@@ -20,6 +20,7 @@ import ./places
 import ./sizer { ChannelFinding, ChannelGoal, Sizer }
 import ./slices { is_damage, Slices }
 import ./state { database, SizingKey, State, Trace, TraceFile }
+import ./waiting_line
 
 const worker_count = 4
 
@@ -40,23 +41,25 @@ Sizings is jobs.Queue {
 }
 
 // Call this in the change that adds the sizing.
-pub fn request(edit tx: Tx, key: SizingKey) {
+pub fn request(edit tx: Tx, key: SizingKey, need: places.Need) {
   claim jobs.Queue.add.calls.size == 1
-  claim before jobs.Queue.add(_, _, owner, _) { owner == key.0 }
+  claim before jobs.Queue.add(_, _, owner, _) { owner == places.owner_for(key.0, need) }
 
   (team_id, trace_id, sizing_id) = key
-  Sizings {}.add(edit tx, team_id, Order { team_id, trace_id, sizing_id })
+  Sizings {}.add(edit tx, places.owner_for(team_id, need), Order { team_id, trace_id, sizing_id })
 }
 
 // A job is never given up, so a pending sizing always has one. Any number may wait for a place.
 pub fn run() {
-  Sizings {}.run_calls(database, :exact, size, jobs.Options {
+  options = jobs.Options {
     give_up: :not_ever,
     max_concurrent: system.no_limit,
-    max_concurrent_per_owner: worker_count,
+    max_concurrent_per_owner: waiting_line.max_per_team,
     try_timeout: forever,
     limits: tasks.Limits {},
-  })
+  }
+
+  with places.Places = places.Pools() { Sizings {}.run_calls(database, :exact, size, options) }
 }
 
 type Ending = finished(findings: List<ChannelFinding>) | trace_damaged(source: Trace)
@@ -69,7 +72,7 @@ fn size(job: jobs.Job<Order>) {
   need = need_of(database.state(), order) else return
   runtime.set_tenant(ids.tenant_number(order.team_id))  // This is whose turns they are.
   ran = slots.try_run(one_run, order.sizing_id, () => {
-    ending = places.run(:sizings, need, () => size_now(order)) else return
+    ending = places.run(order.team_id, need, () => size_now(order)) else return
 
     // This is saved before the slot is freed, or another job could begin the sizing again.
     database.change(rules.no_caller(), (state, _) => save(edit state, order, ending))
@@ -135,6 +138,10 @@ fn interrupted() -> error.Error { error.unavailable("the sizing was interrupted"
 
 fn need_of(state: State, order: Order) -> places.Need? {
   (source, goals) = try inputs(state, order)
+  need_for(source, goals)
+}
+
+pub fn need_for(source: Trace, goals: [ChannelGoal]) -> places.Need {
   places.need_for(source, goals.map(each => each.goal.queue_packets))
 }
 

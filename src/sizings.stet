@@ -7,6 +7,7 @@ import server/saved_state { Tx }
 import server/verbs { Verbs }
 import ./access { Viewer }
 import ./ids
+import ./places { Need }
 import ./replays { WantedPage }
 import ./search { Goal, Unmet }
 import ./shaper { Setting }
@@ -108,9 +109,11 @@ fn create(
 ) -> Response {
   database.write(request, caller, (state, tx) => {
     viewer = access.viewer_for(state, tx.user_id, team_id)
-    goals = goals_for(viewer.get_trace(state, trace_id), new.goals)
+    source = viewer.get_trace(state, trace_id)
+    goals = goals_for(source, new.goals)
     id = id_of(trace_id, goals)
-    found = find_or_start(edit state, edit tx, viewer, viewer.sizing_key(trace_id, id), goals)
+    need = sizing.need_for(source, goals)
+    found = find_or_start(edit state, edit tx, viewer, viewer.sizing_key(trace_id, id), goals, need)
     http.json_of(if found.progress is :done(_) { 200 } else { 202 }, in_full(id, found))
   })
 }
@@ -127,6 +130,7 @@ pub fn find_or_start(
   viewer: Viewer,
   key: SizingKey,
   goals: List<ChannelGoal>,
+  need: Need,
 ) -> Sizing {
   claim if viewer.find_sizing(old state, key) is some(known)
       and known.progress is not :trace_damaged {
@@ -138,7 +142,7 @@ pub fn find_or_start(
       and sizing.request.calls.size == 1
   }
 
-  claim before sizing.request(_, wanted) { wanted == key }
+  claim before sizing.request(_, wanted, _) { wanted == key }
 
   if viewer.find_sizing(state, key) is some(known) and known.progress is not :trace_damaged {
     return known
@@ -146,7 +150,7 @@ pub fn find_or_start(
 
   new = Sizing { goals, requested_at: tx.now, progress: :pending }
   state.sizings.put(key, Private(viewer.team_id(), new))
-  sizing.request(edit tx, key)
+  sizing.request(edit tx, key, need)
   new
 }
 

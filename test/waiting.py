@@ -67,11 +67,29 @@ def check_any_that_fits(red, blue):
         red.call("DELETE", red_trace)
 
 
+def check_four_at_once(red, blue):
+    """A team's fifth waits for its own four, in whichever pools, and holds up no other team."""
+    long, longer = burst_of(blue, 128 << 20), burst_of(blue, 129 << 20)
+    blue_trace, red_trace = burst_of(blue, 7 << 20), burst_of(red, 7 << 20)
+    running = [sizing(blue, trace, 0, number) for trace in (long, longer) for number in range(2)]
+    time.sleep(0.5)
+    fifth = sizing(blue, blue_trace, 10**6, 1)
+    for number in range(2):
+        assert red.settled(sizing(red, red_trace, 10**6, number))["status"] == "done"
+    assert are_pending(blue, [*running, fifth])
+
+    blue.call("DELETE", running[0])
+    assert blue.settled(fifth)["status"] == "done"
+    for trace in (long, longer):
+        blue.call("DELETE", trace)
+
+
 def main():
     server = start_server(STET_MEMORY="1G")
     try:
         red, blue = Team("red"), Team("blue")
         check_any_that_fits(red, blue)
+        check_four_at_once(red, blue)
         check_short_sizing(red, blue)
     finally:
         server.kill()
