@@ -33,6 +33,7 @@ None.
 - Departures are exact. A reported delay is rounded up to a microsecond, and the mean of those, over
   the delayed packets alone, to the nearest.
 - A trace may have CR LF line endings, blank lines and a byte order mark. A line has at most 200 bytes.
+  The header has to be the first line, so a blank line before it makes the trace invalid.
 - An invalid trace is kept until it's deleted. Replaying or sizing it, or one that's being checked,
   gets 409.
 - A file that's uploaded again keeps its first name.
@@ -71,6 +72,7 @@ None.
   person may be in 100 teams.
 - Every member may do everything in a team, including removing another. That withdraws any
   invitation to or from that person. A download that they've begun goes on to its end.
+- A second invitation to the same person replaces the first, so removing its sender withdraws both.
 - A team ends when its last member leaves, which they can do only once it has no traces.
 - An older account that's named by an email address can log in, leave and be removed. Inviting it gets
   404.

@@ -58,6 +58,9 @@ gives `max_delay_us`, `mean_delay_us` and `peak_queue_packets`. The **ledger** h
     0,imu,20,dropped_queue_full,
     7,imu,101,dropped_too_large,
 
+A ledger may be several gzip streams joined together. `gunzip` and Python's `gzip` read them all, but
+some readers, such as Python's `zlib.decompress`, silently stop after the first.
+
 A **goal** gives a channel's rate or its bucket, and the sizing finds the least whole value of the
 other with which a replay drops nothing, and delays nothing by more than `max_delay_us`. The
 **result**'s `settings` can be replayed as they stand:

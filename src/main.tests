@@ -86,6 +86,20 @@ test "an invitation works once, and ends with the membership of whoever sent it"
   })
 }
 
+test "a second invitation replaces the first" with scenarios {
+  with_server(() => {
+    (ann, bo, cy) = (sign_up("ann"), sign_up("bo"), sign_up("cy"))
+    team = start_team(ann)
+    bring_in(ann, team, bo)
+    for member in [ann, bo] {
+      expect member.put("{team}/invitations/cy", "").status() == 204
+    }
+
+    expect ann.delete("{team}/members/bo").status() == 204
+    expect cy.post("{team}/join", "").status() == 404
+  })
+}
+
 // Earlier releases let an email address sign up.
 fn serve_old_sign_up() {
   with saved_state.Store = database.open() {
@@ -231,6 +245,7 @@ test "an invalid trace says which line is wrong" with scenarios {
     team = start_team(ann)
     for (text, problem) in [
       ("", "line 1: the header must be time_us,channel,bytes"),
+      ("\n{burst}", "line 1: the header must be time_us,channel,bytes"),
       ("{burst}6,imu,1", "line 8: the time is before that of the channel's previous packet"),
       ("{burst}{"1".repeat(3 << 20)}\n", "line 8: a line can have at most 200 bytes"),
     ] {
