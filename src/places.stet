@@ -38,7 +38,7 @@ pub fn need_for(source: Trace, queues: [QueueLimit]) -> Need {
 
 // The owner to give a job in its queue. A job takes some 60 KB once it's waiting for a place, so
 // the queue sends just four of each owner's. The rest share their pool, and need the same memory to
-// within a MiB, so they'd have to wait too.
+// within a MiB, so they'd gain next to nothing by being there.
 pub fn owner_for(team_id: Str, need: Need) -> Text {
   claim result.starts_with(team_id)
 

@@ -64,8 +64,15 @@ pub fn Slices.rewind(edit self) {
 // There's always a first slice, even of an empty file.
 pub fn Slices.next(edit self) -> List<u8> {
   require not @is_finished()
+
+  // Each slice begins where the last one ended, and they stop only at the end of the file.
+  claim @cursor.file == old @cursor.file
   claim if succeeds {
-    Cursor.next.calls.size == 1 and last Cursor.next(_) returned read_now and read_now == result
+    @cursor.at == old @cursor.at + result.size
+      and last io.File.read_exact(_, from, _) returned some(window)
+      and from == old @cursor.at
+      and result.is_prefix_of(window)
+      and (@cursor.is_finished or result.ends_with("\n") or not window.has('\n'))
   }
 
   slice = @cursor.next()
@@ -89,16 +96,6 @@ spec fn Cursor.is_at_start_of(self, file: TraceFile) -> Bool {
 
 fn Cursor.next(edit self) -> List<u8> {
   require not @is_finished
-
-  // Each slice begins where the last one ended, and they stop only at the end of the file.
-  claim @file == old @file
-  claim if succeeds {
-    @at == old @at + result.size
-      and last io.File.read_exact(_, from, _) returned some(window)
-      and from == old @at
-      and result.is_prefix_of(window)
-      and (@is_finished or result.ends_with("\n") or not window.has('\n'))
-  }
 
   wanted = min(@window_bytes, @file.size - @at)
   var window = read_window(@file, @at, wanted) catch io.Error(e) {
