@@ -1,38 +1,22 @@
 // These tests run the real server on a simulated network, disk and clock.
 import codec
-import gzip
 import io
-import json
 import sha256
 import sim
 import tasks
 import server/access_test { Customer }
 import server/request_search
-import server/scenarios { Reply, TestClient, anonymous, as_user, becomes_true, kill, start }
+import server/scenarios { Reply, TestClient, as_user, becomes_true, kill, start }
 import server/verbs { Verbs }
-
-fn with_server(scenario: fn()) { scenarios.run(main, scenario) }
-
-fn sign_up(name: Str) -> TestClient { as_user(name).with_login(ask_to_sign_up(name)) }
-
-fn ask_to_sign_up(name: Str) -> Reply {
-  encoded = name.percent_encode()
-  anonymous().post("/join", "name={encoded}&password={encoded}+password", :form)
+import ./scenes/samples {
+  burst, flight, flight_result, framed, goal, gps_goal, header, imu_goal, long_name, longer_burst,
+  pair, pair_goal, pair_ledger, pair_setting, setting, steady_trace,
 }
-
-fn log_in(name: Str) -> TestClient {
-  as_user(name)
-    .with_login(anonymous().post("/login", "name={name}&password={name}+password", :form))
-}
-
-// Returns the new team's path.
-fn start_team(client: TestClient) -> Text {
-  "/teams/{client.post("/teams", "\{\"name\":\"{client.name} avionics\"}").text_at("id")}"
-}
-
-fn bring_in(member: TestClient, team: Str, colleague: TestClient) {
-  expect member.put("{team}/invitations/{colleague.name.percent_encode()}", "").status() == 204
-  expect colleague.post("{team}/join", "").status() == 204
+import ./scenes/steps {
+  add_replay, add_sizing, add_trace, ask_to_replay, ask_to_sign_up, ask_to_size, bring_in,
+  expect_burst_replayed, ledger_of, log_in, path_of_replay, path_of_sizing, path_of_trace,
+  replay_runs_since, replayed, settled, sign_up, sized, sizing_runs_since, start_team, upload,
+  with_server,
 }
 
 test "nobody is in more than 100 teams, even after a crash" with scenarios {
@@ -197,26 +181,6 @@ test "whoever can sign up can be invited, can be removed and can leave" (names: 
   })
 }
 
-const burst =
-  "time_us,channel,bytes\n0,imu,100\n0,gps,150\n0,imu,10\n0,imu,20\n0,imu,30\n7,imu,101\n"
-
-fn upload(client: TestClient, team: Str, text: Str) -> Reply {
-  client.post("{team}/traces?name={client.name}+hot+fire", text, :text)
-}
-
-// Waits for the background work on a trace, a replay or a sizing, and returns it as it then is.
-fn settled(client: TestClient, path: Str) -> Reply {
-  expect becomes_true(15m, () => client.get(path).text_at("status") is not "checking" | "pending")
-  client.get(path)
-}
-
-// Returns the path of the trace, once it has been checked.
-fn add_trace(client: TestClient, team: Str, text: Str) -> Text {
-  path = "{team}/traces/{upload(client, team, text).text_at("id")}"
-  _ = settled(client, path)
-  path
-}
-
 test "a trace is checked, and is the same trace if it's uploaded again" with scenarios {
   with_server(() => {
     ann = sign_up("ann")
@@ -224,7 +188,7 @@ test "a trace is checked, and is the same trace if it's uploaded again" with sce
     first = upload(ann, team, burst)
     expect first.status() == 201 and first.text_at("status") == "checking"
 
-    checked = settled(ann, "{team}/traces/{first.text_at("id")}")
+    checked = settled(ann, path_of_trace(team, first))
     expect checked.text_at("status") == "ready" and checked.int_at("size") == burst.size
     expect checked.json_at("channels.1") == `{"channel":"imu","offered":{"packets":5,"bytes":261}}`
 
@@ -274,35 +238,14 @@ test "traces are listed, downloaded and deleted" with scenarios {
   })
 }
 
-// One member of a request's `settings`.
-fn setting(channel: Str, rate: Int = 1000, bucket: Int = 100, queue: Int = 2) -> Text {
-  numbers = json.object().put("bytes_per_second", rate).put("bucket_bytes", bucket)
-  "\"{channel}\":{numbers.put("queue_packets", queue).finish()}"
-}
-
-fn ask(
-  client: TestClient,
-  trace_path: Str,
-  settings: [Text] = [setting("gps"), setting("imu")],
-) -> Reply {
-  client.post("{trace_path}/replays", "\{\"settings\":\{{settings.join(",")}}}")
-}
-
-// Returns the path of the replay, once it has ended.
-fn finish(client: TestClient, trace_path: Str, asked: Reply) -> Text {
-  path = "{trace_path}/replays/{asked.text_at("id")}"
-  _ = settled(client, path)
-  path
-}
-
 test "a replay runs in the background, and reports on each channel" with scenarios {
   with_server(() => {
     ann = sign_up("ann")
     trace_path = add_trace(ann, start_team(ann), burst)
-    asked = ask(ann, trace_path)
+    asked = ask_to_replay(ann, trace_path)
     expect asked.status() == 202 and asked.text_at("status") == "pending"
 
-    done = ann.get(finish(ann, trace_path, asked))
+    done = settled(ann, path_of_replay(trace_path, asked))
     expect done.text_at("status") == "done" and done.int_at("settings.imu.bucket_bytes") == 100
     expect done.json_at("report.0.dropped_too_large") == `{"packets":1,"bytes":150}`
     expect done.json_at("report.1.passed") == `{"packets":1,"bytes":100}`
@@ -317,14 +260,17 @@ test "a report is reused for the same trace and setting, and for no other" with 
     ann = sign_up("ann")
     team = start_team(ann)
     trace_path = add_trace(ann, team, burst)
-    done = ann.get(finish(ann, trace_path, ask(ann, trace_path)))
+    done = replayed(ann, trace_path)
 
     scenarios.power_loss()
     start([])
     scenarios.move_clock(scenarios.day * 400)
     back = log_in("ann")
-    again =
-      ask(back, add_trace(back, team, burst), [setting("imu"), setting("unused"), setting("gps")])
+    again = ask_to_replay(back, add_trace(back, team, burst), [
+      setting("imu"),
+      setting("unused"),
+      setting("gps"),
+    ])
     expect again.status() == 200 and again.body == done.body
 
     for other in [
@@ -332,10 +278,10 @@ test "a report is reused for the same trace and setting, and for no other" with 
       setting("imu", bucket: 101),
       setting("imu", queue: 3),
     ] {
-      expect ask(back, trace_path, [setting("gps"), other]).status() == 202
+      expect ask_to_replay(back, trace_path, [setting("gps"), other]).status() == 202
     }
 
-    expect ask(back, add_trace(back, team, "{burst}9,imu,1")).status() == 202
+    expect ask_to_replay(back, add_trace(back, team, longer_burst)).status() == 202
   })
 }
 
@@ -343,42 +289,29 @@ test "a replay needs a valid trace, and one sound setting for each of its channe
   with_server(() => {
     ann = sign_up("ann")
     team = start_team(ann)
-    expect ask(ann, add_trace(ann, team, "nonsense")).text_at("error") == "trace_invalid"
+    expect ask_to_replay(ann, add_trace(ann, team, "nonsense")).text_at("error") == "trace_invalid"
 
     trace_path = add_trace(ann, team, burst)
-    expect ask(ann, trace_path, [setting("imu")]).text_at("field") == "settings.gps"
-    expect ask(ann, trace_path, [setting("gps"), setting("imu"), setting("imu", rate: 5)]).status()
+    expect ask_to_replay(ann, trace_path, [setting("imu")]).text_at("field") == "settings.gps"
+    expect ask_to_replay(ann, trace_path, [setting("gps"), setting("imu"), setting("imu", rate: 5)])
+        .status()
       == 400
     for bad in [setting("imu", rate: 0), setting("imu", bucket: 0), setting("imu", queue: -1)] {
-      expect ask(ann, trace_path, [setting("gps"), bad]).status() == 400
+      expect ask_to_replay(ann, trace_path, [setting("gps"), bad]).status() == 400
     }
 
     longest = setting("imu", queue: 999_998)
-    expect ask(ann, trace_path, [setting("gps", queue: 3), longest]).text_at("error")
+    expect ask_to_replay(ann, trace_path, [setting("gps", queue: 3), longest]).text_at("error")
       == "queues_too_long"
-    expect ask(ann, trace_path, [setting("gps", queue: 2), longest]).status() == 202
+    expect ask_to_replay(ann, trace_path, [setting("gps", queue: 2), longest]).status() == 202
   })
-}
-
-fn ledger_of(client: TestClient, replay_path: Str) -> Text {
-  gzip.decompress(client.get("{replay_path}/ledger").bytes(), 1 << 30).utf8_lossy()
-}
-
-// A packet of 100 bytes each 50 ms, which is twice the usual setting's rate. The name is long so
-// that few packets make several slices.
-const long_name = "strain_gauge_on_the_forward_bulkhead_of_the_second_stage_fuel"
-
-fn steady_trace(packets: Int) -> Text {
-  var text = "time_us,channel,bytes\n"
-  for number in 0..packets { text.add("{number * 50_000},{long_name},100\n") }
-  text
 }
 
 test "the ledger has each packet of a trace of several slices, once and in order" with scenarios {
   with_server(() => {
     ann = sign_up("ann")
     trace_path = add_trace(ann, start_team(ann), steady_trace(30_000))
-    replay_path = finish(ann, trace_path, ask(ann, trace_path, [setting(long_name, queue: 1)]))
+    replay_path = add_replay(ann, trace_path, [setting(long_name, queue: 1)])
 
     // After the first three, every other packet finds the queue full.
     lines = ledger_of(ann, replay_path)
@@ -399,15 +332,15 @@ test "the ledger has each packet of a trace of several slices, once and in order
 }
 
 test "a replay whose ledger doesn't fit says so, and can be asked for again" with scenarios {
-  scenarios.run(main, settings: ["TEAM_BYTES={burst.size}"], () => {
+  with_server(settings: ["TEAM_BYTES={burst.size}"], () => {
     ann = sign_up("ann")
     trace_path = add_trace(ann, start_team(ann), burst)
-    replay_path = finish(ann, trace_path, ask(ann, trace_path))
+    replay_path = add_replay(ann, trace_path)
     expect ann.get(replay_path).text_at("status") == "over_quota"
     expect ann.get("{replay_path}/ledger").status() == 409
 
     start(["TEAM_BYTES=1000"])
-    expect finish(ann, trace_path, ask(ann, trace_path)) == replay_path
+    expect add_replay(ann, trace_path) == replay_path
     expect ledger_of(ann, replay_path).lines().size == 7
   })
 }
@@ -416,12 +349,12 @@ test "a trace's replays are listed in pages, and are deleted singly or with it" 
   with_server(() => {
     ann = sign_up("ann")
     team = start_team(ann)
-    (doomed, kept) = (add_trace(ann, team, burst), add_trace(ann, team, "{burst}9,imu,1"))
-    other = finish(ann, kept, ask(ann, kept))
-    paths = [1, 2, 3].map(queue => finish(ann, doomed, ask(ann, doomed, [
+    (doomed, kept) = (add_trace(ann, team, burst), add_trace(ann, team, longer_burst))
+    other = add_replay(ann, kept)
+    paths = [1, 2, 3].map(queue => add_replay(ann, doomed, [
       setting("gps"),
       setting("imu", queue: queue),
-    ])))
+    ]))
 
     first = ann.get("{doomed}/replays?limit=2")
     last = ann.get("{doomed}/replays?limit=2&from={first.text_at("next")}")
@@ -442,13 +375,15 @@ test "a trace with many replays is deleted whole, and a repeat of that request d
   with_server(() => {
     ann = sign_up("ann")
     team = start_team(ann)
-    _ = replay_burst(ann, team)
+    kept = add_trace(ann, team, burst)
+    _ = add_replay(ann, kept)
+    _ = add_sizing(ann, kept)
 
     // The file has the same path when it's uploaded again.
     for replays_left in [1, 251] {
       trace_path = add_trace(ann, team, longer_burst)
       for rate in 1..=250 {
-        _ = ask(ann, trace_path, [setting("gps"), setting("imu", rate: rate)])
+        _ = ask_to_replay(ann, trace_path, [setting("gps"), setting("imu", rate: rate)])
       }
 
       expect ann.with_header("idempotency-key", "one").delete(trace_path).status() == 204
@@ -456,15 +391,6 @@ test "a trace with many replays is deleted whole, and a repeat of that request d
       expect ann.get(trace_path).status() == if replays_left == 1 { 404 } else { 200 }
     }
   })
-}
-
-fn expect_burst_replayed(client: TestClient, replay_path: Str) {
-  expect settled(client, replay_path).json_at("report.1.dropped") == `{"packets":2,"bytes":131}`
-  expect ledger_of(client, replay_path).lines().size == 7
-}
-
-fn runs_since(since: scenarios.Checkpoint) -> Int {
-  since.log_lines().count(line => line.contains("starting the replay"))
 }
 
 test "asking again starts no second run, while a replay is pending or once it's done"
@@ -476,16 +402,16 @@ test "asking again starts no second run, while a replay is pending or once it's 
 
     // With slow syncs, the first run is still saving its ledger when the others ask.
     scenarios.set_disk_fault(:slow(1s))
-    first = ask(ann, trace_path, [setting(long_name)])
-    again = tasks.map([1, 2, 3], _ => ask(ann, trace_path, [setting(long_name)]))
+    first = ask_to_replay(ann, trace_path, [setting(long_name)])
+    again = tasks.map([1, 2, 3], _ => ask_to_replay(ann, trace_path, [setting(long_name)]))
     expect again.all(reply => reply.status() == 202 and reply.body == first.body)
 
     scenarios.set_disk_fault(:ok)
-    _ = finish(ann, trace_path, first)
+    _ = settled(ann, path_of_replay(trace_path, first))
     start([])
-    expect ask(ann, trace_path, [setting(long_name)]).status() == 200
+    expect ask_to_replay(ann, trace_path, [setting(long_name)]).status() == 200
     scenarios.wait(1m)
-    expect runs_since(since) == 1
+    expect replay_runs_since(since) == 1
   })
 }
 
@@ -495,17 +421,17 @@ test "a replay that's deleted as it waits, and asked for again, runs once" with 
     trace_path = add_trace(ann, start_team(ann), burst)
     start(["STET_PAUSE_JOBS=1"])
     since = scenarios.checkpoint()
-    path = "{trace_path}/replays/{ask(ann, trace_path).text_at("id")}"
+    path = path_of_replay(trace_path, ask_to_replay(ann, trace_path))
     for _ in 0..3 {
-      expect ann.delete(path).status() == 204 and ask(ann, trace_path).status() == 202
+      expect ann.delete(path).status() == 204 and ask_to_replay(ann, trace_path).status() == 202
     }
 
-    expect runs_since(since) == 0
+    expect replay_runs_since(since) == 0
 
     start(["STET_PAUSE_JOBS="])
     expect_burst_replayed(ann, path)
     scenarios.wait(1m)
-    expect runs_since(since) == 1
+    expect replay_runs_since(since) == 1
   })
 }
 
@@ -523,8 +449,9 @@ test "whatever is asked for and deleted, each replay that's left runs once" (ste
     for step in steps {
       match step {
         :asks(rate) => {
-          asked = ask(ann, trace_path, [setting("gps", rate: Int(rate) + 1), setting("imu")])
-          wanted[Int(rate)] = "{trace_path}/replays/{asked.text_at("id")}"
+          asked =
+            ask_to_replay(ann, trace_path, [setting("gps", rate: Int(rate) + 1), setting("imu")])
+          wanted[Int(rate)] = path_of_replay(trace_path, asked)
         }
         :deletes(rate) => {
           expect ann.delete(wanted.swap_remove(Int(rate)) else continue).status() == 204
@@ -535,7 +462,7 @@ test "whatever is asked for and deleted, each replay that's left runs once" (ste
     start(["STET_PAUSE_JOBS="])
     for _, path in wanted { expect_burst_replayed(ann, path) }
     expect becomes_true(1m, () => scenarios.stored_rows("kit_jobs").is_empty())
-    expect runs_since(since) == wanted.size
+    expect replay_runs_since(since) == wanted.size
   })
 }
 
@@ -548,10 +475,10 @@ test "colleagues who ask at the same time share one trace and one replay" with s
     since = scenarios.checkpoint()
     paths = simulate(only: [], () => tasks.map(people, client => {
       trace_path = add_trace(client, team, burst)
-      finish(client, trace_path, ask(client, trace_path))
+      add_replay(client, trace_path)
     }))
 
-    expect paths[0] == paths[1] and runs_since(since) == 1
+    expect paths[0] == paths[1] and replay_runs_since(since) == 1
     expect scenarios.stored_rows("traces").size == 1 and scenarios.stored_rows("replays").size == 1
     expect_burst_replayed(people[0], paths[0])
   })
@@ -564,9 +491,9 @@ test "a replay that's deleted as it runs, and asked for again, is finished whole
     trace_path = add_trace(ann, team, burst)
     deletes_trace = each(false, true)
     replay_path = simulate(only: [], () => {
-      path = "{trace_path}/replays/{ask(ann, trace_path).text_at("id")}"
+      path = path_of_replay(trace_path, ask_to_replay(ann, trace_path))
       expect ann.delete(if deletes_trace { trace_path } else { path }).status() == 204
-      expect ask(ann, add_trace(ann, team, burst)).status() == 202
+      expect ask_to_replay(ann, add_trace(ann, team, burst)).status() == 202
       path
     })
 
@@ -579,7 +506,7 @@ test "a trace that's deleted as it's checked, and uploaded again, is checked who
     ann = sign_up("ann")
     team = start_team(ann)
     trace_path = simulate(only: [], () => {
-      expect ann.delete("{team}/traces/{upload(ann, team, burst).text_at("id")}").status() == 204
+      expect ann.delete(path_of_trace(team, upload(ann, team, burst))).status() == 204
       add_trace(ann, team, burst)
     })
 
@@ -597,67 +524,22 @@ test "whatever fails, an accepted trace is checked and an accepted replay is fin
     team = start_team(ann)
     trace_path = add_trace(ann, team, burst)
     (uploaded, asked) = simulate(() => {
-      replies = tasks.all(() => upload(ann, team, "{burst}9,imu,1"), () => ask(ann, trace_path))
+      replies =
+        tasks.all(() => upload(ann, team, longer_burst), () => ask_to_replay(ann, trace_path))
       scenarios.wait(1s)
       replies
     })
 
     if uploaded.end is :status(201) {
-      checked = settled(ann, "{team}/traces/{uploaded.text_at("id")}")
+      checked = settled(ann, path_of_trace(team, uploaded))
       expect checked.int_at("channels.1.offered.bytes") == 262
     }
 
     // A client that wasn't told that its replay was accepted asks again.
-    accepted = if asked.end is :status(202) { asked } else { ask(ann, trace_path) }
-    expect_burst_replayed(ann, "{trace_path}/replays/{accepted.text_at("id")}")
+    accepted = if asked.end is :status(202) { asked } else { ask_to_replay(ann, trace_path) }
+    expect_burst_replayed(ann, path_of_replay(trace_path, accepted))
   })
 }
-
-const flight = """
-  time_us,channel,bytes
-  0,imu,100
-  0,imu,10
-  0,imu,20
-  0,gps,50
-  300000,gps,50
-  600000,gps,50
-  1000000,imu,100
-  """
-
-// One member of a request's `goals`.
-fn goal(channel: Str, rate: Int? = none, bucket: Int? = none, queue: Int, delay: Int?) -> Text {
-  var members: List<Text> = ["\"queue_packets\":{queue}"]
-  for (name, value) in [
-    ("bytes_per_second", rate),
-    ("bucket_bytes", bucket),
-    ("max_delay_us", delay),
-  ] {
-    if value is some(number) { members.push("\"{name}\":{number}") }
-  }
-
-  "\"{channel}\":\{{members.join(",")}}"
-}
-
-const imu_goal = goal("imu", bucket: 100, queue: 2, delay: 10_000)
-const gps_goal = goal("gps", bucket: 50, queue: 0, delay: 0)
-
-fn ask_to_size(client: TestClient, trace_path: Str, goals: [Text] = [imu_goal, gps_goal]) -> Reply {
-  client.post("{trace_path}/sizings", "\{\"goals\":\{{goals.join(",")}}}")
-}
-
-fn sizing_path(trace_path: Str, asked: Reply) -> Text {
-  "{trace_path}/sizings/{asked.text_at("id")}"
-}
-
-// Returns the sizing, once it's done.
-fn sized(client: TestClient, trace_path: Str, goals: [Text] = [imu_goal, gps_goal]) -> Reply {
-  settled(client, sizing_path(trace_path, ask_to_size(client, trace_path, goals)))
-}
-
-// The result of the usual goals on `flight`.
-const flight_result =
-  "\{\"settings\":\{{setting("gps", 167, 50, 0)},{setting("imu", 3000, 100, 2)}},"
-    + `"unmet":{},"total_bytes_per_second":3167}`
 
 test "a sizing finds the least rates, and a replay agrees" with scenarios {
   with_server(() => {
@@ -667,19 +549,19 @@ test "a sizing finds the least rates, and a replay agrees" with scenarios {
     expect asked.status() == 202 and asked.text_at("status") == "pending"
     expect not asked.contains("result")
 
-    done = settled(ann, sizing_path(trace_path, asked))
+    done = settled(ann, path_of_sizing(trace_path, asked))
     expect done.text_at("status") == "done" and done.json_at("result") == flight_result
     expect done.text_at("requested_at") == asked.text_at("requested_at")
     expect done.json_at("goals.gps") == `{"bucket_bytes":50,"queue_packets":0,"max_delay_us":0}`
     expect ann.get("{trace_path}/replays").int_at("replays.size") == 0
 
     as_found = ann.post("{trace_path}/replays", "\{\"settings\":{done.json_at("result.settings")}}")
-    enough = ann.get(finish(ann, trace_path, as_found))
+    enough = settled(ann, path_of_replay(trace_path, as_found))
     expect [0, 1].all(row => enough.int_at("report.{row}.dropped.packets") == 0)
     expect enough.int_at("report.1.max_delay_us") == 10_000
 
-    slower = ask(ann, trace_path, [setting("gps", 166, 50, 0), setting("imu", 2999, 100, 2)])
-    too_little = ann.get(finish(ann, trace_path, slower))
+    slower = [setting("gps", 166, 50, 0), setting("imu", 2999, 100, 2)]
+    too_little = replayed(ann, trace_path, slower)
     expect too_little.int_at("report.0.dropped.packets") == 1
     expect too_little.int_at("report.1.max_delay_us") == 10_004
   })
@@ -720,7 +602,7 @@ test "a sizing needs a valid trace, and one sound goal for each of its channels"
     expect invalid.status() == 409 and invalid.text_at("error") == "trace_invalid"
 
     start(["STET_PAUSE_JOBS=1"])
-    early = ask_to_size(ann, "{team}/traces/{upload(ann, team, burst).text_at("id")}")
+    early = ask_to_size(ann, path_of_trace(team, upload(ann, team, burst)))
     expect early.status() == 409 and early.text_at("error") == "trace_not_ready"
     expect scenarios.stored_rows("sizings").is_empty()
 
@@ -798,7 +680,7 @@ test "sizings are kept, compared in a list, and deleted singly or with their tra
     expect page.int_at("sizings.size") == 3 and rest.int_at("sizings.size") == 2
     expect rest.json_at("sizings.0") == listed.json_at("sizings.3")
 
-    path = sizing_path(trace_path, mixed)
+    path = path_of_sizing(trace_path, mixed)
     for refused in [
       ask_to_size(bo, trace_path),
       bo.get("{trace_path}/sizings"),
@@ -824,7 +706,6 @@ test "the largest bucket is found, and a trace with no packets needs nothing" wi
   with_server(() => {
     ann = sign_up("ann")
     team = start_team(ann)
-    header = "time_us,channel,bytes\n"
     text = header + "0,a,1000000\n".repeat(10_000) + "0,b,1000000\n".repeat(10_001)
     goals = ["a", "b"].map(channel => goal(channel, rate: 1, queue: 0, delay: 0))
     full = sized(ann, add_trace(ann, team, text), goals)
@@ -840,11 +721,11 @@ test "the largest bucket is found, and a trace with no packets needs nothing" wi
 test "a team keeps 1,000 sizings, which take no other quota, and go with their trace"
     with scenarios {
   set_time_limit(5m)
-  scenarios.run(main, settings: ["TEAM_BYTES={flight.size + burst.size}"], () => {
+  with_server(settings: ["TEAM_BYTES={flight.size + burst.size}"], () => {
     ann = sign_up("ann")
     team = start_team(ann)
     (doomed, kept) = (add_trace(ann, team, flight), add_trace(ann, team, burst))
-    other = sizing_path(kept, sized(ann, kept))
+    other = add_sizing(ann, kept)
     start(["STET_PAUSE_JOBS=1"])
     for delay in 1..1000 {
       goals = [gps_goal, goal("imu", rate: 1, queue: 0, delay: delay)]
@@ -853,7 +734,8 @@ test "a team keeps 1,000 sizings, which take no other quota, and go with their t
 
     expect ask_to_size(ann, doomed).status() == 409 and ask_to_size(ann, kept).status() == 200
     for rate in 1..=150 {
-      expect ask(ann, doomed, [setting("gps"), setting("imu", rate: rate)]).status() == 202
+      expect ask_to_replay(ann, doomed, [setting("gps"), setting("imu", rate: rate)]).status()
+        == 202
     }
 
     expect ann.delete(doomed).status() == 204 and ann.get(other).status() == 200
@@ -877,10 +759,6 @@ test "a trace of several slices is sized whole" with scenarios {
   })
 }
 
-fn sizing_runs_since(since: scenarios.Checkpoint) -> Int {
-  since.log_lines().count(line => line.contains("starting the sizing"))
-}
-
 test "whatever is asked for and deleted, each sizing that's left runs once" (steps: List<Step>)
     with scenarios {
   with_server(() => {
@@ -894,7 +772,7 @@ test "whatever is asked for and deleted, each sizing that's left runs once" (ste
       match step {
         :asks(rate) => {
           wanted[Int(rate)] =
-            sizing_path(trace_path, ask_to_size(ann, trace_path, goals[Int(rate)]))
+            path_of_sizing(trace_path, ask_to_size(ann, trace_path, goals[Int(rate)]))
         }
         :deletes(rate) => {
           expect ann.delete(wanted.swap_remove(Int(rate)) else continue).status() == 204
@@ -939,7 +817,7 @@ test "a sizing that's deleted as it runs, and asked for again, is finished whole
     trace_path = add_trace(ann, team, flight)
     deletes_trace = each(false, true)
     path = simulate(only: [], () => {
-      first = sizing_path(trace_path, ask_to_size(ann, trace_path))
+      first = path_of_sizing(trace_path, ask_to_size(ann, trace_path))
       expect ann.delete(if deletes_trace { trace_path } else { first }).status() == 204
       expect ask_to_size(ann, add_trace(ann, team, flight)).status() == 202
       first
@@ -962,13 +840,8 @@ test "whatever fails, an accepted sizing is finished" with scenarios {
     })
 
     accepted = if asked.end is :status(202) { asked } else { ask_to_size(ann, trace_path) }
-    expect settled(ann, sizing_path(trace_path, accepted)).json_at("result") == flight_result
+    expect settled(ann, path_of_sizing(trace_path, accepted)).json_at("result") == flight_result
   })
-}
-
-// Adds an overhead, which may be any JSON, to a member of `settings` or `goals`.
-fn framed(member: Str, overhead: Str) -> Text {
-  "{member.trim_suffix("}")},\"overhead_bytes\":{overhead}}"
 }
 
 const framed_imu = framed(setting("imu", 1000, 120, 2), "8")
@@ -979,7 +852,7 @@ test "a replay charges each channel's overhead, and reports the bytes that were 
   with_server(() => {
     ann = sign_up("ann")
     trace_path = add_trace(ann, start_team(ann), flight)
-    first = finish(ann, trace_path, ask(ann, trace_path, [framed_imu, plain_gps]))
+    first = add_replay(ann, trace_path, [framed_imu, plain_gps])
     expect ann.get(first).json_at("settings") == "\{{plain_gps},{framed_imu}}"
     imu_row = `{"channel":"imu","offered":{"packets":4,"bytes":230},`
       + `"passed":{"packets":2,"bytes":200},"delayed":{"packets":2,"bytes":30},`
@@ -1002,7 +875,7 @@ test "a replay charges each channel's overhead, and reports the bytes that were 
       """
 
     framed_gps = framed(plain_gps, "10")
-    second = finish(ann, trace_path, ask(ann, trace_path, [framed_imu, framed_gps]))
+    second = add_replay(ann, trace_path, [framed_imu, framed_gps])
     done = ann.get(second)
     expect done.json_at("report.1") == imu_row
     expect done.json_at("report.0.offered") == `{"packets":3,"bytes":150}`
@@ -1017,7 +890,7 @@ test "a replay charges each channel's overhead, and reports the bytes that were 
     expect listed.json_at("replays.1.settings") == "\{{plain_gps},{framed_imu}}"
 
     // An overhead of 0 is the same as none.
-    again = ask(ann, trace_path, [framed_imu, framed(plain_gps, "0")])
+    again = ask_to_replay(ann, trace_path, [framed_imu, framed(plain_gps, "0")])
     expect again.status() == 200 and again.body == ann.get(first).body
   })
 }
@@ -1030,16 +903,17 @@ test "a setting's overhead is a whole number up to 65,535, even for an unused ch
     ann = sign_up("ann")
     trace_path = add_trace(ann, start_team(ann), flight)
     for bad in bad_overheads {
-      refused = ask(ann, trace_path, [framed(setting("imu", 1000, 120, 2), bad), plain_gps])
+      refused =
+        ask_to_replay(ann, trace_path, [framed(setting("imu", 1000, 120, 2), bad), plain_gps])
       expect refused.status() == 400 and refused.text_at("field") == "settings.imu.overhead_bytes"
 
-      unused = ask(ann, trace_path, [framed_imu, plain_gps, framed(setting("video"), bad)])
+      unused =
+        ask_to_replay(ann, trace_path, [framed_imu, plain_gps, framed(setting("video"), bad)])
       expect unused.status() == 400 and unused.text_at("field") == "settings.video.overhead_bytes"
     }
 
     expect scenarios.stored_rows("replays").is_empty()
-    largest =
-      finish(ann, trace_path, ask(ann, trace_path, [framed_imu, framed(plain_gps, "65535")]))
+    largest = add_replay(ann, trace_path, [framed_imu, framed(plain_gps, "65535")])
     expect ann.get(largest).json_at("report.0.dropped_too_large") == `{"packets":3,"bytes":150}`
   })
 }
@@ -1063,11 +937,11 @@ test "a sizing allows for each channel's overhead, and a replay agrees" with sce
 
     as_found =
       ann.post("{trace_path}/replays", "\{\"settings\":{rates.json_at("result.settings")}}")
-    enough = ann.get(finish(ann, trace_path, as_found))
+    enough = settled(ann, path_of_replay(trace_path, as_found))
     expect [0, 1].all(row => enough.int_at("report.{row}.dropped.packets") == 0)
     expect enough.int_at("report.1.max_delay_us") == 10_000
 
-    too_little = ann.get(finish(ann, trace_path, ask(ann, trace_path, framed_settings(183, 3399))))
+    too_little = replayed(ann, trace_path, framed_settings(183, 3399))
     expect too_little.int_at("report.0.dropped.packets") == 1
     expect too_little.int_at("report.1.max_delay_us") == 10_003
 
@@ -1085,7 +959,7 @@ test "a sizing allows for each channel's overhead, and a replay agrees" with sce
     expect listed.int_at("sizings.0.goals.gps.overhead_bytes") == 65_535
     expect listed.int_at("sizings.1.goals.imu.overhead_bytes") == 8
     expect listed.int_at("sizings.1.goals.gps.overhead_bytes") == 10
-    expect ann.get(sizing_path(trace_path, rates)).body == rates.body
+    expect ann.get(path_of_sizing(trace_path, rates)).body == rates.body
   })
 }
 
@@ -1127,7 +1001,7 @@ test "nobody outside a team can tell what it has uploaded or replayed" with scen
     (ann, bo) = (sign_up("ann"), sign_up("bo"))
     team = start_team(ann)
     trace_path = add_trace(ann, team, burst)
-    replay_path = finish(ann, trace_path, ask(ann, trace_path))
+    replay_path = add_replay(ann, trace_path)
 
     unknown = bo.get("/teams/none/traces")
     expect unknown.status() == 404
@@ -1138,7 +1012,7 @@ test "nobody outside a team can tell what it has uploaded or replayed" with scen
       bo.get(trace_path),
       bo.get("{trace_path}/file"),
       bo.delete(trace_path),
-      ask(bo, trace_path),
+      ask_to_replay(bo, trace_path),
       bo.get("{trace_path}/replays"),
       bo.get(replay_path),
       bo.get("{replay_path}/ledger"),
@@ -1150,16 +1024,16 @@ test "nobody outside a team can tell what it has uploaded or replayed" with scen
     // Reusing Ann's report would tell Bo that she has the same trace.
     own_team = start_team(bo)
     expect upload(bo, own_team, burst).text_at("status") == "checking"
-    expect ask(bo, add_trace(bo, own_team, burst)).text_at("status") == "pending"
+    expect ask_to_replay(bo, add_trace(bo, own_team, burst)).text_at("status") == "pending"
   })
 }
 
 data Ids { team: Text, trace_id: Text, replay_id: Text, sizing_id: Text }
 
 // Gives the team the usual trace, replay and sizing, if it lacks them.
-fn replay_burst(client: TestClient, team: Str) -> Ids {
+fn fill_team(client: TestClient, team: Str) -> Ids {
   trace_path = add_trace(client, team, burst)
-  replay_path = finish(client, trace_path, ask(client, trace_path))
+  replay_path = add_replay(client, trace_path)
   sizing_id = sized(client, trace_path).text_at("id")
   Ids { team, trace_id: last_id(trace_path), replay_id: last_id(replay_path), sizing_id }
 }
@@ -1207,41 +1081,39 @@ fn probe(outsider: TestClient, own: Ids, hidden: Ids) -> List<Text> {
   }
 
   uploaded = upload(outsider, own.team, longer_burst)
-  trace_path = "{own.team}/traces/{uploaded.text_at("id")}"
+  trace_path = path_of_trace(own.team, uploaded)
   checked = settled(outsider, trace_path)
-  asked = ask(outsider, trace_path)
-  done = outsider.get(finish(outsider, trace_path, asked))
+  asked = ask_to_replay(outsider, trace_path)
+  done = settled(outsider, path_of_replay(trace_path, asked))
   expect done.text_at("status") == "done"
   asked_to_size = ask_to_size(outsider, trace_path)
-  found = settled(outsider, sizing_path(trace_path, asked_to_size))
+  found = settled(outsider, path_of_sizing(trace_path, asked_to_size))
   replies = [uploaded, checked, asked, done, asked_to_size, found, outsider.delete(trace_path)]
   seen + replies.map(as_seen)
 }
 
-const longer_burst = "{burst}9,imu,1"
-
 // The quota has room for just two traces and two ledgers, so it would show if teams shared one.
 test "an outsider's replies are the same whatever another team holds" with scenarios {
-  scenarios.run(main, settings: ["TEAM_BYTES=300"], () => {
+  with_server(settings: ["TEAM_BYTES=300"], () => {
     (ann, bo, cy) = (sign_up("ann"), sign_up("bo"), sign_up("cy"))
     team = start_team(ann)
     bring_in(ann, team, bo)
     expect ann.delete("{team}/members/bo").status() == 204
-    (own, hidden) = (replay_burst(bo, start_team(bo)), replay_burst(ann, team))
+    (own, hidden) = (fill_team(bo, start_team(bo)), fill_team(ann, team))
     trace_path = "{team}/traces/{hidden.trace_id}"
     at_first = probe(bo, own, hidden)
     expect at_first.size > 50
 
     bring_in(ann, team, cy)
     second = add_trace(ann, team, longer_burst)
-    expect ann.get(finish(ann, second, ask(ann, second))).text_at("status") == "done"
-    _ = sized(ann, second)
+    expect replayed(ann, second).text_at("status") == "done"
+    _ = add_sizing(ann, second)
     expect probe(bo, own, hidden) == at_first
 
     expect ann.delete("{trace_path}/replays/{hidden.replay_id}").status() == 204
     expect ann.delete("{trace_path}/sizings/{hidden.sizing_id}").status() == 204
-    _ = finish(ann, second, ask(ann, second, [setting("gps"), setting("imu", queue: 1)]))
-    expect ann.get(finish(ann, trace_path, ask(ann, trace_path))).text_at("status") == "over_quota"
+    _ = add_replay(ann, second, [setting("gps"), setting("imu", queue: 1)])
+    expect replayed(ann, trace_path).text_at("status") == "over_quota"
     _ = add_trace(ann, team, "nonsense")
     expect probe(bo, own, hidden) == at_first
 
@@ -1258,37 +1130,37 @@ test "an outsider's replies are the same whatever another team holds" with scena
 }
 
 test "a team's traces and its ledgers each have a quota, and deleting makes room" with scenarios {
-  scenarios.run(main, settings: ["TEAM_BYTES=200"], () => {
+  with_server(settings: ["TEAM_BYTES=200"], () => {
     ann = sign_up("ann")
     team = start_team(ann)
-    (trace_path, spare) = (add_trace(ann, team, burst), add_trace(ann, team, "{burst}9,imu,1"))
+    (trace_path, spare) = (add_trace(ann, team, burst), add_trace(ann, team, longer_burst))
     expect upload(ann, team, "{burst}9,imu,2").text_at("error") == "over_quota"
     expect scenarios.count_files_containing("9,imu,2") == 0
     expect ann.delete(spare).status() == 204 and upload(ann, team, "{burst}9,imu,2").status() == 201
 
-    first = finish(ann, trace_path, ask(ann, trace_path))
+    first = add_replay(ann, trace_path)
     other = [setting("gps"), setting("imu", queue: 1)]
-    second = finish(ann, trace_path, ask(ann, trace_path, other))
+    second = add_replay(ann, trace_path, other)
     expect ann.get(second).text_at("status") == "over_quota"
     expect ann.delete(first).status() == 204
-    expect ann.get(finish(ann, trace_path, ask(ann, trace_path, other))).text_at("status") == "done"
+    expect replayed(ann, trace_path, other).text_at("status") == "done"
   })
 }
 
 // The quota has room for one ledger, and not for two.
 test "whatever interrupts it, a replay whose ledger fits isn't over the quota" with scenarios {
   set_time_limit(5m)
-  scenarios.run(main, settings: ["TEAM_BYTES=200"], () => {
+  with_server(settings: ["TEAM_BYTES=200"], () => {
     ann = sign_up("ann")
     trace_path = add_trace(ann, start_team(ann), burst)
     asked = simulate(() => {
-      reply = ask(ann, trace_path)
+      reply = ask_to_replay(ann, trace_path)
       scenarios.wait(1s)
       reply
     })
 
-    accepted = if asked.end is :status(202) { asked } else { ask(ann, trace_path) }
-    expect_burst_replayed(ann, "{trace_path}/replays/{accepted.text_at("id")}")
+    accepted = if asked.end is :status(202) { asked } else { ask_to_replay(ann, trace_path) }
+    expect_burst_replayed(ann, path_of_replay(trace_path, accepted))
   })
 }
 
@@ -1321,16 +1193,6 @@ test "whatever fails, a trace has its file, a deleted one doesn't, and a start l
     expect scenarios.count_files_containing(newer) == texts.count(text => text == newer) + kept
   })
 }
-
-const pair = "time_us,channel,bytes\n0,imu,100\n10000,imu,100\n"
-const pair_setting = setting("imu", 2000, 100, 0)
-
-const pair_ledger = """
-  time_us,channel,bytes,outcome,delay_us
-  0,imu,100,passed,0
-  10000,imu,100,dropped_queue_full,
-
-  """
 
 fn store_paths() -> List<Text> {
   io.list_names("data").filter(name => name.starts_with("state.")).map(name => "data/{name}")
@@ -1365,8 +1227,7 @@ test "a trace outlasts a start with no store, or with an older one" with scenari
 
     start_on(right)
     expect ann.get("{trace_path}/file").body == pair
-    expect ledger_of(ann, finish(ann, trace_path, ask(ann, trace_path, [pair_setting])))
-      == pair_ledger
+    expect ledger_of(ann, add_replay(ann, trace_path, [pair_setting])) == pair_ledger
     expect since.log_lines().count(line => line.contains("kept 1 file ")) == 1
   })
 }
@@ -1484,8 +1345,6 @@ test "whatever stores it starts on, DATA/traces has my traces and my own files, 
   })
 }
 
-const pair_goal = goal("imu", bucket: 100, queue: 0, delay: 0)
-
 // The path of the only trace's file.
 fn stored_path() -> Text {
   [name] = io.list_names("data/traces") else panic("there's one file")
@@ -1509,15 +1368,15 @@ test "work on a damaged trace says so, and uploading it again mends it" with sce
     trace_path = "{team}/traces/{id}"
     _ = settled(ann, trace_path)
     first_setting = setting("imu", 1000, 100, 1)
-    first = finish(ann, trace_path, ask(ann, trace_path, [first_setting]))
+    first = add_replay(ann, trace_path, [first_setting])
     first_ledger = pair_ledger.replace("dropped_queue_full,", "delayed,90000")
 
     (changed, shortened) = (pair.replace("10000", "90000"), pair.replace("10000,imu,100\n", ""))
     overwrite(stored_path(), each(some(changed), some(shortened), none))
-    replay_path = finish(ann, trace_path, ask(ann, trace_path, [pair_setting]))
-    sized_path = sizing_path(trace_path, sized(ann, trace_path, [pair_goal]))
+    replay_path = add_replay(ann, trace_path, [pair_setting])
+    sizing_path = add_sizing(ann, trace_path, [pair_goal])
     for _ in 0..2 {
-      for reply in [ann.get(replay_path), ann.get(sized_path)] {
+      for reply in [ann.get(replay_path), ann.get(sizing_path)] {
         expect reply.text_at("status") == "trace_damaged"
         expect not reply.body.contains("report") and not reply.body.contains("result")
       }
@@ -1535,12 +1394,12 @@ test "work on a damaged trace says so, and uploading it again mends it" with sce
     expect again.text_at("name") == "hot-fire-1" and ann.get("{trace_path}/file").body == pair
     expect scenarios.read_file(stored_path()) == pair
 
-    expect ask(ann, trace_path, [pair_setting]).status() == 202
+    expect ask_to_replay(ann, trace_path, [pair_setting]).status() == 202
     expect ask_to_size(ann, trace_path, [pair_goal]).status() == 202
     expect settled(ann, replay_path).text_at("status") == "done"
     expect ledger_of(ann, replay_path) == pair_ledger
-    expect settled(ann, sized_path).int_at("result.settings.imu.bytes_per_second") == 10_000
-    expect ask(ann, trace_path, [first_setting]).status() == 200
+    expect settled(ann, sizing_path).int_at("result.settings.imu.bytes_per_second") == 10_000
+    expect ask_to_replay(ann, trace_path, [first_setting]).status() == 200
   })
 }
 
@@ -1558,10 +1417,9 @@ fn Damage.done_to_pair(self) -> Text? {
 
 // Replays and sizes `pair`, and returns how each ended. One that's done has to be right.
 fn work_on_pair(client: TestClient, trace_path: Str) -> List<Text> {
-  asked = ask(client, trace_path, [pair_setting])
+  replay_path = path_of_replay(trace_path, ask_to_replay(client, trace_path, [pair_setting]))
   found = sized(client, trace_path, [pair_goal])
-  replay_path = finish(client, trace_path, asked)
-  statuses = [client.get(replay_path), found].map(reply => reply.text_at("status"))
+  statuses = [settled(client, replay_path), found].map(reply => reply.text_at("status"))
   if statuses[0] == "done" { expect ledger_of(client, replay_path) == pair_ledger }
   if statuses[1] == "done" {
     expect found.int_at("result.total_bytes_per_second") == 10_000
@@ -1576,28 +1434,24 @@ test "however a trace is damaged, nothing is worked out from it until it's mende
 ) with scenarios {
   if damage.done_to_pair() == pair { return }
 
-  scenarios.run(
-    main,
-    settings: ["STET_PAUSE_JOBS={if is_checked_first { "" } else { "1" }}"],
-    () => {
-      ann = sign_up("ann")
-      team = start_team(ann)
-      trace_path = "{team}/traces/{upload(ann, team, pair).text_at("id")}"
-      scenarios.wait(1s)
-      overwrite(stored_path(), damage.done_to_pair())
-      if is_checked_first {
-        expect work_on_pair(ann, trace_path) == ["trace_damaged", "trace_damaged"]
-      } else {
-        start(["STET_PAUSE_JOBS="])
-        scenarios.wait(20s)
-        expect ann.get(trace_path).text_at("status") == "checking"
-      }
+  with_server(settings: ["STET_PAUSE_JOBS={if is_checked_first { "" } else { "1" }}"], () => {
+    ann = sign_up("ann")
+    team = start_team(ann)
+    trace_path = path_of_trace(team, upload(ann, team, pair))
+    scenarios.wait(1s)
+    overwrite(stored_path(), damage.done_to_pair())
+    if is_checked_first {
+      expect work_on_pair(ann, trace_path) == ["trace_damaged", "trace_damaged"]
+    } else {
+      start(["STET_PAUSE_JOBS="])
+      scenarios.wait(20s)
+      expect ann.get(trace_path).text_at("status") == "checking"
+    }
 
-      expect upload(ann, team, pair).status() == 200
-      expect becomes_true(1s, () => ann.get(trace_path).text_at("status") == "ready")
-      expect work_on_pair(ann, trace_path) == ["done", "done"]
-    },
-  )
+    expect upload(ann, team, pair).status() == 200
+    expect becomes_true(1s, () => ann.get(trace_path).text_at("status") == "ready")
+    expect work_on_pair(ann, trace_path) == ["done", "done"]
+  })
 }
 
 test "whenever a trace is damaged, no answer is wrong" with scenarios {
@@ -1630,7 +1484,7 @@ test "work that's asked for after a mend isn't ended by the damage from before i
     sim.set_max_delay(500ms)
     statuses = simulate(only: [:slow], () => {
       _ = tasks.all(
-        () => ask(ann, trace_path, [pair_setting]),
+        () => ask_to_replay(ann, trace_path, [pair_setting]),
         () => ask_to_size(ann, trace_path, [pair_goal]),
         () => {
           if deletes_trace { expect ann.delete(trace_path).status() == 204 }
@@ -1690,13 +1544,9 @@ fn set_up_customer(name: Str) -> Customer {
   team = start_team(owner)
   bring_in(owner, team, colleague)
   trace_path = add_trace(owner, team, "{burst}8,{name},1\n")
-  _ = finish(owner, trace_path, ask(owner, trace_path, [
-    framed(setting("gps"), "8"),
-    setting("imu"),
-    setting(name),
-  ]))
+  _ = add_replay(owner, trace_path, [framed(setting("gps"), "8"), setting("imu"), setting(name)])
   for imu in [imu_goal, goal("imu", rate: 1000, queue: 2, delay: 0)] {
-    _ = sized(owner, trace_path, [
+    _ = add_sizing(owner, trace_path, [
       framed(imu, "8"),
       gps_goal,
       goal(name, rate: 1, queue: 0, delay: 0),
