@@ -1,241 +1,18 @@
 // These tests run the real server on a simulated network, disk and clock.
-import codec
 import io
-import sha256
 import sim
 import tasks
 import server/access_test { Customer }
 import server/request_search
-import server/scenarios { Reply, TestClient, as_user, becomes_true, kill, start }
-import server/verbs { Verbs }
+import server/scenarios { Reply, TestClient, becomes_true, kill, start }
 import ./scenes/samples {
   burst, flight, flight_result, framed, goal, gps_goal, header, imu_goal, long_name, longer_burst,
   pair, pair_goal, pair_ledger, pair_setting, setting, steady_trace,
 }
 import ./scenes/steps {
-  add_replay, add_sizing, add_trace, ask_to_replay, ask_to_sign_up, ask_to_size, bring_in,
-  expect_burst_replayed, ledger_of, log_in, path_of_replay, path_of_sizing, path_of_trace,
-  replay_runs_since, replayed, settled, sign_up, sized, sizing_runs_since, start_team, upload,
-  with_server,
-}
-
-test "nobody is in more than 100 teams, even after a crash" with scenarios {
-  with_server(() => {
-    ann = sign_up("ann")
-    for _ in 0..100 { _ = start_team(ann) }
-    kill()
-    start([])
-    expect ann.post("/teams", `{"name":"one more"}`).text_at("error") == "too_many_teams"
-
-    bo = sign_up("bo")
-    team = start_team(bo)
-    expect bo.put("{team}/invitations/ann", "").status() == 204
-    expect ann.post("{team}/join", "").text_at("error") == "too_many_teams"
-  })
-}
-
-test "a member brings a colleague in, and a team ends when its last member leaves" with scenarios {
-  with_server(() => {
-    (ann, bo) = (sign_up("ann"), sign_up("bo"))
-    team = start_team(ann)
-    expect bo.post("{team}/join", "").status() == 404
-    expect bo.put("{team}/invitations/bo", "").status() == 404
-    expect ann.put("{team}/invitations/nobody", "").status() == 404
-
-    expect ann.put("{team}/invitations/bo", "").status() == 204
-    expect bo.get("{team}/members").status() == 404
-    for _ in 0..2 { expect bo.post("{team}/join", "").status() == 204 }
-    expect bo.get("{team}/members").json_at("members") == `["ann","bo"]`
-    expect bo.get("/teams").text_at("teams.0.name") == "ann avionics"
-
-    expect bo.delete("{team}/members/ann").status() == 204
-    expect ann.get("{team}/members").status() == 404 and ann.get("/teams").int_at("teams.size") == 0
-    expect bo.delete("{team}/members/bo").status() == 204
-    expect scenarios.stored_rows("teams").is_empty()
-  })
-}
-
-test "an invitation works once, and ends with the membership of whoever sent it" with scenarios {
-  with_server(() => {
-    (ann, bo, cy) = (sign_up("ann"), sign_up("bo"), sign_up("cy"))
-    team = start_team(ann)
-    bring_in(ann, team, bo)
-    expect bo.put("{team}/invitations/cy", "").status() == 204
-    expect ann.delete("{team}/members/bo").status() == 204
-    for outsider in [bo, cy] { expect outsider.post("{team}/join", "").status() == 404 }
-
-    expect ann.put("{team}/invitations/cy", "").status() == 204
-    expect ann.delete("{team}/members/cy").status() == 204
-    expect cy.post("{team}/join", "").status() == 404
-  })
-}
-
-test "a second invitation replaces the first" with scenarios {
-  with_server(() => {
-    (ann, bo, cy) = (sign_up("ann"), sign_up("bo"), sign_up("cy"))
-    team = start_team(ann)
-    bring_in(ann, team, bo)
-    for member in [ann, bo] {
-      expect member.put("{team}/invitations/cy", "").status() == 204
-    }
-
-    expect ann.delete("{team}/members/bo").status() == 204
-    expect cy.post("{team}/join", "").status() == 404
-  })
-}
-
-// Earlier releases let an email address sign up.
-fn serve_old_sign_up() {
-  with saved_state.Store = database.open() {
-    http.serve("127.0.0.1", scenarios.port, http.Config {}, sign_in, http.coded_errors, router => {
-      router.write("POST /join", (_: http.Anyone<http.NoLimit>, request: http.Request) => {
-        members.sign_up_by_name(request, database)
-      })
-    }, store: database.upkeep())
-  }
-}
-
-fn main_or_old_sign_up() -> u8 {
-  if Env.get("OLD_SIGN_UP") != "1" { return main() }
-
-  serve_old_sign_up() catch e { panic("{e}") }
-  0
-}
-
-test "someone who is already named by an email address can be removed, and can leave"
-    with scenarios {
-  scenarios.run(main_or_old_sign_up, settings: ["OLD_SIGN_UP=1"], () => {
-    for name in ["ann", "bob@example.com"] { _ = sign_up(name) }
-    start(["OLD_SIGN_UP="])
-    (ann, bob) = (log_in("ann"), log_in("bob@example.com"))
-    for remover in [ann, bob] {
-      team = start_team(bob)
-      bring_in(bob, team, ann)
-      trace_path = add_trace(ann, team, burst)
-      expect remover.delete("{team}/members/bob@example.com").status() == 204
-      expect ann.get("{team}/members").json_at("members") == `["ann"]`
-      expect bob.get("{team}/traces").status() == 404 and bob.get(trace_path).status() == 404
-    }
-
-    expect ask_to_sign_up("bob@example.com").status() == 400
-  })
-}
-
-test "a new name can't be an email address" with scenarios {
-  with_server(() => {
-    for name in ["bob@example.com", "e@f"] {
-      refused = ask_to_sign_up(name)
-      expect refused.status() == 400 and refused.text_at("message").contains("email address")
-    }
-
-    ann = sign_up("ann")
-    team = start_team(ann)
-    for name in ["@dee", "Bob Smith"] {
-      bring_in(ann, team, sign_up(name))
-      expect ann.delete("{team}/members/{name.percent_encode()}").status() == 204
-      expect ann.get("{team}/members").json_at("members") == `["ann"]`
-    }
-  })
-}
-
-// These mean something in an address or a path, or change with case or Unicode's normal form.
-const name_parts: List<Text> = [
-  "a",
-  "B",
-  "@",
-  ".",
-  " ",
-  "/",
-  "\\",
-  "%2F",
-  "?",
-  "#",
-  ";",
-  "+",
-  "İ",
-  "ß",
-  "\u{301}",
-  "＠",
-]
-
-type NamePart = Int where 0 <= it < name_parts.size
-type OddName = List<NamePart> where 1 <= it.size <= 4
-
-test "whoever can sign up can be invited, can be removed and can leave" (names: List<OddName>)
-    with scenarios {
-  set_time_limit(5m)
-  with_server(() => {
-    ann = sign_up("ann")
-    team = start_team(ann)
-    for parts in names {
-      signed_up = ask_to_sign_up(parts.map(at => name_parts[at]).join(""))
-      if signed_up.status() is 400 | 409 { continue }
-
-      colleague = as_user(signed_up.text_at("name")).with_login(signed_up)
-      for remover in [ann, colleague] {
-        bring_in(ann, team, colleague)
-        expect remover.delete("{team}/members/{colleague.name.percent_encode()}").status() == 204
-        expect colleague.get("{team}/traces").status() == 404
-      }
-    }
-  })
-}
-
-test "a trace is checked, and is the same trace if it's uploaded again" with scenarios {
-  with_server(() => {
-    ann = sign_up("ann")
-    team = start_team(ann)
-    first = upload(ann, team, burst)
-    expect first.status() == 201 and first.text_at("status") == "checking"
-
-    checked = settled(ann, path_of_trace(team, first))
-    expect checked.text_at("status") == "ready" and checked.int_at("size") == burst.size
-    expect checked.json_at("channels.1") == `{"channel":"imu","offered":{"packets":5,"bytes":261}}`
-
-    // Replays are kept under this id, so it mustn't change from one release to the next.
-    named = "{team.trim_prefix("/teams/")}/{codec.hex(sha256.sha256(burst))}"
-    expect first.text_at("id") == codec.hex(sha256.sha256(named)[..16])
-
-    again = upload(ann, team, burst)
-    expect again.status() == 200 and again.body == checked.body
-    expect scenarios.count_files_containing(burst) == 1
-    expect ann.delete("{team}/members/ann").text_at("error") == "last_member"
-  })
-}
-
-test "an invalid trace says which line is wrong" with scenarios {
-  with_server(() => {
-    ann = sign_up("ann")
-    team = start_team(ann)
-    for (text, problem) in [
-      ("", "line 1: the header must be time_us,channel,bytes"),
-      ("\n{burst}", "line 1: the header must be time_us,channel,bytes"),
-      ("{burst}6,imu,1", "line 8: the time is before that of the channel's previous packet"),
-      ("{burst}{"1".repeat(3 << 20)}\n", "line 8: a line can have at most 200 bytes"),
-    ] {
-      checked = ann.get(add_trace(ann, team, text))
-      expect checked.text_at("status") == "invalid" and checked.text_at("problem") == problem
-    }
-  })
-}
-
-test "traces are listed, downloaded and deleted" with scenarios {
-  with_server(() => {
-    ann = sign_up("ann")
-    team = start_team(ann)
-    older = add_trace(ann, team, burst)
-    newer = add_trace(ann, team, "{burst}9,strain_gauge,1\n")
-    listed = ann.get("{team}/traces")
-    expect newer.ends_with(listed.text_at("traces.0.id"))
-      and older.ends_with(listed.text_at("traces.1.id"))
-    expect ann.get("{older}/file").body == burst
-    expect scenarios.count_files_containing("9,strain_gauge,1") == 1
-
-    expect ann.delete(newer).status() == 204 and ann.delete(newer).status() == 404
-    expect ann.get("{newer}/file").status() == 404
-    expect ann.get("{team}/traces").int_at("traces.size") == 1
-    expect becomes_true(1m, () => scenarios.count_files_containing("9,strain_gauge,1") == 0)
-  })
+  add_replay, add_sizing, add_trace, ask_to_replay, ask_to_size, bring_in, expect_burst_replayed,
+  ledger_of, log_in, path_of_replay, path_of_sizing, path_of_trace, replay_runs_since, replayed,
+  settled, sign_up, sized, sizing_runs_since, start_team, upload, with_server,
 }
 
 test "a replay runs in the background, and reports on each channel" with scenarios {
@@ -498,20 +275,6 @@ test "a replay that's deleted as it runs, and asked for again, is finished whole
     })
 
     expect_burst_replayed(ann, replay_path)
-  })
-}
-
-test "a trace that's deleted as it's checked, and uploaded again, is checked whole" with scenarios {
-  with_server(() => {
-    ann = sign_up("ann")
-    team = start_team(ann)
-    trace_path = simulate(only: [], () => {
-      expect ann.delete(path_of_trace(team, upload(ann, team, burst))).status() == 204
-      add_trace(ann, team, burst)
-    })
-
-    expect ann.get(trace_path).int_at("channels.1.offered.bytes") == 261
-    expect becomes_true(1m, () => scenarios.stored_rows("kit_jobs").is_empty())
   })
 }
 
