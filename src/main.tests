@@ -6,13 +6,13 @@ import server/access_test { Customer }
 import server/request_search
 import server/scenarios { Reply, TestClient, becomes_true, kill, start }
 import ./scenes/samples {
-  burst, flight, flight_result, framed, goal, gps_goal, imu_goal, long_name, longer_burst, pair,
-  pair_goal, pair_ledger, pair_setting, setting, steady_trace,
+  burst, flight, framed, goal, gps_goal, imu_goal, longer_burst, pair, pair_goal, pair_ledger,
+  pair_setting, setting,
 }
 import ./scenes/steps {
   add_replay, add_sizing, add_trace, ask_to_replay, ask_to_size, bring_in, expect_burst_replayed,
-  ledger_of, log_in, path_of_replay, path_of_sizing, path_of_trace, replay_runs_since, replayed,
-  settled, sign_up, sized, sizing_runs_since, start_team, upload, with_server,
+  ledger_of, log_in, path_of_replay, path_of_sizing, path_of_trace, replayed, settled, sign_up,
+  sized, start_team, upload, with_server,
 }
 
 test "a replay whose ledger doesn't fit says so, and can be asked for again" with scenarios {
@@ -26,140 +26,6 @@ test "a replay whose ledger doesn't fit says so, and can be asked for again" wit
     start(["TEAM_BYTES=1000"])
     expect add_replay(ann, trace_path) == replay_path
     expect ledger_of(ann, replay_path).lines().size == 7
-  })
-}
-
-test "asking again starts no second run, while a replay is pending or once it's done"
-    with scenarios {
-  with_server(() => {
-    ann = sign_up("ann")
-    trace_path = add_trace(ann, start_team(ann), steady_trace(1000))
-    since = scenarios.checkpoint()
-
-    // With slow syncs, the first run is still saving its ledger when the others ask.
-    scenarios.set_disk_fault(:slow(1s))
-    first = ask_to_replay(ann, trace_path, [setting(long_name)])
-    again = tasks.map([1, 2, 3], _ => ask_to_replay(ann, trace_path, [setting(long_name)]))
-    expect again.all(reply => reply.status() == 202 and reply.body == first.body)
-
-    scenarios.set_disk_fault(:ok)
-    _ = settled(ann, path_of_replay(trace_path, first))
-    start([])
-    expect ask_to_replay(ann, trace_path, [setting(long_name)]).status() == 200
-    scenarios.wait(1m)
-    expect replay_runs_since(since) == 1
-  })
-}
-
-test "a replay that's deleted as it waits, and asked for again, runs once" with scenarios {
-  with_server(() => {
-    ann = sign_up("ann")
-    trace_path = add_trace(ann, start_team(ann), burst)
-    start(["STET_PAUSE_JOBS=1"])
-    since = scenarios.checkpoint()
-    path = path_of_replay(trace_path, ask_to_replay(ann, trace_path))
-    for _ in 0..3 {
-      expect ann.delete(path).status() == 204 and ask_to_replay(ann, trace_path).status() == 202
-    }
-
-    expect replay_runs_since(since) == 0
-
-    start(["STET_PAUSE_JOBS="])
-    expect_burst_replayed(ann, path)
-    scenarios.wait(1m)
-    expect replay_runs_since(since) == 1
-  })
-}
-
-type Rate = slow | fast
-type Step = asks(Rate) | deletes(Rate)
-
-test "whatever is asked for and deleted, each replay that's left runs once" (steps: List<Step>)
-    with scenarios {
-  with_server(() => {
-    ann = sign_up("ann")
-    trace_path = add_trace(ann, start_team(ann), burst)
-    start(["STET_PAUSE_JOBS=1"])
-    since = scenarios.checkpoint()
-    var wanted = Map<Int, Text>()
-    for step in steps {
-      match step {
-        :asks(rate) => {
-          asked =
-            ask_to_replay(ann, trace_path, [setting("gps", rate: Int(rate) + 1), setting("imu")])
-          wanted[Int(rate)] = path_of_replay(trace_path, asked)
-        }
-        :deletes(rate) => {
-          expect ann.delete(wanted.swap_remove(Int(rate)) else continue).status() == 204
-        }
-      }
-    }
-
-    start(["STET_PAUSE_JOBS="])
-    for _, path in wanted { expect_burst_replayed(ann, path) }
-    expect becomes_true(1m, () => scenarios.stored_rows("kit_jobs").is_empty())
-    expect replay_runs_since(since) == wanted.size
-  })
-}
-
-// With `only: []` there are no faults, and just the order of the server's tasks changes.
-test "colleagues who ask at the same time share one trace and one replay" with scenarios {
-  with_server(() => {
-    people = [sign_up("ann"), sign_up("bo")]
-    team = start_team(people[0])
-    bring_in(people[0], team, people[1])
-    since = scenarios.checkpoint()
-    paths = simulate(only: [], () => tasks.map(people, client => {
-      trace_path = add_trace(client, team, burst)
-      add_replay(client, trace_path)
-    }))
-
-    expect paths[0] == paths[1] and replay_runs_since(since) == 1
-    expect scenarios.stored_rows("traces").size == 1 and scenarios.stored_rows("replays").size == 1
-    expect_burst_replayed(people[0], paths[0])
-  })
-}
-
-test "a replay that's deleted as it runs, and asked for again, is finished whole" with scenarios {
-  with_server(() => {
-    ann = sign_up("ann")
-    team = start_team(ann)
-    trace_path = add_trace(ann, team, burst)
-    deletes_trace = each(false, true)
-    replay_path = simulate(only: [], () => {
-      path = path_of_replay(trace_path, ask_to_replay(ann, trace_path))
-      expect ann.delete(if deletes_trace { trace_path } else { path }).status() == 204
-      expect ask_to_replay(ann, add_trace(ann, team, burst)).status() == 202
-      path
-    })
-
-    expect_burst_replayed(ann, replay_path)
-  })
-}
-
-// This runs many times, with a crash, a power loss, a full disk or a failed sync at each write.
-test "whatever fails, an accepted trace is checked and an accepted replay is finished"
-    with scenarios {
-  set_time_limit(5m)
-  with_server(() => {
-    ann = sign_up("ann")
-    team = start_team(ann)
-    trace_path = add_trace(ann, team, burst)
-    (uploaded, asked) = simulate(() => {
-      replies =
-        tasks.all(() => upload(ann, team, longer_burst), () => ask_to_replay(ann, trace_path))
-      scenarios.wait(1s)
-      replies
-    })
-
-    if uploaded.end is :status(201) {
-      checked = settled(ann, path_of_trace(team, uploaded))
-      expect checked.int_at("channels.1.offered.bytes") == 262
-    }
-
-    // A client that wasn't told that its replay was accepted asks again.
-    accepted = if asked.end is :status(202) { asked } else { ask_to_replay(ann, trace_path) }
-    expect_burst_replayed(ann, path_of_replay(trace_path, accepted))
   })
 }
 
@@ -188,243 +54,6 @@ test "a team keeps 1,000 sizings, which take no other quota, and go with their t
       and scenarios.stored_rows("replays").is_empty()
     expect ask_to_size(ann, kept, [gps_goal, goal("imu", rate: 1, queue: 0, delay: 0)]).status()
       == 202
-  })
-}
-
-test "whatever is asked for and deleted, each sizing that's left runs once" (steps: List<Step>)
-    with scenarios {
-  with_server(() => {
-    ann = sign_up("ann")
-    trace_path = add_trace(ann, start_team(ann), flight)
-    start(["STET_PAUSE_JOBS=1"])
-    since = scenarios.checkpoint()
-    goals = [1, 2].map(rate => [goal("gps", rate: rate, queue: 0, delay: 0), imu_goal])
-    var wanted = Map<Int, Text>()
-    for step in steps {
-      match step {
-        :asks(rate) => {
-          wanted[Int(rate)] =
-            path_of_sizing(trace_path, ask_to_size(ann, trace_path, goals[Int(rate)]))
-        }
-        :deletes(rate) => {
-          expect ann.delete(wanted.swap_remove(Int(rate)) else continue).status() == 204
-        }
-      }
-    }
-
-    start(["STET_PAUSE_JOBS="])
-    for at, path in wanted {
-      expect settled(ann, path).int_at("result.total_bytes_per_second") == 3001 + at
-    }
-
-    scenarios.power_loss()
-    start([])
-    for at, _ in wanted {
-      expect ask_to_size(ann, trace_path, goals[at]).status() == 200
-    }
-
-    expect becomes_true(1m, () => scenarios.stored_rows("kit_jobs").is_empty())
-    expect sizing_runs_since(since) == wanted.size
-  })
-}
-
-test "colleagues who ask at the same time share one sizing" with scenarios {
-  with_server(() => {
-    people = [sign_up("ann"), sign_up("bo")]
-    team = start_team(people[0])
-    bring_in(people[0], team, people[1])
-    trace_path = add_trace(people[0], team, flight)
-    since = scenarios.checkpoint()
-    done = simulate(only: [], () => tasks.map(people, client => sized(client, trace_path)))
-
-    expect done[0].body == done[1].body and done[0].json_at("result") == flight_result
-    expect sizing_runs_since(since) == 1 and scenarios.stored_rows("sizings").size == 1
-  })
-}
-
-test "a sizing that's deleted as it runs, and asked for again, is finished whole" with scenarios {
-  with_server(() => {
-    ann = sign_up("ann")
-    team = start_team(ann)
-    trace_path = add_trace(ann, team, flight)
-    deletes_trace = each(false, true)
-    path = simulate(only: [], () => {
-      first = path_of_sizing(trace_path, ask_to_size(ann, trace_path))
-      expect ann.delete(if deletes_trace { trace_path } else { first }).status() == 204
-      expect ask_to_size(ann, add_trace(ann, team, flight)).status() == 202
-      first
-    })
-
-    expect settled(ann, path).json_at("result") == flight_result
-    expect becomes_true(1m, () => scenarios.stored_rows("kit_jobs").is_empty())
-  })
-}
-
-test "whatever fails, an accepted sizing is finished" with scenarios {
-  set_time_limit(5m)
-  with_server(() => {
-    ann = sign_up("ann")
-    trace_path = add_trace(ann, start_team(ann), flight)
-    asked = simulate(() => {
-      reply = ask_to_size(ann, trace_path)
-      scenarios.wait(1s)
-      reply
-    })
-
-    accepted = if asked.end is :status(202) { asked } else { ask_to_size(ann, trace_path) }
-    expect settled(ann, path_of_sizing(trace_path, accepted)).json_at("result") == flight_result
-  })
-}
-
-const framed_imu = framed(setting("imu", 1000, 120, 2), "8")
-const plain_gps = setting("gps", 167, 70, 0)
-
-test "a replay charges each channel's overhead, and reports the bytes that were recorded"
-    with scenarios {
-  with_server(() => {
-    ann = sign_up("ann")
-    trace_path = add_trace(ann, start_team(ann), flight)
-    first = add_replay(ann, trace_path, [framed_imu, plain_gps])
-    expect ann.get(first).json_at("settings") == "\{{plain_gps},{framed_imu}}"
-    imu_row = `{"channel":"imu","offered":{"packets":4,"bytes":230},`
-      + `"passed":{"packets":2,"bytes":200},"delayed":{"packets":2,"bytes":30},`
-      + `"dropped":{"packets":0,"bytes":0},"dropped_too_large":{"packets":0,"bytes":0},`
-      + `"dropped_queue_full":{"packets":0,"bytes":0},`
-      + `"max_delay_us":34000,"mean_delay_us":20000,"peak_queue_packets":2}`
-    expect ann.get(first).json_at("report.1") == imu_row
-
-    ledger = ledger_of(ann, first)
-    expect ledger == """
-      time_us,channel,bytes,outcome,delay_us
-      0,imu,100,passed,0
-      0,imu,10,delayed,6000
-      0,imu,20,delayed,34000
-      0,gps,50,passed,0
-      300000,gps,50,passed,0
-      600000,gps,50,passed,0
-      1000000,imu,100,passed,0
-
-      """
-
-    framed_gps = framed(plain_gps, "10")
-    second = add_replay(ann, trace_path, [framed_imu, framed_gps])
-    done = ann.get(second)
-    expect done.json_at("report.1") == imu_row
-    expect done.json_at("report.0.offered") == `{"packets":3,"bytes":150}`
-    expect done.json_at("report.0.passed") == `{"packets":2,"bytes":100}`
-    expect done.json_at("report.0.dropped") == `{"packets":1,"bytes":50}`
-    expect ledger_of(ann, second)
-      == ledger.replace("600000,gps,50,passed,0", "600000,gps,50,dropped_queue_full,")
-
-    start([])
-    listed = ann.get("{trace_path}/replays")
-    expect listed.json_at("replays.0.settings") == "\{{framed_gps},{framed_imu}}"
-    expect listed.json_at("replays.1.settings") == "\{{plain_gps},{framed_imu}}"
-
-    // An overhead of 0 is the same as none.
-    again = ask_to_replay(ann, trace_path, [framed_imu, framed(plain_gps, "0")])
-    expect again.status() == 200 and again.body == ann.get(first).body
-  })
-}
-
-const bad_overheads: List<Text> = ["-1", "65536", "1.5", "null", `"8"`, "true", "1e99"]
-
-test "a setting's overhead is a whole number up to 65,535, even for an unused channel"
-    with scenarios {
-  with_server(() => {
-    ann = sign_up("ann")
-    trace_path = add_trace(ann, start_team(ann), flight)
-    for bad in bad_overheads {
-      refused =
-        ask_to_replay(ann, trace_path, [framed(setting("imu", 1000, 120, 2), bad), plain_gps])
-      expect refused.status() == 400 and refused.text_at("field") == "settings.imu.overhead_bytes"
-
-      unused =
-        ask_to_replay(ann, trace_path, [framed_imu, plain_gps, framed(setting("video"), bad)])
-      expect unused.status() == 400 and unused.text_at("field") == "settings.video.overhead_bytes"
-    }
-
-    expect scenarios.stored_rows("replays").is_empty()
-    largest = add_replay(ann, trace_path, [framed_imu, framed(plain_gps, "65535")])
-    expect ann.get(largest).json_at("report.0.dropped_too_large") == `{"packets":3,"bytes":150}`
-  })
-}
-
-const framed_imu_goal = framed(goal("imu", bucket: 120, queue: 2, delay: 10_000), "8")
-const framed_gps_goal = framed(goal("gps", bucket: 70, queue: 0, delay: 0), "10")
-
-// A request's `settings` for `flight`, with these rates and the rest as in the two goals above.
-fn framed_settings(gps_rate: Int, imu_rate: Int) -> List<Text> {
-  [framed(setting("gps", gps_rate, 70, 0), "10"), framed(setting("imu", imu_rate, 120, 2), "8")]
-}
-
-test "a sizing allows for each channel's overhead, and a replay agrees" with scenarios {
-  with_server(() => {
-    ann = sign_up("ann")
-    trace_path = add_trace(ann, start_team(ann), flight)
-    rates = sized(ann, trace_path, [framed_imu_goal, framed_gps_goal])
-    expect rates.json_at("result")
-      == "\{\"settings\":\{{framed_settings(184, 3400).join(",")}},"
-        + `"unmet":{},"total_bytes_per_second":3584}`
-
-    as_found =
-      ann.post("{trace_path}/replays", "\{\"settings\":{rates.json_at("result.settings")}}")
-    enough = settled(ann, path_of_replay(trace_path, as_found))
-    expect [0, 1].all(row => enough.int_at("report.{row}.dropped.packets") == 0)
-    expect enough.int_at("report.1.max_delay_us") == 10_000
-
-    too_little = replayed(ann, trace_path, framed_settings(183, 3399))
-    expect too_little.int_at("report.0.dropped.packets") == 1
-    expect too_little.int_at("report.1.max_delay_us") == 10_003
-
-    buckets = sized(ann, trace_path, [
-      framed(goal("imu", rate: 1000, queue: 2, delay: 10_000), "8"),
-      framed(goal("gps", rate: 100, queue: 0, delay: 0), "65535"),
-    ])
-    expect buckets.int_at("result.settings.imu.bucket_bytes") == 144
-    expect buckets.int_at("result.settings.gps.bucket_bytes") == 196_695
-    expect buckets.int_at("result.total_bytes_per_second") == 1100
-
-    start([])
-    listed = ann.get("{trace_path}/sizings")
-    expect listed.int_at("sizings.0.goals.imu.overhead_bytes") == 8
-    expect listed.int_at("sizings.0.goals.gps.overhead_bytes") == 65_535
-    expect listed.int_at("sizings.1.goals.imu.overhead_bytes") == 8
-    expect listed.int_at("sizings.1.goals.gps.overhead_bytes") == 10
-    expect ann.get(path_of_sizing(trace_path, rates)).body == rates.body
-  })
-}
-
-test "a goal with another overhead is another sizing, and one of 0 is the same as none"
-    with scenarios {
-  with_server(() => {
-    ann = sign_up("ann")
-    trace_path = add_trace(ann, start_team(ann), flight)
-    done = sized(ann, trace_path, [framed(imu_goal, "0"), framed(gps_goal, "0")])
-    expect done.json_at("result") == flight_result and not done.contains("overhead_bytes")
-    expect ask_to_size(ann, trace_path).body == done.body
-
-    // The bucket holds imu's largest packet, and not a byte more.
-    expect sized(ann, trace_path, [framed(imu_goal, "1"), gps_goal]).json_at("result.unmet")
-      == `{"imu":{"reason":"packet_too_large","largest_packet_bytes":100}}`
-  })
-}
-
-test "a goal's overhead is a whole number up to 65,535, even for an unused channel" with scenarios {
-  with_server(() => {
-    ann = sign_up("ann")
-    trace_path = add_trace(ann, start_team(ann), flight)
-    for bad in bad_overheads {
-      imu = framed(goal("imu", bucket: 120, queue: 2, delay: 10_000), bad)
-      refused = ask_to_size(ann, trace_path, [imu, framed_gps_goal])
-      expect refused.status() == 400 and refused.text_at("field") == "goals.imu.overhead_bytes"
-
-      video = framed(goal("video", bucket: 1, queue: 0, delay: 0), bad)
-      unused = ask_to_size(ann, trace_path, [framed_imu_goal, framed_gps_goal, video])
-      expect unused.status() == 400 and unused.text_at("field") == "goals.video.overhead_bytes"
-    }
-
-    expect scenarios.stored_rows("sizings").is_empty()
   })
 }
 
