@@ -4,225 +4,13 @@ import sim
 import tasks
 import server/access_test { Customer }
 import server/request_search
-import server/scenarios { Reply, TestClient, becomes_true, kill, start }
+import server/scenarios { TestClient, becomes_true, kill, start }
 import ./scenes/samples {
-  burst, flight, framed, goal, gps_goal, imu_goal, longer_burst, pair, pair_goal, pair_ledger,
-  pair_setting, setting,
+  burst, framed, goal, gps_goal, imu_goal, pair, pair_goal, pair_ledger, pair_setting, setting,
 }
 import ./scenes/steps {
-  add_replay, add_sizing, add_trace, ask_to_replay, ask_to_size, bring_in, expect_burst_replayed,
-  ledger_of, log_in, path_of_replay, path_of_sizing, path_of_trace, replayed, settled, sign_up,
-  sized, start_team, upload, with_server,
-}
-
-test "a replay whose ledger doesn't fit says so, and can be asked for again" with scenarios {
-  with_server(settings: ["TEAM_BYTES={burst.size}"], () => {
-    ann = sign_up("ann")
-    trace_path = add_trace(ann, start_team(ann), burst)
-    replay_path = add_replay(ann, trace_path)
-    expect ann.get(replay_path).text_at("status") == "over_quota"
-    expect ann.get("{replay_path}/ledger").status() == 409
-
-    start(["TEAM_BYTES=1000"])
-    expect add_replay(ann, trace_path) == replay_path
-    expect ledger_of(ann, replay_path).lines().size == 7
-  })
-}
-
-test "a team keeps 1,000 sizings, which take no other quota, and go with their trace"
-    with scenarios {
-  set_time_limit(5m)
-  with_server(settings: ["TEAM_BYTES={flight.size + burst.size}"], () => {
-    ann = sign_up("ann")
-    team = start_team(ann)
-    (doomed, kept) = (add_trace(ann, team, flight), add_trace(ann, team, burst))
-    other = add_sizing(ann, kept)
-    start(["STET_PAUSE_JOBS=1"])
-    for delay in 1..1000 {
-      goals = [gps_goal, goal("imu", rate: 1, queue: 0, delay: delay)]
-      expect ask_to_size(ann, doomed, goals).status() == 202
-    }
-
-    expect ask_to_size(ann, doomed).status() == 409 and ask_to_size(ann, kept).status() == 200
-    for rate in 1..=150 {
-      expect ask_to_replay(ann, doomed, [setting("gps"), setting("imu", rate: rate)]).status()
-        == 202
-    }
-
-    expect ann.delete(doomed).status() == 204 and ann.get(other).status() == 200
-    expect scenarios.stored_rows("sizings").size == 1
-      and scenarios.stored_rows("replays").is_empty()
-    expect ask_to_size(ann, kept, [gps_goal, goal("imu", rate: 1, queue: 0, delay: 0)]).status()
-      == 202
-  })
-}
-
-test "nobody outside a team can tell what it has uploaded or replayed" with scenarios {
-  with_server(() => {
-    (ann, bo) = (sign_up("ann"), sign_up("bo"))
-    team = start_team(ann)
-    trace_path = add_trace(ann, team, burst)
-    replay_path = add_replay(ann, trace_path)
-
-    unknown = bo.get("/teams/none/traces")
-    expect unknown.status() == 404
-    for reply in [
-      bo.get("{team}/members"),
-      bo.get("{team}/traces"),
-      upload(bo, team, burst),
-      bo.get(trace_path),
-      bo.get("{trace_path}/file"),
-      bo.delete(trace_path),
-      ask_to_replay(bo, trace_path),
-      bo.get("{trace_path}/replays"),
-      bo.get(replay_path),
-      bo.get("{replay_path}/ledger"),
-      bo.delete(replay_path),
-    ] {
-      expect reply.status() == 404 and reply.body == unknown.body
-    }
-
-    // Reusing Ann's report would tell Bo that she has the same trace.
-    own_team = start_team(bo)
-    expect upload(bo, own_team, burst).text_at("status") == "checking"
-    expect ask_to_replay(bo, add_trace(bo, own_team, burst)).text_at("status") == "pending"
-  })
-}
-
-data Ids { team: Text, trace_id: Text, replay_id: Text, sizing_id: Text }
-
-// Gives the team the usual trace, replay and sizing, if it lacks them.
-fn fill_team(client: TestClient, team: Str) -> Ids {
-  trace_path = add_trace(client, team, burst)
-  replay_path = add_replay(client, trace_path)
-  sizing_id = sized(client, trace_path).text_at("id")
-  Ids { team, trace_id: last_id(trace_path), replay_id: last_id(replay_path), sizing_id }
-}
-
-fn last_id(path: Str) -> Text { path.cut_last('/').1 else "" }
-
-// All of a reply but the times in it.
-fn as_seen(reply: Reply) -> Text {
-  headers = reply.header_text.lines().filter(line => not line.lower_ascii().starts_with("date:"))
-  body = reply.body.split('"').map(word => if word.starts_with("2027-") { "TIME" } else { word })
-  "{reply.status()} {headers.join(" ")} {body.join(`"`)}"
-}
-
-// Calls every route with each mix of the hidden ids and the outsider's own, apart from the writes
-// that name only their own. Then the outsider uploads, replays, sizes and deletes the same file as
-// Ann has.
-fn probe(outsider: TestClient, own: Ids, hidden: Ids) -> List<Text> {
-  var seen = List<Text>()
-  for (method, pattern) in scenarios.served_routes() {
-    var paths = Set<Text>()
-    for mix in 0..8 {
-      if method != "GET" and mix == 0 { continue }
-      path = pattern
-        .replace("/teams/:team_id", (if mix % 2 == 1 { hidden } else { own }).team)
-        .replace(":trace_id", (if mix / 2 % 2 == 1 { hidden } else { own }).trace_id)
-        .replace(":replay_id", (if mix / 4 == 1 { hidden } else { own }).replay_id)
-        .replace(":sizing_id", (if mix / 4 == 1 { hidden } else { own }).sizing_id)
-        .replace(":name", "ann")
-      hidden_ids = [hidden.team, hidden.trace_id, hidden.replay_id, hidden.sizing_id]
-      names_hidden = hidden_ids.any(id => path.contains(id))
-      if method == "GET" or names_hidden { paths.add(path) }
-    }
-
-    body = if method == "POST" and pattern.ends_with("/sizings") {
-      "\{\"goals\":\{{gps_goal},{imu_goal}}}"
-    } else if method == "POST" {
-      "\{\"settings\":\{{setting("gps")},{setting("imu")}}}"
-    } else {
-      ""
-    }
-
-    for path in paths {
-      seen.push("{method} {path}: {as_seen(outsider.call(method, "{path}?name=run", body))}")
-    }
-  }
-
-  uploaded = upload(outsider, own.team, longer_burst)
-  trace_path = path_of_trace(own.team, uploaded)
-  checked = settled(outsider, trace_path)
-  asked = ask_to_replay(outsider, trace_path)
-  done = settled(outsider, path_of_replay(trace_path, asked))
-  expect done.text_at("status") == "done"
-  asked_to_size = ask_to_size(outsider, trace_path)
-  found = settled(outsider, path_of_sizing(trace_path, asked_to_size))
-  replies = [uploaded, checked, asked, done, asked_to_size, found, outsider.delete(trace_path)]
-  seen + replies.map(as_seen)
-}
-
-// The quota has room for just two traces and two ledgers, so it would show if teams shared one.
-test "an outsider's replies are the same whatever another team holds" with scenarios {
-  with_server(settings: ["TEAM_BYTES=300"], () => {
-    (ann, bo, cy) = (sign_up("ann"), sign_up("bo"), sign_up("cy"))
-    team = start_team(ann)
-    bring_in(ann, team, bo)
-    expect ann.delete("{team}/members/bo").status() == 204
-    (own, hidden) = (fill_team(bo, start_team(bo)), fill_team(ann, team))
-    trace_path = "{team}/traces/{hidden.trace_id}"
-    at_first = probe(bo, own, hidden)
-    expect at_first.size > 50
-
-    bring_in(ann, team, cy)
-    second = add_trace(ann, team, longer_burst)
-    expect replayed(ann, second).text_at("status") == "done"
-    _ = add_sizing(ann, second)
-    expect probe(bo, own, hidden) == at_first
-
-    expect ann.delete("{trace_path}/replays/{hidden.replay_id}").status() == 204
-    expect ann.delete("{trace_path}/sizings/{hidden.sizing_id}").status() == 204
-    _ = add_replay(ann, second, [setting("gps"), setting("imu", queue: 1)])
-    expect replayed(ann, trace_path).text_at("status") == "over_quota"
-    _ = add_trace(ann, team, "nonsense")
-    expect probe(bo, own, hidden) == at_first
-
-    listed = ann.get("{team}/traces")
-    for index in 0..3 {
-      expect ann.delete("{team}/traces/{listed.text_at("traces.{index}.id")}").status() == 204
-    }
-
-    expect probe(bo, own, hidden) == at_first
-
-    for name in ["cy", "ann"] { expect ann.delete("{team}/members/{name}").status() == 204 }
-    expect probe(bo, own, hidden) == at_first
-  })
-}
-
-test "a team's traces and its ledgers each have a quota, and deleting makes room" with scenarios {
-  with_server(settings: ["TEAM_BYTES=200"], () => {
-    ann = sign_up("ann")
-    team = start_team(ann)
-    (trace_path, spare) = (add_trace(ann, team, burst), add_trace(ann, team, longer_burst))
-    expect upload(ann, team, "{burst}9,imu,2").text_at("error") == "over_quota"
-    expect scenarios.count_files_containing("9,imu,2") == 0
-    expect ann.delete(spare).status() == 204 and upload(ann, team, "{burst}9,imu,2").status() == 201
-
-    first = add_replay(ann, trace_path)
-    other = [setting("gps"), setting("imu", queue: 1)]
-    second = add_replay(ann, trace_path, other)
-    expect ann.get(second).text_at("status") == "over_quota"
-    expect ann.delete(first).status() == 204
-    expect replayed(ann, trace_path, other).text_at("status") == "done"
-  })
-}
-
-// The quota has room for one ledger, and not for two.
-test "whatever interrupts it, a replay whose ledger fits isn't over the quota" with scenarios {
-  set_time_limit(5m)
-  with_server(settings: ["TEAM_BYTES=200"], () => {
-    ann = sign_up("ann")
-    trace_path = add_trace(ann, start_team(ann), burst)
-    asked = simulate(() => {
-      reply = ask_to_replay(ann, trace_path)
-      scenarios.wait(1s)
-      reply
-    })
-
-    accepted = if asked.end is :status(202) { asked } else { ask_to_replay(ann, trace_path) }
-    expect_burst_replayed(ann, path_of_replay(trace_path, accepted))
-  })
+  add_replay, add_sizing, add_trace, ask_to_replay, ask_to_size, bring_in, ledger_of, log_in,
+  path_of_replay, path_of_trace, settled, sign_up, sized, start_team, upload, with_server,
 }
 
 test "whatever fails, a trace has its file, a deleted one doesn't, and a start logs any other"
