@@ -5,9 +5,11 @@ import tasks
 import server/scenarios { TestClient, becomes_true, start }
 import ./samples { pair, pair_goal, pair_ledger, pair_setting, setting }
 import ./steps {
-  add_replay, add_sizing, add_trace, ask_to_replay, ask_to_size, ledger_of, path_of_replay,
+  Kind, add_replay, add_sizing, add_trace, ask_to_replay, ask_to_size, ledger_of, path_of_replay,
   path_of_trace, settled, sign_up, sized, start_team, upload, with_server,
 }
+
+const changed_pair = pair.replace("10000", "90000")
 
 // The path of the only trace's file.
 fn stored_path() -> Text {
@@ -60,8 +62,8 @@ test "work on a damaged trace says so, and uploading it again mends it" with sce
     first = add_replay(ann, trace_path, [first_setting])
     first_ledger = pair_ledger.replace("dropped_queue_full,", "delayed,90000")
 
-    (changed, shortened) = (pair.replace("10000", "90000"), pair.replace("10000,imu,100\n", ""))
-    overwrite(stored_path(), each(some(changed), some(shortened), none))
+    shortened = pair.replace("10000,imu,100\n", "")
+    overwrite(stored_path(), each(some(changed_pair), some(shortened), none))
     replay_path = add_replay(ann, trace_path, [pair_setting])
     sizing_path = add_sizing(ann, trace_path, [pair_goal])
     for _ in 0..2 {
@@ -128,7 +130,7 @@ test "whenever a trace is damaged, no answer is wrong" with scenarios {
         () => work_on_pair(ann, trace_path),
         () => {
           scenarios.wait(Duration.from_ms(Sim.below(40)))
-          overwrite(stored_path(), pair.replace("10000", "90000"))
+          overwrite(stored_path(), changed_pair)
         },
       ),
     )
@@ -143,7 +145,7 @@ test "work that's asked for after a mend isn't ended by the damage from before i
     ann = sign_up("ann")
     team = start_team(ann)
     trace_path = add_trace(ann, team, pair)
-    overwrite(stored_path(), pair.replace("10000", "90000"))
+    overwrite(stored_path(), changed_pair)
     deletes_trace = each(false, true)
     sim.set_max_delay(500ms)
     statuses = simulate(only: [:slow], () => {
@@ -199,5 +201,49 @@ test "whatever fails, an upload that gets 200 has mended the trace, and none har
     if again.end is :status(200) or not is_damaged {
       expect ann.get("{trace_path}/file").body == pair
     }
+  })
+}
+
+test "a download isn't checked, and a mend needs no room in the quota" with scenarios {
+  with_server(settings: ["TEAM_BYTES=46"], () => {
+    ann = sign_up("ann")
+    team = start_team(ann)
+    trace_path = add_trace(ann, team, pair)
+    overwrite(stored_path(), changed_pair)
+    damaged = ann.get("{trace_path}/file")
+    expect damaged.status() == 200 and damaged.body == changed_pair
+
+    overwrite(stored_path(), none)
+    expect ann.get("{trace_path}/file").status() == 500
+    expect ann.get(trace_path).text_at("status") == "ready"
+
+    expect upload(ann, team, changed_pair).status() == 403
+    expect upload(ann, team, pair).status() == 200
+    expect ann.get("{trace_path}/file").body == pair
+  })
+}
+
+test "work that damage ended stays listed so after a mend, until it's asked for again"
+    with scenarios {
+  with_server(() => {
+    ann = sign_up("ann")
+    team = start_team(ann)
+    trace_path = add_trace(ann, team, pair)
+    overwrite(stored_path(), none)
+    kind = each(Kind.all)
+    list_path = "{trace_path}/{kind.name}"
+    ids = [0, 1].map(queue => kind.run_on_pair(ann, trace_path, queue).text_at("id"))
+    damaged = ann.get(list_path)
+    expect kind.column(damaged, "id") == ids.reversed()
+    expect kind.column(damaged, "status") == ["trace_damaged", "trace_damaged"]
+
+    expect upload(ann, team, pair).status() == 200
+    expect ann.get(list_path).body == damaged.body
+
+    _ = kind.run_on_pair(ann, trace_path, 0)
+    mended = ann.get(list_path)
+    expect kind.column(mended, "id") == ids
+    expect kind.column(mended, "status") == ["done", "trace_damaged"]
+    expect ann.delete("{list_path}/{ids[1]}").status() == 204
   })
 }

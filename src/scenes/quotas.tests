@@ -1,9 +1,17 @@
 // The limits on what one team may keep.
-import server/scenarios { start }
-import ./samples { burst, flight, goal, gps_goal, longer_burst, setting }
+import io
+import tasks
+import server/scenarios { TestClient, start }
+import ./samples { burst, flight, goal, gps_goal, longer_burst, pair, setting }
 import ./steps {
   add_replay, add_sizing, add_trace, ask_to_replay, ask_to_size, expect_burst_replayed, ledger_of,
   path_of_replay, replayed, sign_up, start_team, upload, with_server,
+}
+
+// All of an upload but its body, for a scene that sends that in parts.
+fn upload_head(client: TestClient, team: Str, size: Int) -> Text {
+  login = client.headers.map(((name, value)) => "{name}: {value}\r\n").join("")
+  "POST {team}/traces?name=run HTTP/1.1\r\nhost: 127.0.0.1\r\n{login}content-length: {size}\r\n\r\n"
 }
 
 test "a team's traces and its ledgers each have a quota, and deleting makes room" with scenarios {
@@ -80,5 +88,27 @@ test "a team keeps 1,000 sizings, which take no other quota, and go with their t
       and scenarios.stored_rows("replays").is_empty()
     expect ask_to_size(ann, kept, [gps_goal, goal("imu", rate: 1, queue: 0, delay: 0)]).status()
       == 202
+  })
+}
+
+test "a team has at most 16 uploads under way, and those of one file make one trace"
+    with scenarios {
+  with_server(() => {
+    (ann, bo) = (sign_up("ann"), sign_up("bo"))
+    team = start_team(ann)
+    connections = List.filled_by(16, number => "upload {number}")
+    for connection in connections {
+      replies = scenarios.write(connection, upload_head(ann, team, pair.size) + pair[..30], 100ms)
+      expect replies.all(reply => reply.end is :gave_up)
+    }
+
+    expect upload(ann, team, pair).status() == 429
+    expect upload(bo, start_team(bo), pair).status() == 201
+
+    statuses =
+      tasks.map(connections, connection => scenarios.write(connection, pair[30..], 5s)[0].status())
+    expect statuses.sorted() == List.filled(15, 200) + [201]
+    expect ann.get("{team}/traces").int_at("traces.size") == 1
+    expect io.list_names("data/traces").size == 2
   })
 }

@@ -1,6 +1,6 @@
 // Asking for a replay, and reading, listing and deleting it.
 import server/scenarios { start }
-import ./samples { burst, long_name, longer_burst, setting, steady_trace }
+import ./samples { burst, header, long_name, longer_burst, pair_setting, setting, steady_trace }
 import ./steps {
   add_replay, add_sizing, add_trace, ask_to_replay, ledger_of, log_in, path_of_replay, replayed,
   settled, sign_up, start_team, with_server,
@@ -144,5 +144,23 @@ test "a trace with many replays is deleted whole, and a repeat of that request d
       expect scenarios.stored_rows("replays").size == replays_left
       expect ann.get(trace_path).status() == if replays_left == 1 { 404 } else { 200 }
     }
+  })
+}
+
+test "a trace with no packets has just one replay, which is empty" with scenarios {
+  with_server(() => {
+    ann = sign_up("ann")
+    trace_path = add_trace(ann, start_team(ann), header)
+    checked = ann.get(trace_path)
+    expect checked.text_at("status") == "ready" and checked.json_at("channels") == "[]"
+
+    done = replayed(ann, trace_path, [pair_setting])
+    expect done.text_at("status") == "done"
+    expect done.json_at("settings") == `{}` and done.json_at("report") == "[]"
+    expect ledger_of(ann, path_of_replay(trace_path, done))
+      == "time_us,channel,bytes,outcome,delay_us\n"
+
+    again = ask_to_replay(ann, trace_path, [])
+    expect again.status() == 200 and again.body == done.body
   })
 }

@@ -4,8 +4,8 @@ import ./samples {
   burst, flight, flight_result, goal, gps_goal, header, imu_goal, long_name, setting, steady_trace,
 }
 import ./steps {
-  add_trace, ask_to_size, path_of_replay, path_of_sizing, path_of_trace, replayed, settled, sign_up,
-  sized, start_team, upload, with_server,
+  add_replay, add_trace, ask_to_size, ledger_of, path_of_replay, path_of_sizing, path_of_trace,
+  replayed, settled, sign_up, sized, start_team, upload, with_server,
 }
 
 test "a sizing finds the least rates, and a replay agrees" with scenarios {
@@ -195,5 +195,25 @@ test "a trace of several slices is sized whole" with scenarios {
     goals = [long_name, "last"].map(channel => goal(channel, rate: 1000, queue: 0, delay: 0))
     expect sized(ann, trace_path, goals).json_at("result.settings")
       == "\{{setting("last", 1000, 7, 0)},{setting(long_name, 1000, 100 + 50 * 55_999, 0)}}"
+  })
+}
+
+test "a sizing has no margin, so a longer trace at the same pace loses a packet" with scenarios {
+  with_server(() => {
+    ann = sign_up("ann")
+    team = start_team(ann)
+
+    // This is a steady 1000 bytes a second, and the full bucket makes up for a lower rate.
+    eleven = List.filled_by(11, number => "{number * 100_000},imu,100\n").join("")
+    wanted = goal("imu", bucket: 200, queue: 0, delay: 0)
+    least = setting("imu", 900, 200, 0)
+    found = sized(ann, add_trace(ann, team, header + eleven), [wanted])
+    expect found.json_at("result.settings") == "\{{least}}"
+
+    longer = add_trace(ann, team, "{header}{eleven}1100000,imu,100\n")
+    expect ledger_of(ann, add_replay(ann, longer, [least]))
+      == "time_us,channel,bytes,outcome,delay_us\n"
+        + eleven.replace("\n", ",passed,0\n")
+        + "1100000,imu,100,dropped_queue_full,\n"
   })
 }

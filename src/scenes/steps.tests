@@ -6,7 +6,7 @@
 import gzip
 import server/scenarios { Reply, TestClient, anonymous, as_user, becomes_true }
 import ../main
-import ./samples { usual_goals, usual_settings }
+import ./samples { goal, setting, usual_goals, usual_settings }
 
 pub fn with_server(settings: [Str] = [], scene: fn()) {
   scenarios.run(main.main, settings: settings, scene)
@@ -103,4 +103,20 @@ pub fn ledger_of(client: TestClient, replay_path: Str) -> Text {
 pub fn expect_burst_replayed(client: TestClient, replay_path: Str) {
   expect settled(client, replay_path).json_at("report.1.dropped") == `{"packets":2,"bytes":131}`
   expect ledger_of(client, replay_path).lines().size == 7
+}
+
+// For a scene that's the same for both. Each is named as it is in a path and in a list.
+pub type Kind = replays | sizings
+
+// Replays or sizes `pair` with a queue of this length, and returns the last reply.
+pub fn Kind.run_on_pair(self, client: TestClient, trace_path: Str, queue: Int) -> Reply {
+  match self {
+    :replays => replayed(client, trace_path, [setting("imu", 2000, 100, queue)])
+    :sizings => sized(client, trace_path, [goal("imu", bucket: 100, queue: queue, delay: 0)])
+  }
+}
+
+// One field of each row in a page of the list.
+pub fn Kind.column(self, page: Reply, field: Str) -> List<Text> {
+  List.filled_by(page.int_at("{@name}.size"), row => page.text_at("{@name}.{row}.{field}"))
 }
