@@ -19,13 +19,10 @@ import server/slots
 import server/work_queue
 import ./access
 import ./ids
-import ./places
 import ./replayer { ChannelSetting, Replayer, Report }
 import ./slices { is_damage, Slices }
 import ./state { database, Progress, ReplayKey, State, Trace, TraceFile }
-import ./waiting_line
-
-const worker_count = 4
+import ./waiting
 
 data Order { team_id: Text, trace_id: Text, replay_id: Text }
 Order is Json { is_saved = true }
@@ -46,29 +43,21 @@ data TurnResult { replayer: Frozen<Replayer>, slices: Slices, ledger_part: List<
 locked port Turns = work_queue.Queue<Turn, TurnResult>
 
 // Call this in the change that makes the replay pending.
-pub fn request(edit tx: Tx, key: ReplayKey, need: places.Need) {
+pub fn request(edit tx: Tx, key: ReplayKey, need: waiting.Need) {
   claim jobs.Queue.add.calls.size == 1
-  claim before jobs.Queue.add(_, _, owner, _) { owner == places.owner_for(key.0, need) }
+  claim before jobs.Queue.add(_, _, lane, _) { lane == waiting.lane_for(key.0, need) }
 
   (team_id, trace_id, replay_id) = key
-  Replays {}.add(edit tx, places.owner_for(team_id, need), Order { team_id, trace_id, replay_id })
+  Replays {}.add(edit tx, waiting.lane_for(team_id, need), Order { team_id, trace_id, replay_id })
 }
 
-// A job is never given up, so a pending replay always has one. Any number may wait for a place.
 pub fn run() {
-  options = jobs.Options {
-    give_up: :not_ever,
-    max_concurrent: system.no_limit,
-    max_concurrent_per_owner: waiting_line.max_per_team,
-    try_timeout: forever,
-    limits: tasks.Limits {},
-  }
-
   // A job has one turn at a time, so with no reserve the queue is never full.
-  with Turns = work_queue.new(places.max_started, reserve: 0), places.Places = places.Pools() {
+  with Turns = work_queue.new(waiting.max_started, reserve: 0),
+      waiting.SharedLine = waiting.Line() {
     _ = tasks.all(
-      () => Replays {}.run_calls(database, :exact, replay, options),
-      () => tasks.each_index(worker_count, _ => work_queue.worker(Turns, take_turn)),
+      () => Replays {}.run_calls(database, :exact, replay, waiting.job_options),
+      () => tasks.each_index(waiting.worker_count, _ => work_queue.worker(Turns, take_turn)),
     )
   }
 }
@@ -85,7 +74,7 @@ fn replay(job: jobs.Job<Order>) {
   need = need_of(database.state(), order) else return
   runtime.set_tenant(ids.tenant_number(order.team_id))  // This is whose turns they are.
   ran = slots.try_run(one_run, order.replay_id, () => {
-    ending = places.run(order.team_id, need, () => replay_now(order))
+    ending = waiting.with_place(order.team_id, need, () => replay_now(order))
 
     // This is saved before the slot is freed, or another job could begin the replay again.
     database.change(rules.no_caller(), (state, _) => save(edit state, order, ending))
@@ -133,13 +122,13 @@ fn replay_file(order: Order, file: TraceFile, plan: [ChannelSetting]) -> Report?
   replayer.report()
 }
 
-fn need_of(state: State, order: Order) -> places.Need? {
+fn need_of(state: State, order: Order) -> waiting.Need? {
   (source, plan) = try inputs(state, order)
   need_for(source, plan)
 }
 
-pub fn need_for(source: Trace, plan: [ChannelSetting]) -> places.Need {
-  places.need_for(source, plan.map(each => each.setting.queue_packets))
+pub fn need_for(source: Trace, plan: [ChannelSetting]) -> waiting.Need {
+  waiting.need_for(source, plan.map(each => each.setting.queue_packets))
 }
 
 fn inputs(state: State, order: Order) -> (Trace, List<ChannelSetting>)? {

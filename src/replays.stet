@@ -8,12 +8,12 @@ import server/saved_state { Tx }
 import server/verbs { Verbs }
 import ./access { Viewer }
 import ./ids
-import ./places { Need }
 import ./replayer { ChannelReport, ChannelSetting }
 import ./replaying
 import ./shaper { max_queued_packets, Setting }
 import ./state { database, Replay, ReplayKey, State, Trace }
 import ./traces
+import ./waiting { Need }
 
 pub fn add_routes(edit router: http.Router<Text>) {
   router.with(http.Options { max_body: 1 << 20 }, group => {

@@ -16,13 +16,10 @@ import server/saved_state { Tx }
 import server/slots
 import ./access
 import ./ids
-import ./places
 import ./sizer { ChannelFinding, ChannelGoal, Sizer }
 import ./slices { is_damage, Slices }
 import ./state { database, SizingKey, State, Trace, TraceFile }
-import ./waiting_line
-
-const worker_count = 4
+import ./waiting
 
 // The queues are copied for each slice. With a replay's shorter slices, long queues would take as
 // long to copy as the trace does to read.
@@ -41,25 +38,18 @@ Sizings is jobs.Queue {
 }
 
 // Call this in the change that adds the sizing.
-pub fn request(edit tx: Tx, key: SizingKey, need: places.Need) {
+pub fn request(edit tx: Tx, key: SizingKey, need: waiting.Need) {
   claim jobs.Queue.add.calls.size == 1
-  claim before jobs.Queue.add(_, _, owner, _) { owner == places.owner_for(key.0, need) }
+  claim before jobs.Queue.add(_, _, lane, _) { lane == waiting.lane_for(key.0, need) }
 
   (team_id, trace_id, sizing_id) = key
-  Sizings {}.add(edit tx, places.owner_for(team_id, need), Order { team_id, trace_id, sizing_id })
+  Sizings {}.add(edit tx, waiting.lane_for(team_id, need), Order { team_id, trace_id, sizing_id })
 }
 
-// A job is never given up, so a pending sizing always has one. Any number may wait for a place.
 pub fn run() {
-  options = jobs.Options {
-    give_up: :not_ever,
-    max_concurrent: system.no_limit,
-    max_concurrent_per_owner: waiting_line.max_per_team,
-    try_timeout: forever,
-    limits: tasks.Limits {},
+  with waiting.SharedLine = waiting.Line() {
+    Sizings {}.run_calls(database, :exact, size, waiting.job_options)
   }
-
-  with places.Places = places.Pools() { Sizings {}.run_calls(database, :exact, size, options) }
 }
 
 type Ending = finished(findings: List<ChannelFinding>) | trace_damaged(source: Trace)
@@ -72,7 +62,7 @@ fn size(job: jobs.Job<Order>) {
   need = need_of(database.state(), order) else return
   runtime.set_tenant(ids.tenant_number(order.team_id))  // This is whose turns they are.
   ran = slots.try_run(one_run, order.sizing_id, () => {
-    ending = places.run(order.team_id, need, () => size_now(order)) else return
+    ending = waiting.with_place(order.team_id, need, () => size_now(order)) else return
 
     // This is saved before the slot is freed, or another job could begin the sizing again.
     database.change(rules.no_caller(), (state, _) => save(edit state, order, ending))
@@ -97,7 +87,7 @@ fn size_file(order: Order, file: TraceFile, goals: [ChannelGoal]) -> List<Channe
   var slices = try Slices.verified(file, window_bytes, () => is_pending(database.state(), order))
   var sizer = Frozen.of(Sizer(goals))
   while not sizer.is_finished() {
-    ran = slots.run_when_free("sizings", () => worker_count, forever, () => {
+    ran = slots.run_when_free("sizings", () => waiting.worker_count, forever, () => {
       is_wanted = is_pending(database.state(), order)
       if is_wanted { take_turn(edit sizer, edit slices) }
       is_wanted
@@ -136,13 +126,13 @@ fn advanced(take sizer: Frozen<Sizer>, slice: [u8], ends_pass: Bool) -> Frozen<S
 
 fn interrupted() -> error.Error { error.unavailable("the sizing was interrupted") }
 
-fn need_of(state: State, order: Order) -> places.Need? {
+fn need_of(state: State, order: Order) -> waiting.Need? {
   (source, goals) = try inputs(state, order)
   need_for(source, goals)
 }
 
-pub fn need_for(source: Trace, goals: [ChannelGoal]) -> places.Need {
-  places.need_for(source, goals.map(each => each.goal.queue_packets))
+pub fn need_for(source: Trace, goals: [ChannelGoal]) -> waiting.Need {
+  waiting.need_for(source, goals.map(each => each.goal.queue_packets))
 }
 
 fn inputs(state: State, order: Order) -> (Trace, List<ChannelGoal>)? {

@@ -7,7 +7,6 @@ import server/saved_state { Tx }
 import server/verbs { Verbs }
 import ./access { Viewer }
 import ./ids
-import ./places { Need }
 import ./replays { WantedPage }
 import ./search { Goal, Unmet }
 import ./shaper { Setting }
@@ -15,6 +14,7 @@ import ./sizer { ChannelFinding, ChannelGoal }
 import ./sizing
 import ./state { database, Sizing, SizingKey, State, Trace }
 import ./traces
+import ./waiting { Need }
 
 pub fn add_routes(edit router: http.Router<Text>) {
   router.with(http.Options { max_body: 1 << 20 }, group => {

@@ -22,7 +22,7 @@ fn keep_the_limits(jobs: [Job]) -> Bool {
 test "the limits hold, and a job that fits waits only for another team's turn at its pool" (
   steps: List<Step>,
 ) {
-  var line = Line(pool_size), present = List<Int>()
+  var line = Line { pool_bytes: pool_size }, present = List<Int>()
   for id, step in steps {
     before = copy line
     started = match step {
@@ -48,7 +48,7 @@ test "the limits hold, and a job that fits waits only for another team's turn at
 }
 
 test "a job that waits for one of its team's four takes no room from another team" {
-  var line = Line(pool_size)
+  var line = Line { pool_bytes: pool_size }
   for id in 0..4 {
     expect line.join(Job { id, team: 0, pool: 0, bytes: 1 }) == [id]
   }
@@ -59,7 +59,7 @@ test "a job that waits for one of its team's four takes no room from another tea
 }
 
 test "teams take turns at a pool" {
-  var line = Line(pool_size)
+  var line = Line { pool_bytes: pool_size }
   for id, team in [0, 0, 0, 0, 1, 1] { _ = line.join(Job { id, team, pool: 0, bytes: 30 }) }
   for (ends, starts) in [(0, 1), (1, 4), (4, 2), (2, 5), (5, 3)] {
     expect line.leave(ends) == [starts]
@@ -67,7 +67,7 @@ test "teams take turns at a pool" {
 }
 
 test "other teams' small jobs pass a large one, but not for ever" {
-  var line = Line(pool_size)
+  var line = Line { pool_bytes: pool_size }
   expect line.join(Job { id: 0, team: 0, pool: 0, bytes: 10 }) == [0]
   expect line.join(Job { id: 1, team: 1, pool: 0, bytes: 35 }).is_empty()
   expect line.join(Job { id: 2, team: 2, pool: 0, bytes: 10 }) == [2]
