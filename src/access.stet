@@ -2,7 +2,7 @@
 // exists. Handlers look inside rows only through these functions.
 import error
 import server/private_rows { Private, Reader }
-import ./state { Replay, ReplayKey, Sizing, SizingKey, State, Team, Trace }
+import ./state { Replay, Sizing, State, Team, Trace, WorkKey }
 
 // A member at work in one of their teams, or a job at work for one.
 pub check Viewer { reader: Reader }
@@ -37,28 +37,22 @@ pub fn Viewer.get_trace(self, state: State, trace_id: Str) -> Trace {
   error.found(@find_trace(state, trace_id))
 }
 
-pub fn Viewer.replay_key(self, trace_id: Str, replay_id: Str) -> ReplayKey {
-  (@team_id(), trace_id, replay_id)
-}
+pub fn Viewer.work_key(self, trace_id: Str, id: Str) -> WorkKey { (@team_id(), trace_id, id) }
 
-pub fn Viewer.find_replay(self, state: State, key: ReplayKey) -> Replay? {
+pub fn Viewer.find_replay(self, state: State, key: WorkKey) -> Replay? {
   @open(try state.replays.get(key))
 }
 
 pub fn Viewer.get_replay(self, state: State, trace_id: Str, replay_id: Str) -> Replay {
-  error.found(@find_replay(state, @replay_key(trace_id, replay_id)))
+  error.found(@find_replay(state, @work_key(trace_id, replay_id)))
 }
 
-pub fn Viewer.sizing_key(self, trace_id: Str, sizing_id: Str) -> SizingKey {
-  (@team_id(), trace_id, sizing_id)
-}
-
-pub fn Viewer.find_sizing(self, state: State, key: SizingKey) -> Sizing? {
+pub fn Viewer.find_sizing(self, state: State, key: WorkKey) -> Sizing? {
   @open(try state.sizings.get(key))
 }
 
 pub fn Viewer.get_sizing(self, state: State, trace_id: Str, sizing_id: Str) -> Sizing {
-  error.found(@find_sizing(state, @sizing_key(trace_id, sizing_id)))
+  error.found(@find_sizing(state, @work_key(trace_id, sizing_id)))
 }
 
 // The team that someone is about to join. They get no Viewer until they have.

@@ -7,7 +7,7 @@ import error
 import server/private_rows { Private }
 import ./replays { ReplayList, ReplayView, WantedPage }
 import ./sizings { SizingList, SizingView }
-import ./state { Replay, ReplayKey, Sizing, State, Trace, TraceFile }
+import ./state { Replay, Sizing, State, Trace, TraceFile }
 import ./traces { TraceList, TraceView }
 
 // A row is added, replaced or, if it's none, removed.

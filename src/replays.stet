@@ -11,7 +11,7 @@ import ./ids
 import ./replayer { ChannelReport, ChannelSetting }
 import ./replaying
 import ./shaper { max_queued_packets, Setting }
-import ./state { database, Replay, ReplayKey, State, Trace }
+import ./state { database, Replay, State, Trace, WorkKey }
 import ./traces
 import ./waiting { Need }
 
@@ -97,8 +97,8 @@ fn create(
     source = viewer.get_trace(state, trace_id)
     plan = plan_for(source, new.settings)
     id = id_of(trace_id, plan)
-    need = replaying.need_for(source, plan)
-    replay = find_or_start(edit state, edit tx, viewer, viewer.replay_key(trace_id, id), plan, need)
+    need = replaying.Replays.need_for(source, plan)
+    replay = find_or_start(edit state, edit tx, viewer, viewer.work_key(trace_id, id), plan, need)
     http.json_of(if replay.progress is :done(_, _) { 200 } else { 202 }, in_full(id, replay))
   })
 }
@@ -113,7 +113,7 @@ pub fn find_or_start(
   edit state: State,
   edit tx: Tx,
   viewer: Viewer,
-  key: ReplayKey,
+  key: WorkKey,
   plan: List<ChannelSetting>,
   need: Need,
 ) -> Replay {
@@ -235,7 +235,7 @@ fn delete(
   database.write(request, caller, (state, tx) => {
     viewer = access.viewer_for(state, tx.user_id, team_id)
     _ = viewer.get_replay(state, trace_id, replay_id)
-    state.replays.remove(viewer.replay_key(trace_id, replay_id))
+    state.replays.remove(viewer.work_key(trace_id, replay_id))
     http.empty(204)
   })
 }

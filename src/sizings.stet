@@ -12,7 +12,7 @@ import ./search { Goal, Unmet }
 import ./shaper { Setting }
 import ./sizer { ChannelFinding, ChannelGoal }
 import ./sizing
-import ./state { database, Sizing, SizingKey, State, Trace }
+import ./state { database, Sizing, State, Trace, WorkKey }
 import ./traces
 import ./waiting { Need }
 
@@ -112,8 +112,8 @@ fn create(
     source = viewer.get_trace(state, trace_id)
     goals = goals_for(source, new.goals)
     id = id_of(trace_id, goals)
-    need = sizing.need_for(source, goals)
-    found = find_or_start(edit state, edit tx, viewer, viewer.sizing_key(trace_id, id), goals, need)
+    need = sizing.Sizings.need_for(source, goals)
+    found = find_or_start(edit state, edit tx, viewer, viewer.work_key(trace_id, id), goals, need)
     http.json_of(if found.progress is :done(_) { 200 } else { 202 }, in_full(id, found))
   })
 }
@@ -128,7 +128,7 @@ pub fn find_or_start(
   edit state: State,
   edit tx: Tx,
   viewer: Viewer,
-  key: SizingKey,
+  key: WorkKey,
   goals: List<ChannelGoal>,
   need: Need,
 ) -> Sizing {
@@ -214,7 +214,7 @@ fn delete(
   database.write(request, caller, (state, tx) => {
     viewer = access.viewer_for(state, tx.user_id, team_id)
     _ = viewer.get_sizing(state, trace_id, sizing_id)
-    state.sizings.remove(viewer.sizing_key(trace_id, sizing_id))
+    state.sizings.remove(viewer.work_key(trace_id, sizing_id))
     http.empty(204)
   })
 }

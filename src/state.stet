@@ -83,6 +83,10 @@ pub TraceIndexes is store.Indexes<(Text, Text), Private<Trace>> {
   }
 }
 
+// The ids of the team, the trace, and the replay or the sizing. The last comes from the plan or the
+// goals, so a trace has only one for each.
+pub type WorkKey = (Text, Text, Text)
+
 // A replay's ledger is saved just before its report, and isn't shown until then.
 pub type Progress =
   | pending(ledger: attachments.File?)
@@ -92,15 +96,11 @@ pub type Progress =
 
 pub data Replay { plan: List<ChannelSetting>, requested_at: Moment, progress: Progress }
 
-// The ids of the team, the trace and the replay. The last comes from the plan, so a trace has only
-// one replay for each.
-pub type ReplayKey = (Text, Text, Text)
-
 // A team's id, a trace's id, and when the replay was asked for.
 pub data ReplayIndexes { requested: store.Index<(Text, Text, Moment)> }
 
-pub ReplayIndexes is store.Indexes<ReplayKey, Private<Replay>> {
-  fn add_keys(edit self, key: ReplayKey, stored: Private<Replay>) {
+pub ReplayIndexes is store.Indexes<WorkKey, Private<Replay>> {
+  fn add_keys(edit self, key: WorkKey, stored: Private<Replay>) {
     @requested.add((key.0, key.1, stored.read_for_index(@requested).requested_at))
   }
 }
@@ -125,14 +125,11 @@ pub Sizing is store.Row {
 data SizingV1 { goals: List<ChannelGoal>, requested_at: Moment, findings: List<ChannelFinding>? }
 pub SizingV1 is store.Row
 
-// The ids of the team, the trace and the sizing. The last comes from the goals.
-pub type SizingKey = (Text, Text, Text)
-
 // A team's id, a trace's id, and when the sizing was asked for.
 pub data SizingIndexes { requested: store.Index<(Text, Text, Moment)> }
 
-pub SizingIndexes is store.Indexes<SizingKey, Private<Sizing>> {
-  fn add_keys(edit self, key: SizingKey, stored: Private<Sizing>) {
+pub SizingIndexes is store.Indexes<WorkKey, Private<Sizing>> {
+  fn add_keys(edit self, key: WorkKey, stored: Private<Sizing>) {
     @requested.add((key.0, key.1, stored.read_for_index(@requested).requested_at))
   }
 }
@@ -142,10 +139,8 @@ pub type State {
   pub teams: store.Table<Text, Private<Team>, store.InMemory, TeamIndexes> = store.Table(),
   pub traces: store.Table<(Text, Text), Private<Trace>, store.InMemory, TraceIndexes> =
     store.Table(),
-  pub replays: store.Table<ReplayKey, Private<Replay>, store.InMemory, ReplayIndexes> =
-    store.Table(),
-  pub sizings: store.Table<SizingKey, Private<Sizing>, store.InMemory, SizingIndexes> =
-    store.Table(),
+  pub replays: store.Table<WorkKey, Private<Replay>, store.InMemory, ReplayIndexes> = store.Table(),
+  pub sizings: store.Table<WorkKey, Private<Sizing>, store.InMemory, SizingIndexes> = store.Table(),
 }
 
 pub State is store.Tables
