@@ -5,7 +5,6 @@ import error
 import gzip
 import json { Json }
 import system
-import tasks
 import server/attachments
 import server/jobs
 import server/private_rows { Private }
@@ -82,16 +81,10 @@ pub fn request(edit tx: Tx, key: WorkKey, need: Need) {
 data Turn { replayer: Frozen<Replayer>, slices: Slices }
 data TurnResult { replayer: Frozen<Replayer>, slices: Slices, ledger_part: List<u8> }
 
-locked port Turns = work_queue.Queue<Turn, TurnResult>
+locked port Turns = work_queue.Queue<(WorkKey, Turn), TurnResult?>
 
 pub fn run() {
-  // A job has one turn at a time, so with no reserve the queue is never full.
-  with Turns = work_queue.new(waiting.max_started, reserve: 0) {
-    _ = tasks.all(
-      () => work.run_jobs(Replays {}),
-      () => tasks.each_index(waiting.worker_count, _ => work_queue.worker(Turns, take_turn)),
-    )
-  }
+  with Turns = waiting.new_turns() { work.run_jobs(Replays {}, Turns, take_turn) }
 }
 
 // The ledger is written to its file as the turns make it.
@@ -104,11 +97,11 @@ fn replay_file(key: WorkKey, file: TraceFile, plan: [ChannelSetting]) -> Report?
     database.upload_folder(),
     system.no_limit,
     () => {
-      // This has to fail, since returning none would save a ledger that's cut short.
-      if not work.is_wanted<Replays>(key) { fail error.conflict("the replay is unwanted") }
       if slices.is_finished() { return none }
 
-      result = work_queue.call(Turns, Turn { replayer, slices })
+      // This has to fail, since returning none would save a ledger that's cut short.
+      result = work_queue.call(Turns, (key, Turn { replayer, slices }))
+        else fail error.conflict("the replay is unwanted")
       replayer = result.replayer
       slices = result.slices
       result.ledger_part

@@ -6,7 +6,7 @@ import json { Json }
 import server/jobs
 import server/private_rows { Private }
 import server/saved_state { Tx }
-import server/slots
+import server/work_queue
 import ./access
 import ./sizer { ChannelFinding, ChannelGoal, Sizer }
 import ./slices { Slices }
@@ -41,19 +41,10 @@ pub Sizings is work.Kind {
   }
 
   fn work_out(key: WorkKey, file: TraceFile, goals: [ChannelGoal]) -> List<ChannelFinding>? {
-    var slices = try Slices.verified(file, window_bytes, () => work.is_wanted<Sizings>(key))
-    var sizer = Frozen.of(Sizer(goals))
-    while not sizer.is_finished() {
-      ran = slots.run_when_free("sizings", () => waiting.worker_count, forever, () => {
-        is_wanted = work.is_wanted<Sizings>(key)
-        if is_wanted { take_turn(edit sizer, edit slices) }
-        is_wanted
-      })
-
-      if not (ran else fail interrupted()) { return none }
-    }
-
-    sizer.findings()
+    slices = try Slices.verified(file, window_bytes, () => work.is_wanted<Sizings>(key))
+    var turn = Turn { sizer: Frozen.of(Sizer(goals)), slices }
+    while not turn.sizer.is_finished() { turn = try work_queue.call(Turns, (key, turn)) }
+    turn.sizer.findings()
   }
 
   fn record(edit state: State, key: WorkKey, ending: Ending<List<ChannelFinding>>) {
@@ -78,7 +69,14 @@ pub fn request(edit tx: Tx, key: WorkKey, need: Need) {
   Sizings {}.add(edit tx, waiting.lane_for(team_id, need), Order { team_id, trace_id, sizing_id })
 }
 
-pub fn run() { work.run_jobs(Sizings {}) }
+// The sizer is frozen, so that the queue doesn't copy it.
+data Turn { sizer: Frozen<Sizer>, slices: Slices }
+
+locked port Turns = work_queue.Queue<(WorkKey, Turn), Turn?>
+
+pub fn run() {
+  with Turns = waiting.new_turns() { work.run_jobs(Sizings {}, Turns, take_turn) }
+}
 
 // The queues are copied for each slice. With a replay's shorter slices, long queues would take as
 // long to copy as the trace does to read.
@@ -88,16 +86,19 @@ const window_bytes = 4 << 20
 // several passes, and doesn't wait behind every other team for each of its 40.
 const min_turn_bytes = window_bytes / 2
 
-// The sizer is frozen, so that it isn't copied again on its way back from the helper thread.
-fn take_turn(edit sizer: Frozen<Sizer>, edit slices: Slices) {
-  var turn_bytes = 0
+// Returns where the next turn begins.
+fn take_turn(turn: Turn) -> Turn {
+  var sizer = turn.sizer, slices = turn.slices, turn_bytes = 0
   while turn_bytes < min_turn_bytes and not sizer.is_finished() {
     slice = slices.next()
     ends_pass = slices.is_finished()
-    sizer = cores.compute(() => advanced(sizer, slice, ends_pass)) else fail interrupted()
+    sizer = cores.compute(() => advanced(sizer, slice, ends_pass))
+      else fail error.unavailable("the sizing was interrupted")
     if ends_pass { slices.rewind() }
     turn_bytes += slice.size
   }
+
+  Turn { sizer, slices }
 }
 
 fn advanced(take sizer: Frozen<Sizer>, slice: [u8], ends_pass: Bool) -> Frozen<Sizer> {
@@ -108,5 +109,3 @@ fn advanced(take sizer: Frozen<Sizer>, slice: [u8], ends_pass: Bool) -> Frozen<S
 
   sizer
 }
-
-fn interrupted() -> error.Error { error.unavailable("the sizing was interrupted") }

@@ -15,6 +15,7 @@ import runtime
 import system
 import tasks
 import server/jobs
+import server/work_queue
 import ./ids
 import ./shaper { QueueLimit }
 import ./state { Trace }
@@ -220,5 +221,16 @@ fn Load.add(edit self, started: Started) {
 
 // Stage 3: turns.
 
-pub const worker_count = 4
-pub const max_started = pool_count * max_places_per_pool
+const worker_count = 4
+
+// A job that has started has one turn at a time, so with no reserve this queue is never full.
+pub fn new_turns<T: Copy + Owned, R: Copy + Owned>() -> work_queue.Queue<T, R> {
+  work_queue.new(pool_count * max_places_per_pool, reserve: 0)
+}
+
+pub fn run_workers<T: Copy + Owned, R: Copy + Owned>(
+  turns: port work_queue.Queue<T, R>,
+  take_turn: concurrent fn(T) -> R fails error.Error,
+) {
+  tasks.each_index(worker_count, _ => work_queue.worker(turns, take_turn))
+}

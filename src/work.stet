@@ -7,9 +7,11 @@
 // it. Whatever finds that returns none, and the job ends with nothing saved.
 import error
 import runtime
+import tasks
 import server/jobs
 import server/rules
 import server/slots
+import server/work_queue
 import ./access
 import ./ids
 import ./slices { is_damage }
@@ -35,9 +37,20 @@ pub trait Kind: jobs.Queue {
 
 pub type Ending<Answer> = answered(Answer) | trace_damaged
 
-pub fn run_jobs<K: Kind>(queue: K) {
+// A job hands its key and a `T` to `turns`. It gets back what `take_turn` makes of that, or none if
+// it's unwanted when its turn comes.
+pub fn run_jobs<K: Kind, T: Copy + Owned, R: Copy + Owned>(
+  queue: K,
+  turns: port work_queue.Queue<(WorkKey, T), R?>,
+  take_turn: concurrent fn(T) -> R fails error.Error,
+) {
   with waiting.SharedLine = waiting.Line() {
-    queue.run_calls(database, :exact, job => run_job<K>(K.key_of(job.value)), waiting.job_options)
+    _ = tasks.all(
+      () => queue.run_calls(database, :exact, job => run_job<K>(job.value), waiting.job_options),
+      () => waiting.run_workers(turns, ((key, turn)) => {
+        if is_wanted<K>(key) { some(take_turn(turn)) } else { none }
+      }),
+    )
   }
 }
 
@@ -49,7 +62,8 @@ pub fn is_wanted<K: Kind>(key: WorkKey) -> Bool {
 // its team's, its trace's and what was asked for, so no other replay or sizing has that id.
 const one_run = slots.Limit { name: "runs of a replay or a sizing", max_per_key: 1 }
 
-fn run_job<K: Kind>(key: WorkKey) {
+fn run_job<K: Kind>(order: K.Value) {
+  key = K.key_of(order)
   (team_id, _, id) = key
   need = need_of<K>(database.state(), key) else return
   runtime.set_tenant(ids.tenant_number(team_id))  // This is whose turns they are.
