@@ -5,10 +5,11 @@
 // that a walk finds the same rows in a table that has changed. main.tests has the rest.
 import error
 import server/private_rows { Private }
-import ./replays { ReplayList, ReplayView, WantedPage }
+import ./replays { ReplayList, ReplayView }
 import ./sizings { SizingList, SizingView }
 import ./state { Replay, Sizing, State, Trace, TraceFile }
 import ./traces { TraceList, TraceView }
+import ./work_requests { WantedPage }
 
 // A row is added, replaced or, if it's none, removed.
 pub type Row =

@@ -7,16 +7,16 @@ import server/private_rows { Private }
 import server/saved_state { Tx }
 import server/verbs { Verbs }
 import ./access { Viewer }
-import ./ids
 import ./replayer { ChannelReport, ChannelSetting }
-import ./replaying
-import ./shaper { max_queued_packets, Setting }
+import ./replaying { Replays }
+import ./shaper { Setting }
 import ./state { database, Replay, State, Trace, WorkKey }
 import ./traces
 import ./waiting { Need }
+import ./work_requests { WantedPage }
 
 pub fn add_routes(edit router: http.Router<Text>) {
-  router.with(http.Options { max_body: 1 << 20 }, group => {
+  router.with(work_requests.create_options, group => {
     group.write("POST /teams/:team_id/traces/:trace_id/replays", create)
   })
 
@@ -57,7 +57,7 @@ data NewReplay is Json { settings: Map<Text, Setting> }
 
 // The plan has just the trace's channels, in the trace's order, so two requests that mean the same
 // get the same plan.
-fn plan_for(source: Trace, settings: Map<Text, Setting>) -> List<ChannelSetting> {
+pub fn plan_for(source: Trace, settings: Map<Text, Setting>) -> List<ChannelSetting> {
   claim if succeeds {
     every each in result { settings.get(each.channel) == each.setting }
   }
@@ -71,17 +71,8 @@ fn plan_for(source: Trace, settings: Map<Text, Setting>) -> List<ChannelSetting>
     ),
   })
 
-  check_queues(plan.sum(each => each.setting.queue_packets))
+  work_requests.check_queues(plan.sum(each => each.setting.queue_packets))
   plan
-}
-
-pub fn check_queues(total_packets: Int) {
-  if total_packets > max_queued_packets {
-    fail error.bad_request(
-      "the queues can hold at most 1000000 packets in all",
-      code: "queues_too_long",
-    )
-  }
 }
 
 // If this trace and plan were asked for before, that replay is the answer, and no other is started.
@@ -96,16 +87,11 @@ fn create(
     viewer = access.viewer_for(state, tx.user_id, team_id)
     source = viewer.get_trace(state, trace_id)
     plan = plan_for(source, new.settings)
-    id = id_of(trace_id, plan)
-    need = replaying.Replays.need_for(source, plan)
+    id = work_requests.id_of(trace_id, plan)
+    need = Replays.need_for(source, plan)
     replay = find_or_start(edit state, edit tx, viewer, viewer.work_key(trace_id, id), plan, need)
     http.json_of(if replay.progress is :done(_, _) { 200 } else { 202 }, in_full(id, replay))
   })
-}
-
-// Kept reports are found by this, so it mustn't change from one release to the next.
-fn id_of(trace_id: Str, plan: List<ChannelSetting>) -> Text {
-  ids.of_contents(trace_id, json.encode(plan))
 }
 
 // Nothing else starts a replay, as main.stet says.
@@ -140,8 +126,6 @@ pub fn find_or_start(
   replay
 }
 
-pub type PageSize = Int where 1 <= it <= 50
-pub data WantedPage is http.Query { from: Text = "", limit: PageSize = 20 }
 pub data ReplayList is Json { replays: List<ReplayView>, next: Text? }
 
 fn list(

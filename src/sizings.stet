@@ -6,18 +6,17 @@ import server/private_rows { Private }
 import server/saved_state { Tx }
 import server/verbs { Verbs }
 import ./access { Viewer }
-import ./ids
-import ./replays { WantedPage }
 import ./search { Goal, Unmet }
 import ./shaper { Setting }
 import ./sizer { ChannelFinding, ChannelGoal }
-import ./sizing
+import ./sizing { Sizings }
 import ./state { database, Sizing, State, Trace, WorkKey }
 import ./traces
 import ./waiting { Need }
+import ./work_requests { WantedPage }
 
 pub fn add_routes(edit router: http.Router<Text>) {
-  router.with(http.Options { max_body: 1 << 20 }, group => {
+  router.with(work_requests.create_options, group => {
     group.write("POST /teams/:team_id/traces/:trace_id/sizings", create)
   })
 
@@ -84,7 +83,7 @@ data NewSizing is Json { goals: Map<Text, Goal> }
 
 // The list has just the trace's channels, in the trace's order, so two requests that mean the same
 // get the same list.
-fn goals_for(source: Trace, wanted: Map<Text, Goal>) -> List<ChannelGoal> {
+pub fn goals_for(source: Trace, wanted: Map<Text, Goal>) -> List<ChannelGoal> {
   claim if succeeds {
     every each in result { wanted.get(each.channel) == each.goal }
   }
@@ -94,7 +93,7 @@ fn goals_for(source: Trace, wanted: Map<Text, Goal>) -> List<ChannelGoal> {
     goal: error.check_field("goals.{total.channel}", wanted.get(total.channel), "is needed"),
   })
 
-  replays.check_queues(goals.sum(each => each.goal.queue_packets))
+  work_requests.check_queues(goals.sum(each => each.goal.queue_packets))
   goals
 }
 
@@ -111,16 +110,11 @@ fn create(
     viewer = access.viewer_for(state, tx.user_id, team_id)
     source = viewer.get_trace(state, trace_id)
     goals = goals_for(source, new.goals)
-    id = id_of(trace_id, goals)
-    need = sizing.Sizings.need_for(source, goals)
+    id = work_requests.id_of(trace_id, goals)
+    need = Sizings.need_for(source, goals)
     found = find_or_start(edit state, edit tx, viewer, viewer.work_key(trace_id, id), goals, need)
     http.json_of(if found.progress is :done(_) { 200 } else { 202 }, in_full(id, found))
   })
-}
-
-// Kept sizings are found by this, so it mustn't change from one release to the next.
-fn id_of(trace_id: Str, goals: List<ChannelGoal>) -> Text {
-  ids.of_contents(trace_id, json.encode(goals))
 }
 
 // Nothing else starts a sizing, as main.stet says.
