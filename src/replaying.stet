@@ -14,7 +14,7 @@ import server/work_queue
 import ./access
 import ./replayer { ChannelSetting, Replayer, Report }
 import ./slices { Slices }
-import ./state { database, Progress, State, Trace, TraceFile, WorkKey }
+import ./state { database, ReplayProgress, State, Trace, TraceFile, WorkKey }
 import ./waiting { Need }
 import ./work { Ending }
 
@@ -127,7 +127,7 @@ fn take_turn(turn: Turn) -> TurnResult {
 }
 
 // Moves the replay on, if it's still pending. `next` is given its ledger, if it has one yet.
-fn advance(edit state: State, key: WorkKey, next: fn(attachments.File?) -> Progress) {
+fn advance(edit state: State, key: WorkKey, next: fn(attachments.File?) -> ReplayProgress) {
   var found = access.worker_for(key.0).find_replay(state, key) else return
   :pending(ledger) = found.progress else return
   found.progress = next(ledger)

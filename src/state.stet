@@ -1,5 +1,7 @@
-// The stored data, and the rules that it follows. Rows are kept in memory, and each change is
-// synced to a log on disk before its response is sent.
+// The stored data. Rows are kept in memory, and each change is synced to a log on disk before its
+// response is sent.
+part state_rules
+
 import server/attachments
 import server/private_rows { Private, Reader }
 import server/saved_state { Tx }
@@ -88,13 +90,13 @@ pub TraceIndexes is store.Indexes<(Text, Text), Private<Trace>> {
 pub type WorkKey = (Text, Text, Text)
 
 // A replay's ledger is saved just before its report, and isn't shown until then.
-pub type Progress =
+pub type ReplayProgress =
   | pending(ledger: attachments.File?)
   | done(report: List<ChannelReport>, ledger: attachments.File)
   | over_quota
   | trace_damaged
 
-pub data Replay { plan: List<ChannelSetting>, requested_at: Moment, progress: Progress }
+pub data Replay { plan: List<ChannelSetting>, requested_at: Moment, progress: ReplayProgress }
 
 // A team's id, a trace's id, and when the replay was asked for.
 pub data ReplayIndexes { requested: store.Index<(Text, Text, Moment)> }
@@ -162,238 +164,3 @@ pub fn State.team_ids_of(self, member_id: Str) -> List<Text> {
 pub fn State.has_trace_file(self, name: Str) -> Bool { @traces.count_by(it => it.file, name) > 0 }
 
 pub fn State.trace_bytes_of(self, team_id: Str) -> Size { @traces.sum_by(it => it.bytes, team_id) }
-
-pub State is saved_state.Stored {
-  keeps_members = true
-  keeps_jobs = true
-  keeps_files = true
-
-  // This runs after every change, whichever route or job made it. If a rule is broken, nothing is
-  // saved.
-  fn rules(before: State, after: State, edit tx: Tx) {
-    // A new table won't compile until it's listed here.
-    State { teams, traces, replays, sizings } = after
-
-    by_members = teams.all_changes(before.teams, (team_id, was, _) => {
-      if was is none {
-        after.is_member(tx.user_id, team_id)
-      } else {
-        before.is_member(tx.user_id, team_id)
-          or (before.is_invited(tx.user_id, team_id) and after.is_member(tx.user_id, team_id))
-      }
-    })
-
-    kept_by_members =
-      tx.keeps_rule("only its members, and those who are joining, change a team", by_members)
-    proved require kept_by_members
-
-    is_job = tx.user_id == ""
-    traces_by_members = traces.all_changes(before.traces, ((team_id, _), was, now) => {
-      reader = private_rows.read_as(team_id)
-      before.is_member(tx.user_id, team_id)
-        or (is_job and ends_check(inside(was, reader), inside(now, reader)))
-    })
-
-    kept_traces_by_members = tx.keeps_rule(
-      "only members change a team's traces, apart from checking them",
-      traces_by_members,
-    )
-    proved require kept_traces_by_members
-
-    replays_by_members = replays.all_changes(before.replays, ((team_id, _, _), was, now) => {
-      reader = private_rows.read_as(team_id)
-      before.is_member(tx.user_id, team_id)
-        or (is_job and advances(inside(was, reader), inside(now, reader)))
-    })
-
-    kept_replays_by_members = tx.keeps_rule(
-      "only members change a team's replays, apart from running them",
-      replays_by_members,
-    )
-    proved require kept_replays_by_members
-
-    sizings_by_members = sizings.all_changes(before.sizings, ((team_id, _, _), was, now) => {
-      reader = private_rows.read_as(team_id)
-      before.is_member(tx.user_id, team_id)
-        or (is_job and ends_sizing(inside(was, reader), inside(now, reader)))
-    })
-
-    kept_sizings_by_members = tx.keeps_rule(
-      "only members change a team's sizings, apart from finishing them",
-      sizings_by_members,
-    )
-    proved require kept_sizings_by_members
-
-    // Kept reports are reused, so what they were made from has to stay as it was.
-    traces_fixed = traces.all_changes(before.traces, ((team_id, _), was, now) => {
-      reader = private_rows.read_as(team_id)
-      earlier = inside(was, reader) else return true
-      later = inside(now, reader) else return true
-      later.file == earlier.file and (earlier.check is :checking or later.check == earlier.check)
-    })
-
-    kept_traces_fixed = tx.keeps_rule("a trace keeps its file, and is checked once", traces_fixed)
-    proved require kept_traces_fixed
-
-    // A replay that lacked a channel could never finish.
-    planned = replays.all_changes(before.replays, ((team_id, trace_id, _), was, now) => {
-      reader = private_rows.read_as(team_id)
-      plan = inside(now, reader)?.plan else return true
-      if inside(was, reader)?.plan == plan { return true }
-      source = inside(traces.get((team_id, trace_id)), reader) else return false
-      source.check is :ready(totals) and covers(plan, totals)
-    })
-
-    kept_planned =
-      tx.keeps_rule("a replay has a setting for each channel of a valid trace", planned)
-    proved require kept_planned
-
-    // Nor could a sizing.
-    aimed = sizings.all_changes(before.sizings, ((team_id, trace_id, _), was, now) => {
-      reader = private_rows.read_as(team_id)
-      goals = inside(now, reader)?.goals else return true
-      if inside(was, reader)?.goals == goals { return true }
-      source = inside(traces.get((team_id, trace_id)), reader) else return false
-      source.check is :ready(totals) and has_goals_for(goals, totals)
-    })
-
-    kept_aimed = tx.keeps_rule("a sizing has a goal for each channel of a valid trace", aimed)
-    proved require kept_aimed
-
-    // The totals were counted by the trace's check, in a pass of its own.
-    accounted = replays.all_changes(before.replays, ((team_id, trace_id, _), _, now) => {
-      reader = private_rows.read_as(team_id)
-      replay = inside(now, reader) else return true
-      source = inside(traces.get((team_id, trace_id)), reader) else return false
-      :ready(totals) = source.check else return false
-      if replay.progress is :done(report, _) { accounts_for(report, totals) } else { true }
-    })
-
-    tx.guard_rule("a replay is of a valid trace, and reports exactly what that offered", accounted)
-
-    balanced = replays.all_changes(before.replays, ((team_id, _, _), _, now) => {
-      progress = inside(now, private_rows.read_as(team_id))?.progress
-      if progress is some(:done(report, _)) { report.all(row => row.adds_up()) } else { true }
-    })
-
-    kept_balanced = tx.keeps_rule("each row of a report adds up", balanced)
-    proved require kept_balanced
-
-    no_orphans = traces.all_changes(before.traces, (key, _, now) => {
-      now is not none or (replays.count_under(key) == 0 and sizings.count_under(key) == 0)
-    })
-
-    kept_no_orphans = tx.keeps_rule("a trace's replays and sizings are deleted with it", no_orphans)
-    proved require kept_no_orphans
-
-    no_lost_traces = teams.all_changes(before.teams, (team_id, _, now) => {
-      now is not none or traces.count_under(team_id) == 0
-    })
-
-    kept_no_lost_traces = tx.keeps_rule("a team that has traces doesn't end", no_lost_traces)
-    proved require kept_no_lost_traces
-
-    reports_kept = replays.all_changes(before.replays, ((team_id, _, _), was, now) => {
-      now is none or inside(was, private_rows.read_as(team_id))?.progress is not some(:done(_, _))
-    })
-
-    kept_reports_kept =
-      tx.keeps_rule("a replay that's done is never run again or changed", reports_kept)
-    proved require kept_reports_kept
-
-    findings_kept = sizings.all_changes(before.sizings, ((team_id, _, _), was, now) => {
-      now is none or inside(was, private_rows.read_as(team_id))?.progress is not some(:done(_))
-    })
-
-    kept_findings_kept =
-      tx.keeps_rule("a sizing that's done is never run again or changed", findings_kept)
-    proved require kept_findings_kept
-
-    // A row's owner decides who can read it.
-    true_owners = teams.all_changes(before.teams, (team_id, _, row) => is_owned_by(row, team_id))
-      and traces.all_changes(before.traces, ((team_id, _), _, row) => is_owned_by(row, team_id))
-      and replays.all_changes(
-        before.replays,
-        ((team_id, _, _), _, row) => is_owned_by(row, team_id),
-      )
-      and sizings.all_changes(
-        before.sizings,
-        ((team_id, _, _), _, row) => is_owned_by(row, team_id),
-      )
-    kept_true_owners = tx.keeps_rule("a row belongs to the team in its key", true_owners)
-    proved require kept_true_owners
-
-    few_traces = traces.all_changes(before.traces, ((team_id, _), _, _) => {
-      traces.count_under(team_id) <= 1000
-    })
-
-    tx.guard_rule(
-      "a team has at most 1,000 traces",
-      few_traces,
-      message: "a team can have at most 1000 traces",
-    )
-
-    few_replays = replays.all_changes(before.replays, ((team_id, _, _), was, _) => {
-      was is not none or replays.count_under(team_id) <= 5000
-    })
-
-    tx.guard_rule(
-      "a team has at most 5,000 replays",
-      few_replays,
-      message: "a team can have at most 5000 replays",
-    )
-
-    few_sizings = sizings.all_changes(before.sizings, ((team_id, _, _), was, _) => {
-      was is not none or sizings.count_under(team_id) <= 1000
-    })
-
-    tx.guard_rule(
-      "a team has at most 1,000 sizings",
-      few_sizings,
-      message: "a team can have at most 1000 sizings",
-    )
-  }
-}
-
-fn is_owned_by<T>(row: Private<T>?, team_id: Str) -> Bool {
-  if row is some(stored) { stored.owner == team_id } else { true }
-}
-
-fn inside<T: Copy>(row: Private<T>?, reader: Reader) -> T? { try (try row).read(reader) }
-
-fn ends_check(was: Trace?, now: Trace?) -> Bool {
-  now is some(checked) and was == Trace { ..checked, check: :checking }
-}
-
-fn advances(was: Replay?, now: Replay?) -> Bool {
-  was is some(earlier)
-    and earlier.progress is :pending(_)
-    and now is some(later)
-    and later == Replay { ..earlier, progress: later.progress }
-}
-
-fn ends_sizing(was: Sizing?, now: Sizing?) -> Bool {
-  now is some(sized) and was == Sizing { ..sized, progress: :pending }
-}
-
-fn covers(plan: [ChannelSetting], totals: [ChannelTotal]) -> Bool {
-  plan.size == totals.size and every at in 0..plan.size { plan[at].channel == totals[at].channel }
-}
-
-fn has_goals_for(goals: [ChannelGoal], totals: [ChannelTotal]) -> Bool {
-  goals.size == totals.size
-    and every at in 0..goals.size { goals[at].channel == totals[at].channel }
-}
-
-fn accounts_for(report: [ChannelReport], totals: [ChannelTotal]) -> Bool {
-  accounted = report.map(row => ChannelTotal {
-    channel: row.channel,
-    offered: Count {
-      packets: row.passed.packets + row.delayed.packets + row.dropped.packets,
-      bytes: row.passed.bytes + row.delayed.bytes + row.dropped.bytes,
-    },
-  })
-
-  offered = report.map(row => ChannelTotal { channel: row.channel, offered: row.offered })
-  accounted == totals and offered == totals
-}
