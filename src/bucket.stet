@@ -16,7 +16,6 @@ pub fn Bucket.full(capacity: Size) -> Bucket {
 // What the bucket holds at `tick`, if nothing is paid before then.
 pub fn Bucket.tokens_at(self, tick: Tick) -> Int {
   proved require tick >= @paid_at
-  claim 0 <= result <= @capacity
   claim result == min(@tokens + (tick - @paid_at), @capacity)
 
   gained = tick - @paid_at
@@ -38,10 +37,6 @@ pub fn Bucket.pay(edit self, tick: Tick, cost: Int) {
   proved require tick >= @paid_at and 0 <= cost <= @tokens_at(tick)
   claim @capacity == old @capacity and @paid_at == tick
   claim @tokens == (old self).tokens_at(tick) - cost
-
-  // No token comes from nowhere, so over any stretch of time a bucket pays at most what it began
-  // with and one token for each tick.
-  claim @tokens + cost <= old @tokens + (tick - old @paid_at)
 
   @tokens = @tokens_at(tick) - cost
   @paid_at = tick

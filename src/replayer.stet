@@ -130,15 +130,9 @@ pub fn Replayer.report(self) -> Report {
 }
 
 fn report_on(channel: Text, shaper: Shaper) -> ChannelReport {
+  claim result.adds_up()
   claim result.channel == channel and result.offered == shaper.tally.offered
   claim result.passed == shaper.tally.passed and result.delayed == shaper.tally.delayed
-  claim result.offered.bytes == result.passed.bytes + result.delayed.bytes + result.dropped.bytes
-  claim result.offered.packets
-    == result.passed.packets + result.delayed.packets + result.dropped.packets
-
-  claim result.dropped.bytes == result.dropped_too_large.bytes + result.dropped_queue_full.bytes
-  claim result.dropped.packets
-    == result.dropped_too_large.packets + result.dropped_queue_full.packets
   claim result.dropped_too_large == shaper.tally.too_large
   claim result.dropped_queue_full == shaper.tally.queue_full
   claim result.max_delay_us == shaper.tally.max_delay_us

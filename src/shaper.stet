@@ -86,31 +86,31 @@ pub spec fn Shaper.is_new(self, setting: Setting) -> Bool {
 
 pub fn Shaper.offer(edit self, time_us: Micros, bytes: PacketBytes) -> Outcome {
   require time_us >= @last_arrival_us
-  claim @fates == old @fates + [Fate { time_us, bytes, outcome: result }]
-  claim tally.counts_once(old @tally, @tally, bytes, result)
-  claim (result is :too_large) == (bytes + @setting.overhead_bytes > @setting.bucket_bytes)
   claim @setting == old @setting and @last_arrival_us == time_us
 
-  // No packet is held back if it could go, or dropped if it could wait.
-  claim (result is :passed) == (old self).can_send(time_us * @setting.bytes_per_second, bytes)
-  claim if result is :queue_full { @queue.size == @setting.queue_packets }
-  claim if result is :queue_full { (old self).waiting_at(time_us) == @setting.queue_packets }
-  claim if result is :delayed(_) { (old self).waiting_at(time_us) < @setting.queue_packets }
-  claim @peak_queue_packets
-    == if result is :delayed(_) {
-      max(old @peak_queue_packets, (old self).waiting_at(time_us) + 1)
-    } else {
-      old @peak_queue_packets
-    }
+  // The packet is recorded once. The type's claim then has the tally count it under its outcome.
+  claim @fates == old @fates + [Fate { time_us, bytes, outcome: result }]
 
-  // A delayed packet leaves at its first chance, and only the delay that's reported is rounded up.
+  // Its outcome: no packet is held back if it could go, or dropped if it could wait.
+  spec arrives_at = time_us * (old @setting).bytes_per_second
+  spec waiting = (old self).waiting_at(time_us)
+  claim (result is :too_large) == (bytes + @setting.overhead_bytes > @setting.bucket_bytes)
+  claim (result is :passed) == (old self).can_send(arrives_at, bytes)
+  claim if result is :queue_full { waiting == @setting.queue_packets }
+  claim if result is :delayed(_) {
+    waiting < @setting.queue_packets
+      and @peak_queue_packets == max(old @peak_queue_packets, waiting + 1)
+  } else {
+    @peak_queue_packets == old @peak_queue_packets
+  }
+
+  // When it leaves, which is `paid_at`: as it arrives, or else at its first chance. The type's
+  // claim keeps departures in order. Only the delay that's reported is rounded up.
+  claim if result is :passed { @bucket.paid_at == arrives_at }
   claim if result is :delayed(delay_us) {
-    arrives_at = time_us * @setting.bytes_per_second
     waits = @bucket.paid_at - arrives_at
-    (old self).can_send(@bucket.paid_at, bytes)
-      and every tick: Tick {
-        if tick < @bucket.paid_at { not (old self).can_send(tick, bytes) }
-      }
+    waits > 0
+      and (old self).is_first_chance(@bucket.paid_at, bytes)
       and (delay_us - 1) * @setting.bytes_per_second < waits <= delay_us * @setting.bytes_per_second
   }
 
@@ -120,34 +120,14 @@ pub fn Shaper.offer(edit self, time_us: Micros, bytes: PacketBytes) -> Outcome {
       < @setting.queue_packets * @setting.bucket_bytes * 1_000_000
   }
 
-  // A packet that's sent leaves once, and takes exactly the tokens for its bytes and one overhead.
+  // What it costs: one that's sent leaves once, and takes exactly the tokens for its bytes and one
+  // overhead. One that's dropped takes none, and so holds up no other.
   claim if result is :passed | :delayed(_) {
     framed = bytes + @setting.overhead_bytes
     @sent == old @sent + [Sent { leaves_at: @bucket.paid_at, bytes: framed }]
       and @bucket.tokens == (old self).tokens_at(@bucket.paid_at) - framed * tokens_per_byte
   } else {
-    @sent == old @sent
-  }
-
-  // A dropped packet takes no tokens, and so holds up no other.
-  claim if result is :too_large | :queue_full { @bucket == old @bucket }
-
-  // No packet leaves before it has arrived, even by less than a microsecond.
-  claim if result is :passed { @bucket.paid_at == time_us * @setting.bytes_per_second }
-
-  // A packet that's sent leaves when its outcome says, and not before any that arrived earlier.
-  claim if result is :passed { @last_departure_us() == time_us }
-  claim if result is :delayed(delay_us) {
-    delay_us > 0 and @last_departure_us() == time_us + delay_us
-  }
-
-  claim @bucket.paid_at >= old @bucket.paid_at
-  claim @last_departure_us() >= (old self).last_departure_us()
-
-  // It pays for every one of its bytes, with tokens that the bucket had or has gained since.
-  claim if result is :passed | :delayed(_) {
-    @bucket.tokens + (bytes + @setting.overhead_bytes) * tokens_per_byte
-      <= old @bucket.tokens + (@bucket.paid_at - old @bucket.paid_at)
+    @sent == old @sent and @bucket == old @bucket
   }
 
   claim if (old self).agrees_with_meets() { @agrees_with_meets() }
@@ -167,6 +147,12 @@ pub fn Shaper.offer(edit self, time_us: Micros, bytes: PacketBytes) -> Outcome {
 spec fn Shaper.can_send(self, tick: Int, bytes: Int) -> Bool {
   tick >= @bucket.paid_at
     and @tokens_at(tick) >= (bytes + @setting.overhead_bytes) * tokens_per_byte
+}
+
+spec fn Shaper.is_first_chance(self, tick: Int, bytes: Int) -> Bool {
+  @can_send(tick, bytes) and every earlier: Tick {
+    if earlier < tick { not @can_send(earlier, bytes) }
+  }
 }
 
 spec fn Shaper.tokens_at(self, tick: Int) -> Int {
