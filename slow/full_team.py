@@ -10,10 +10,9 @@ from concurrent.futures import ThreadPoolExecutor
 from pathlib import Path
 
 sys.path.append(str(Path(__file__).resolve().parent.parent / "test"))
-from service import HEADER, Team, call, goal, setting, start_server
+from service import HEADER, MOST_CHANNELS, Server, Team, call, goal, setting
 
-NAMES = [f"c{number:063}" for number in range(1000)]
-WIDEST_TRACE = HEADER + "".join(f"0,{name},1\n" for name in NAMES)
+WIDEST_TRACE = HEADER + "".join(f"0,{name},1\n" for name in MOST_CHANNELS)
 
 
 def fill_with_traces(team):
@@ -24,7 +23,7 @@ def fill_with_traces(team):
 
 def fill_with_replays(team, trace):
     """Returns the paths of 5,000 reports of 1,000 channels, whose rates are 1 and up."""
-    body = json.dumps({"settings": {name: setting("RATE", 1, 1) for name in NAMES}})
+    body = json.dumps({"settings": {name: setting("RATE", 1, 1) for name in MOST_CHANNELS}})
     headers = {**team.headers, "content-type": "application/json"}
 
     def ask(rate):
@@ -40,7 +39,7 @@ def fill_with_replays(team, trace):
 def fill_with_sizings(team, trace):
     """Returns the paths of 1,000 sizings of 1,000 channels, whose delays are 0 and up."""
     def size(delay):
-        return team.size(trace, {name: goal(1, delay, bucket_bytes=1) for name in NAMES})
+        return team.size(trace, {name: goal(1, delay, bucket_bytes=1) for name in MOST_CHANNELS})
 
     with ThreadPoolExecutor(4) as pool:
         sizings = list(pool.map(size, range(1000)))
@@ -69,12 +68,12 @@ def check_reads(team, trace, replay, sizing):
 
 def check_writes(team, trace, replay, sizing):
     """What's kept is reused, and deleting makes room for more."""
-    settings = {name: setting(1, 1, 1) for name in NAMES}
+    settings = {name: setting(1, 1, 1) for name in MOST_CHANNELS}
     assert team.send(WIDEST_TRACE) == trace and team.ask(trace, settings) == replay
     team.call("DELETE", replay)
     assert team.settled(team.ask(trace, settings))["status"] == "done"
 
-    goals = {name: goal(1, 0, bucket_bytes=1) for name in NAMES}
+    goals = {name: goal(1, 0, bucket_bytes=1) for name in MOST_CHANNELS}
     assert team.size(trace, goals) == sizing
     team.call("DELETE", sizing)
     assert team.settled(team.size(trace, goals))["status"] == "done"
@@ -85,19 +84,15 @@ def check_writes(team, trace, replay, sizing):
 
 
 def main():
-    server = start_server()
-    try:
+    with Server() as server:
         team = Team("red")
         trace = fill_with_traces(team)[0]
         replay = fill_with_replays(team, trace)[0]
         sizing = fill_with_sizings(team, trace)[0]
         server.kill()
-        server.wait()
-        server = start_server()
+        server.start()
         check_reads(team, trace, replay, sizing)
         check_writes(team, trace, replay, sizing)
-    finally:
-        server.kill()
 
 
 if __name__ == "__main__":

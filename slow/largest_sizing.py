@@ -8,12 +8,11 @@ import time
 from pathlib import Path
 
 sys.path.append(str(Path(__file__).resolve().parent.parent / "test"))
-from service import Team, goal, setting, single_burst, start_server
+from service import Server, Team, goal, setting, single_burst
 
 
 def main():
-    server = start_server()
-    try:
+    with Server():
         team = Team("red")
         chunks, count = single_burst("1800000000000000,accelerometer,1\n", 1 << 30)
         trace = team.upload(chunks)
@@ -32,8 +31,6 @@ def main():
         [too_little] = team.settled(team.ask(trace, slower))["report"]
         assert enough["dropped"]["packets"] == 0
         assert enough["max_delay_us"] <= wanted["max_delay_us"] < too_little["max_delay_us"]
-    finally:
-        server.kill()
 
 
 if __name__ == "__main__":

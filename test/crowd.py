@@ -3,7 +3,7 @@
 import threading
 from concurrent.futures import ThreadPoolExecutor
 
-from service import HEADER, Team, goal, setting, single_burst, start_server
+from service import HEADER, Server, Team, goal, setting, single_burst
 
 
 def start_teams(count):
@@ -80,11 +80,8 @@ def check_newcomers():
 
 
 def main():
-    server = start_server()
-    try:
+    with Server():
         check_newcomers()
-    finally:
-        server.kill()
 
 
 if __name__ == "__main__":

@@ -4,7 +4,7 @@ import os
 import time
 from pathlib import Path
 
-from service import Team, goal, setting, single_burst, start_server
+from service import Server, Team, goal, setting, single_burst
 
 FOLDER = Path(os.environ.get("DATA", "data")) / "traces"
 SIZE = 48 << 20
@@ -43,12 +43,9 @@ def check_other_fault(team, trace, stored):
 
 
 def main():
-    server = start_server()
-    try:
+    with Server():
         team = Team("red")
         check_other_fault(team, *check_damage_during_work(team))
-    finally:
-        server.kill()
 
 
 if __name__ == "__main__":

@@ -2,7 +2,7 @@
 """Asks for more replays and sizings at once than the server has memory for."""
 import time
 
-from service import HEADER, Team, goal, setting, single_burst, start_server
+from service import HEADER, Server, Team, goal, setting, single_burst
 
 MEMORY_MIB = 512
 
@@ -15,11 +15,6 @@ def filling_trace(channels, queue):
     """Fills each queue in one burst, and goes on for a while after that."""
     lines = "".join(f"0,{number},1\n" for number in range(channels))
     return HEADER + lines * (queue + queue // 8)
-
-
-def peak_mib(server):
-    with open(f"/proc/{server.pid}/status") as status:
-        return next(int(line.split()[1]) >> 10 for line in status if line.startswith("VmHWM"))
 
 
 def check_long_queues(busy, quiet):
@@ -51,14 +46,11 @@ def check_long_queues(busy, quiet):
 
 
 def main():
-    server = start_server(STET_MEMORY=f"{MEMORY_MIB}M")
-    try:
+    with Server(STET_MEMORY=f"{MEMORY_MIB}M") as server:
         check_long_queues(Team("busy"), Team("quiet"))
 
         # From three quarters of its limit, the server refuses writes and kills jobs.
-        assert peak_mib(server) < MEMORY_MIB * 0.6, f"it took {peak_mib(server)} MiB"
-    finally:
-        server.kill()
+        assert server.peak_mib() < MEMORY_MIB * 0.6, f"it took {server.peak_mib()} MiB"
 
 
 if __name__ == "__main__":

@@ -1,19 +1,51 @@
-"""Starts the built server and calls it, for the scripts in this folder."""
+"""Starts the built server and calls it, for the scripts in this folder and in slow/."""
 import copy
 import http.client
 import json
 import os
+import random
 import subprocess
 import time
 
 HEADER = "time_us,channel,bytes\n"
 
+# The most channels that a trace may have, with the longest names.
+MOST_CHANNELS = [f"c{number:063}" for number in range(1000)]
 
-def start_server(**settings):
-    environment = {**os.environ, **settings}
-    server = subprocess.Popen([os.environ["PROGRAM"]], stdout=subprocess.PIPE, env=environment)
-    assert server.stdout.readline(), "the server didn't start"
-    return server
+
+class Server:
+    """Runs for the length of a `with` block. `settings` are environment variables."""
+
+    def __init__(self, **settings):
+        self.environment = {**os.environ, **settings}
+
+    def __enter__(self):
+        self.start()
+        return self
+
+    def __exit__(self, *_):
+        self.kill()
+
+    def start(self):
+        self.process = subprocess.Popen([os.environ["PROGRAM"]], stdout=subprocess.PIPE,
+                                        env=self.environment)
+        assert self.process.stdout.readline(), "the server didn't start"
+
+    def kill(self):
+        self.process.kill()
+        self.process.wait()
+
+    def shut_down(self):
+        self.process.terminate()
+        assert self.process.wait(30) == 0, "the server didn't stop cleanly"
+
+    def cpu_ticks(self):
+        with open(f"/proc/{self.process.pid}/stat") as stat:
+            return sum(map(int, stat.read().rpartition(")")[2].split()[11:13]))
+
+    def peak_mib(self):
+        with open(f"/proc/{self.process.pid}/status") as status:
+            return next(int(line.split()[1]) >> 10 for line in status if line.startswith("VmHWM"))
 
 
 def call(method, path, body=None, headers={}):
@@ -86,3 +118,12 @@ def single_burst(line, size):
             yield line.encode() * min(100_000, count - done)
 
     return chunks(), count
+
+
+def wide_bursts(rng):
+    """A trace of MOST_CHANNELS whose bursts span slices, and each packet's time, channel and size."""
+    packets, now = [], 1_800_000_000_000_000
+    for line in range(150_000):
+        now += 2_000_000 if line % 20_000 == 0 else rng.randint(0, 20)
+        packets.append((now, rng.choice(MOST_CHANNELS), rng.randint(1, 600)))
+    return HEADER + "\n".join(f"{at},{name},{size}" for at, name, size in packets), packets

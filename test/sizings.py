@@ -3,7 +3,7 @@
 import random
 import time
 
-from service import HEADER, Team, goal, setting, single_burst, start_server
+from service import HEADER, MOST_CHANNELS, Server, Team, goal, setting, single_burst, wide_bursts
 
 
 def is_met(row, wanted):
@@ -13,19 +13,15 @@ def is_met(row, wanted):
 def check_most_channels(team):
     """1,000 channels with the longest names, over several slices. Replays judge each answer."""
     rng = random.Random(1)
-    names = [f"c{number:063}" for number in range(1000)]
-    lines, now = [], 1_800_000_000_000_000
-    for line in range(150_000):
-        now += 2_000_000 if line % 20_000 == 0 else rng.randint(0, 20)
-        lines.append(f"{now},{rng.choice(names)},{rng.randint(1, 600)}\n")
-    trace = team.upload(HEADER + "".join(lines))
+    text, _ = wide_bursts(rng)
+    trace = team.upload(text + "\n")
 
     goals = {}
-    for name in names:
+    for name in MOST_CHANNELS:
         given = rng.choice([{"bytes_per_second": rng.randint(1, 30_000)},
                             {"bucket_bytes": rng.randint(500, 2000)}])
         goals[name] = goal(rng.randint(0, 20), rng.randint(0, 10 ** rng.randint(0, 7)), **given)
-    framed = {name: {**goals[name], "overhead_bytes": rng.randint(1, 300)} for name in names}
+    framed = {name: {**goals[name], "overhead_bytes": rng.randint(1, 300)} for name in goals}
     for chosen in (goals, framed):
         check_sizing(team, trace, chosen)
 
@@ -53,17 +49,12 @@ def check_sizing(team, trace, goals):
         assert not is_met(row, goals[row["channel"]])
 
 
-def cpu_ticks(server):
-    with open(f"/proc/{server.pid}/stat") as stat:
-        return sum(map(int, stat.read().rpartition(")")[2].split()[11:13]))
-
-
 def check_cost(server, team):
     """Other scripts run beside this one, so it compares the server's CPU time."""
     def cost(path):
-        before = cpu_ticks(server)
+        before = server.cpu_ticks()
         found = team.settled(path())
-        return cpu_ticks(server) - before, found
+        return server.cpu_ticks() - before, found
 
     rng = random.Random(2)
     lines = (f"{n * 100},c{rng.randrange(1000)},{rng.randint(1, 1500)}\n" for n in range(10**6))
@@ -91,32 +82,32 @@ def check_own_team(team):
     assert time.monotonic() - deleted_at < 10, "the deleted sizings went on"
 
 
+def check_kill(server, team):
+    """The server is killed as it sizes a trace, and finishes that when it's back."""
+    chunks, count = single_burst("0,a,1\n", 8 << 20)
+    sizing = team.size(team.upload(chunks), {"a": goal(10**6, 10**15, bytes_per_second=1)})
+    time.sleep(0.3)
+    server.kill()
+    server.start()
+    assert team.settled(sizing)["result"]["settings"] == {"a": setting(1, count - 10**6, 10**6)}
+
+
+def check_shutdown(server, team):
+    """A shutdown doesn't wait for a sizing."""
+    trace = team.upload(single_burst("0,a,1\n", 256 << 20)[0])
+    team.size(trace, {"a": goal(0, 0, bucket_bytes=10**9)})
+    time.sleep(0.5)
+    server.shut_down()
+
+
 def main():
-    server = start_server()
-    try:
+    with Server() as server:
         team = Team("red")
         check_most_channels(team)
         check_cost(server, team)
         check_own_team(team)
-
-        # The server is killed as it sizes a trace, and finishes that when it's back.
-        chunks, count = single_burst("0,a,1\n", 8 << 20)
-        trace = team.upload(chunks)
-        sizing = team.size(trace, {"a": goal(10**6, 10**15, bytes_per_second=1)})
-        time.sleep(0.3)
-        server.kill()
-        server.wait()
-        server = start_server()
-        assert team.settled(sizing)["result"]["settings"] == {"a": setting(1, count - 10**6, 10**6)}
-
-        # A shutdown doesn't wait for a sizing.
-        trace = team.upload(single_burst("0,a,1\n", 256 << 20)[0])
-        team.size(trace, {"a": goal(0, 0, bucket_bytes=10**9)})
-        time.sleep(0.5)
-        server.terminate()
-        assert server.wait(30) == 0, "the server didn't stop cleanly"
-    finally:
-        server.kill()
+        check_kill(server, team)
+        check_shutdown(server, team)
 
 
 if __name__ == "__main__":

@@ -4,7 +4,7 @@ import itertools
 import random
 import time
 
-from service import HEADER, Team, goal, setting, single_burst, start_server
+from service import HEADER, Server, Team, goal, setting, single_burst
 
 PAIR = HEADER + "0,imu,100\n10000,imu,100\n"
 
@@ -85,14 +85,11 @@ def check_four_at_once(red, blue):
 
 
 def main():
-    server = start_server(STET_MEMORY="1G")
-    try:
+    with Server(STET_MEMORY="1G"):
         red, blue = Team("red"), Team("blue")
         check_any_that_fits(red, blue)
         check_four_at_once(red, blue)
         check_short_sizing(red, blue)
-    finally:
-        server.kill()
 
 
 if __name__ == "__main__":
