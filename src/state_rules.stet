@@ -249,7 +249,7 @@ fn advances_replay(was: Replay?, now: Replay?) -> Bool {
   was is some(earlier)
     and earlier.progress is :pending(_)
     and now is some(later)
-    and earlier == Replay { ..later, progress: earlier.progress }
+    and later == Replay { ..earlier, progress: later.progress }
 }
 
 fn has_settings_for(plan: [ChannelSetting], totals: [ChannelTotal]) -> Bool {

@@ -93,10 +93,11 @@ fn run_now<K: Kind>(key: WorkKey) -> (Trace, Ending<K.Answer>)? {
 // The id comes from the file and what was asked for, so an answer holds even if the work was
 // deleted and asked for again.
 fn save<K: Kind>(edit state: State, key: WorkKey, source: Trace, ending: Ending<K.Answer>) {
-  (source_now, _) = inputs<K>(state, key) else return
-
   // If the trace has been uploaded again since, the damage may be gone.
-  if ending is :trace_damaged and source_now != source { fail jobs.again_in(0s) }
+  if ending is :trace_damaged and inputs<K>(state, key) is some((now, _)) and now != source {
+    fail jobs.again_in(0s)
+  }
+
   K.record(edit state, key, ending)
 }
 
