@@ -59,7 +59,7 @@ pub fn is_wanted<K: Kind>(key: WorkKey) -> Bool {
 }
 
 // Work that's deleted and asked for again has two jobs, and either may finish it. Its id comes from
-// its team's, its trace's and what was asked for, so no other replay or sizing has that id.
+// its team's and its trace's, so no other of its kind has that id.
 const one_run = slots.Limit { name: "runs of a replay or a sizing", max_per_key: 1 }
 
 fn run_job<K: Kind>(order: K.Value) {
@@ -67,7 +67,7 @@ fn run_job<K: Kind>(order: K.Value) {
   (team_id, _, id) = key
   need = need_of<K>(database.state(), key) else return
   runtime.set_tenant(ids.tenant_number(team_id))  // This is whose turns they are.
-  ran = slots.try_run(one_run, id, () => {
+  ran = slots.try_run(one_run, "{K.noun} {id}", () => {
     (source, ending) = waiting.with_place(team_id, need, () => run_now<K>(key)) else return
 
     // This is saved before the slot is freed, or another job could begin the work again.

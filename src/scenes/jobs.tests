@@ -2,7 +2,8 @@
 import tasks
 import server/scenarios { becomes_true, start }
 import ./samples {
-  burst, flight, flight_result, goal, imu_goal, long_name, longer_burst, setting, steady_trace,
+  burst, flight, flight_result, goal, header, imu_goal, long_name, longer_burst, setting,
+  steady_trace,
 }
 import ./steps {
   add_replay, add_trace, ask_to_replay, ask_to_size, bring_in, expect_burst_replayed,
@@ -226,5 +227,20 @@ test "whatever fails, an accepted sizing is finished" with scenarios {
 
     accepted = if asked.end is :status(202) { asked } else { ask_to_size(ann, trace_path) }
     expect settled(ann, path_of_sizing(trace_path, accepted)).json_at("result") == flight_result
+  })
+}
+
+test "a replay and a sizing that have the same id don't wait for each other" with scenarios {
+  with_server(() => {
+    ann = sign_up("ann")
+    trace_path = add_trace(ann, start_team(ann), header)
+    start(["STET_PAUSE_JOBS=1"])
+    (replay, sizing) = (ask_to_replay(ann, trace_path), ask_to_size(ann, trace_path))
+    expect replay.text_at("id") == sizing.text_at("id")
+
+    start(["STET_PAUSE_JOBS="])
+    for path in [path_of_replay(trace_path, replay), path_of_sizing(trace_path, sizing)] {
+      expect becomes_true(2s, () => ann.get(path).text_at("status") == "done")
+    }
   })
 }
